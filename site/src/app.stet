@@ -1,0 +1,7 @@
+import ./lesson
+
+view Page() {
+  <main class="flow">
+    <h1>"The Albatross Duet"</h1>
+  </main>
+}
