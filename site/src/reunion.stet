@@ -1,0 +1,21 @@
+// A puzzle, with the birds and the place that it belongs to.
+import ./duet { Bird }
+import ./pair { Pair }
+
+pub table Shore | label: Str {
+  midway        | "Midway"
+  espanola      | "Española"
+  taiaroa       | "Taiaroa Head"
+  south_georgia | "South Georgia"
+}
+
+pub data Reunion { shore: Shore, names: (Text, Text), tip: Text? = none, pair: Pair }
+
+pub fn Reunion.name_of(self, bird: Bird) -> Str {
+  match bird {
+    :upper => @names.0
+    :lower => @names.1
+  }
+}
+
+pub fn Reunion.title(self) -> Text { "{@names.0} & {@names.1}" }
