@@ -8,6 +8,10 @@ pub type Change = add(Gesture) | drop
 pub data Lesson { target: Gesture, change: Change }
   where not target.is_call and change != :add(target)
 
+pub fn Lesson.of(target: Gesture, change: Change) -> Lesson? {
+  if target.is_call or change == :add(target) { none } else { Lesson { target, change } }
+}
+
 pub fn add(added: Gesture, before: Gesture) -> Lesson {
   require not before.is_call and added != before
 

@@ -1,0 +1,65 @@
+import test_tabs { css, open_tab }
+import ./playing { add, commentary, drop, row }
+
+with test_tabs
+
+test "the first pair's rows are shown, with their common start set aside" {
+  tab = open_tab("/")
+  expect row(tab, "upper") == "Bow Sway Clack Clack Moo Sway Flap Moo"
+  expect row(tab, "lower") == "Bow Clack Sway Clack Moo Flap Moo"
+  expect tab.texts(css("li.together")) == ["Bow", "Bow"]
+  expect tab.texts(css("li.clash")) == ["Sway", "Clack"]
+  expect commentary(tab) == "After 1 beat together, Kai sways while Nalu clacks."
+}
+
+test "an added gesture goes before every target, in both rows" {
+  tab = open_tab("/")
+  add(tab, "Clack", "Sway")
+  expect row(tab, "upper") == "Bow Clack Sway Clack Clack Moo Clack Sway Flap Moo"
+  expect row(tab, "lower") == "Bow Clack Clack Sway Clack Moo Flap Moo"
+  expect commentary(tab) == "After 2 beats together, Kai sways while Nalu clacks."
+}
+
+test "dropping the right gesture matches the birds, and ends the lessons" {
+  tab = open_tab("/")
+  expect tab.is_visible("Choose Bow")
+  drop(tab, "Sway")
+  expect row(tab, "upper") == "Bow Clack Clack Moo Flap Moo"
+  expect row(tab, "lower") == "Bow Clack Clack Moo Flap Moo"
+  expect commentary(tab) == "Kai & Nalu dance all 6 beats together."
+  expect not tab.is_visible("Choose Bow")
+}
+
+test "a lesson needs a gesture to be chosen, and can't add it before itself" {
+  tab = open_tab("/")
+  expect tab.is_disabled("Drop") and tab.is_disabled("Add Moo")
+  tab.click("Choose Bow")
+  expect tab.is_disabled("Add Bow") and tab.is_enabled("Add Moo before every Bow")
+}
+
+test "a dropped gesture can't be chosen or added again" {
+  tab = open_tab("/")
+  drop(tab, "Flap")
+  expect tab.is_disabled("Choose Flap") and tab.is_disabled("Drop")
+  tab.click("Choose Bow")
+  expect tab.is_disabled("Add Flap")
+}
+
+test "a gesture can be chosen in its row, but a signature call can't" {
+  tab = open_tab("/")
+  tab.click(css(".lane-lower button", text: "Flap"))
+  expect tab.texts(css("li.chosen")) == ["Flap", "Flap"]
+  tab.click(css(".lane-lower li:nth-child(5) button"))
+  expect commentary(tab)
+    == "Moo is a signature call. It can be added, but never changed or dropped."
+  expect tab.texts(css("li.chosen")) == ["Flap", "Flap"]
+}
+
+test "a lesson that would make a dance too long is refused" {
+  tab = open_tab("/")
+  for _ in 0..16 { add(tab, "Bow", "Sway") }
+  expect tab.count(css(".lane-upper li")) == 40
+  add(tab, "Bow", "Sway")
+  expect tab.count(css(".lane-upper li")) == 40
+  expect commentary(tab) == "That's too much to remember. A dance can have 40 gestures at most."
+}

@@ -1,0 +1,44 @@
+// The state of the game that's being played, and everything that the player can do to it.
+import ./colony
+import ./gesture { Gesture }
+import ./lesson { Change, Lesson }
+import ./rehearsal { Rehearsal }
+import ./words
+
+pub var reunion = colony.reunions[0]
+pub var rehearsal = Rehearsal(colony.reunions[0].pair)
+pub live duet = @rehearsal.duet
+
+// The gesture that the next lesson will work on.
+pub var target: Gesture? = none
+
+// An answer to the player's last step, which is shown in place of the usual commentary.
+var remark: Text? = none
+pub live commentary = @remark else words.for_duet(@reunion, @duet)
+
+pub fn choose(gesture: Gesture) {
+  if @duet.is_matched() or not @duet.has(gesture) { return }
+  if gesture.is_call {
+    @remark = "{gesture.label} is a signature call. It can be added, but never changed or dropped."
+  } else {
+    @target = gesture
+    @remark = none
+  }
+}
+
+// The lesson that makes this change to the chosen gesture, if there is one.
+pub fn lesson_with(change: Change) -> Lesson? {
+  chosen = try @target
+  if change is :add(added) and not @duet.has(added) { return none }
+  Lesson.of(chosen, change)
+}
+
+pub fn teach(lesson: Lesson) {
+  @rehearsal.teach(lesson) catch refusal {
+    @remark = words.for_refusal(refusal)
+    return
+  }
+
+  @remark = none
+  if lesson.change == :drop { @target = none }
+}

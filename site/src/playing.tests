@@ -1,0 +1,17 @@
+// Steps and questions that the page tests share.
+import test_tabs { BrowserTab, css, role }
+
+// One bird's row as it's drawn, such as "Bow Clack Moo".
+pub fn row(tab: BrowserTab, bird: Str) -> Text { tab.texts(css(".lane-{bird} li")).join(" ") }
+
+pub fn commentary(tab: BrowserTab) -> Text { tab.texts(css(".commentary")).join(" ") }
+
+pub fn add(tab: BrowserTab, added: Str, before: Str) {
+  tab.click("Choose {before}")
+  tab.click("Add {added} before every {before}")
+}
+
+pub fn drop(tab: BrowserTab, target: Str) {
+  tab.click("Choose {target}")
+  tab.click("Drop every {target}")
+}

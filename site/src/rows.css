@@ -1,0 +1,118 @@
+.rows {
+  --lane-height: 76px;
+  display: flex;
+  gap: 12px;
+}
+
+.names {
+  display: grid;
+  flex: none;
+  grid-auto-rows: var(--lane-height);
+  align-items: center;
+  min-width: 4.5rem;
+  padding-block: 8px;
+  font: italic 1.2rem var(--font-heading);
+}
+
+.name-upper { color: var(--upper-bird) }
+.name-lower { color: var(--lower-bird) }
+
+.scroller {
+  container-type: inline-size;
+  flex: 1;
+  min-width: 0;
+  overflow: auto hidden;
+  border-radius: var(--radius);
+  scrollbar-width: thin;
+}
+
+/* The beats shrink to fit the width, and scroll once they're as small as they can be. A beat that's
+   set aside takes 0.6 of the room of one that isn't. */
+.lanes {
+  --room: calc(var(--beats) - var(--together) * 0.4 + 0.4);
+  --pitch: clamp(38px, (100cqw - 20px) / var(--room), var(--lane-height) - 4px);
+  --token-size: calc(var(--pitch) * 0.88);
+  --aside-pitch: calc(var(--pitch) * 0.6);
+  position: relative;
+  width: max-content;
+  min-width: 100%;
+  padding: 8px 10px;
+}
+
+.lane {
+  display: flex;
+  align-items: center;
+  height: var(--lane-height);
+  margin: 0;
+  padding: 0;
+  list-style: none;
+}
+
+.lane-upper { --toward-middle: calc(var(--lane-height) / 2) }
+.lane-lower { --toward-middle: calc(var(--lane-height) / -2) }
+
+li {
+  position: relative;
+  display: flex;
+  flex: none;
+  justify-content: center;
+  width: var(--pitch);
+  margin: 0;
+  transition: width 0.35s, translate 0.35s, margin 0.35s;
+}
+
+button {
+  position: relative;
+  flex: none;
+  width: auto;
+  padding: 0;
+  border-radius: 22%;
+  background: none;
+  transition: scale 0.35s;
+}
+
+.together { width: var(--aside-pitch); translate: 0 var(--toward-middle) }
+.together button { scale: 0.64 }
+.together + .clash { margin-left: calc(var(--pitch) * 0.3) }
+.chosen button { box-shadow: 0 0 0 2px var(--background), 0 0 0 4px #fff }
+
+/* Each of the two clashing beats draws half of a frame. */
+.clash::before {
+  content: "";
+  position: absolute;
+  inset: 50% -1px auto;
+  height: var(--lane-height);
+  translate: 0 -50%;
+  background: color-mix(in srgb, var(--clash) 24%, transparent);
+  border: 1.5px dashed var(--clash);
+}
+
+.lane-upper .clash::before { border-bottom: 0; border-radius: 16px 16px 0 0 }
+.lane-lower .clash::before { border-top: 0; border-radius: 0 0 16px 16px }
+
+.set-aside {
+  position: absolute;
+  inset: 50% auto auto 4px;
+  width: calc(var(--aside-pitch) * var(--together) + 12px);
+  height: calc(var(--aside-pitch) + 12px);
+  translate: 0 -50%;
+  border-radius: 16px;
+  background: color-mix(in srgb, var(--gold) 20%, transparent);
+  transition: width 0.35s;
+}
+
+.set-aside span {
+  position: absolute;
+  top: calc(100% + 2px);
+  left: 2px;
+  color: var(--gold);
+  font: italic clamp(0.65rem, var(--pitch) * 0.2, 0.85rem) var(--font-heading);
+}
+
+@media (width < 640px) {
+  .rows { --lane-height: 58px; position: relative; padding-block: 14px }
+  .names { display: contents; font-size: 0.95rem }
+  .names span { position: absolute; left: 10px }
+  .name-upper { top: -2px }
+  .name-lower { bottom: -2px }
+}

@@ -1,0 +1,45 @@
+// The sentences in which the page describes a game.
+import ./dead_end { DeadEnd }
+import ./duet { Bird, Duet }
+import ./lesson { Lesson }
+import ./pair { Refusal, longest_dance }
+import ./reunion { Reunion }
+
+pub fn for_lesson(lesson: Lesson) -> Text {
+  match lesson.change {
+    :add(added) => "Add {added.label} before every {lesson.target.label}"
+    :drop => "Drop every {lesson.target.label}"
+  }
+}
+
+pub fn for_duet(reunion: Reunion, duet: Duet) -> Text {
+  beats = duet.unison().with_noun("beat", "beats")
+  if duet.is_matched() { return "{reunion.title()} dance all {beats} together." }
+  if dead_end.find(duet) is some(reason) { return for_dead_end(reunion, reason) }
+
+  clash = "{at_clash(reunion, duet, :upper)} while {at_clash(reunion, duet, :lower)}."
+  if duet.unison() == 0 { "From the start, {clash}" } else { "After {beats} together, {clash}" }
+}
+
+fn at_clash(reunion: Reunion, duet: Duet, bird: Bird) -> Text {
+  "{reunion.name_of(bird)} {duet.row(bird).get(duet.unison())?.verb else "stands still"}"
+}
+
+fn for_dead_end(reunion: Reunion, reason: DeadEnd) -> Text {
+  match reason {
+    :calls_meet(upper, lower) =>
+      "A dead end: {upper.label} meets {lower.label}, and neither call can change."
+    :calls_meet_last(upper, lower) =>
+      "A dead end: counting back from the finish, {upper.label} meets {lower.label}."
+    :outcalled(bird, call) =>
+      "A dead end: {reunion.name_of(bird)} {call.verb} more often, and no lesson can even that out."
+  }
+}
+
+pub fn for_refusal(refusal: Refusal) -> Text {
+  match refusal {
+    :already_matched => "They already dance as one."
+    :not_danced => "That gesture isn't in the dance."
+    :too_long => "That's too much to remember. A dance can have {longest_dance} gestures at most."
+  }
+}
