@@ -4,11 +4,11 @@
 
 /* The page is always dark, since the controls stand on the ground at the foot of the picture. */
 :root {
+  color-scheme: dark;
   --font-heading: "Iowan Old Style", "Palatino Linotype", Palatino, Georgia, serif;
-  --background: #0f1a28;
+  --background: light-dark(#fff, #0f1a28);
+  --popover: light-dark(#fff, #182739);
   --panel: #182739;
-  --popover: #182739;
-  --muted-foreground: #a9b8cb;
   --gold: #f3c877;
   --clash: #ff7d8f;
   --upper-bird: #ffb9a6;
@@ -30,4 +30,21 @@ main {
   margin: 0;
   font: 1.15rem/1.4 var(--font-heading);
   text-align: center;
+}
+
+/* It floats over the sky. */
+.masthead {
+  position: absolute;
+  inset: 0 0 auto;
+  z-index: 1;
+  display: flex;
+  align-items: center;
+  gap: 4px;
+  padding: 12px 20px;
+  color: #fff;
+}
+
+.masthead h1 {
+  margin: 0 auto 0 0;
+  font: 500 clamp(1.1rem, 4.6vw, 1.7rem) var(--font-heading);
 }

@@ -1,13 +1,12 @@
 .picker {
   --token-size: 56px;
-  display: flex;
-  flex-wrap: wrap;
+  display: grid;
+  grid-template-columns: 18rem minmax(0, 1fr);
   gap: 12px;
 }
 
 fieldset {
   display: block;
-  flex: auto;
   min-width: 0;
   margin: 0;
   padding: 12px 12px 10px;
@@ -76,9 +75,13 @@ legend b {
 
 .drop :global(svg) { width: 22px; height: 22px }
 
+@media (width < 900px) {
+  .picker { --token-size: 48px; grid-template-columns: 16rem minmax(0, 1fr) }
+}
+
 @media (width < 640px) {
-  .picker { --token-size: 48px; gap: 8px }
-  fieldset { width: 100%; padding: 8px 6px 6px }
+  .picker { grid-template-columns: minmax(0, 1fr); gap: 8px }
+  fieldset { padding: 8px 6px 6px }
   legend { margin-bottom: 4px }
   .choice { margin: 3px }
 }

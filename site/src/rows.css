@@ -46,10 +46,11 @@
   margin: 0;
   padding: 0;
   list-style: none;
+  background: linear-gradient(90deg, var(--line), transparent) center / 100% 2px no-repeat;
 }
 
-.lane-upper { --toward-middle: calc(var(--lane-height) / 2) }
-.lane-lower { --toward-middle: calc(var(--lane-height) / -2) }
+.lane-upper { --line: #ffb9a644; --toward-middle: calc(var(--lane-height) / 2) }
+.lane-lower { --line: #9fdcf044; --toward-middle: calc(var(--lane-height) / -2) }
 
 li {
   position: relative;
