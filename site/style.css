@@ -48,3 +48,6 @@ main {
   margin: 0 auto 0 0;
   font: 500 clamp(1.1rem, 4.6vw, 1.7rem) var(--font-heading);
 }
+
+.masthead button { background: #0f1a2855; color: #fff }
+.masthead button:hover { background: #0f1a2899 }

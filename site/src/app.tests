@@ -1,7 +1,7 @@
 import test_tabs { css, open_tab }
-import ./playing { add, commentary, drop, row }
+import ./playing { Ear, add, commentary, drop, row }
 
-with test_tabs
+with test_tabs, Speaker = Ear {}
 
 test "the first pair's rows are shown, with their common start set aside" {
   tab = open_tab("/")

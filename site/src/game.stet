@@ -2,7 +2,9 @@
 import ./colony
 import ./gesture { Gesture }
 import ./lesson { Change, Lesson }
+import ./music
 import ./rehearsal { Rehearsal }
+import ./stage { Performance }
 import ./words
 
 pub var reunion = colony.reunions[0]
@@ -18,6 +20,7 @@ pub live commentary = @remark else words.for_duet(@reunion, @duet)
 
 pub fn choose(gesture: Gesture) {
   if @duet.is_matched() or not @duet.has(gesture) { return }
+  stage.play([music.solo(gesture, :upper, @reunion.key())])
   if gesture.is_call {
     @remark = "{gesture.label} is a signature call. It can be added, but never changed or dropped."
   } else {
@@ -34,6 +37,7 @@ pub fn lesson_with(change: Change) -> Lesson? {
 }
 
 pub fn teach(lesson: Lesson) {
+  set_aside = lesson.apply(@duet.upper[..@duet.unison()]).size
   @rehearsal.teach(lesson) catch refusal {
     @remark = words.for_refusal(refusal)
     return
@@ -41,4 +45,29 @@ pub fn teach(lesson: Lesson) {
 
   @remark = none
   if lesson.change == :drop { @target = none }
+  rehearse(set_aside)
+}
+
+// After a lesson, the birds dance what has just come into unison, and then their first clash. Once
+// they match, they dance it all.
+fn rehearse(set_aside: Int) {
+  stage.perform(Performance {
+    duet: @duet,
+    key: @reunion.key(),
+    first: if @duet.is_matched() { 0 } else { set_aside },
+    end: min(@duet.unison() + 1, @duet.beats()),
+    set_aside,
+    pause: 0.45,
+  })
+}
+
+pub fn toggle_listening() {
+  if stage.is_performing { return stage.stop() }
+  stage.perform(Performance {
+    duet: @duet,
+    key: @reunion.key(),
+    first: 0,
+    end: @duet.beats(),
+    set_aside: @duet.unison(),
+  })
 }

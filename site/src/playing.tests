@@ -1,5 +1,15 @@
 // Steps and questions that the page tests share.
 import test_tabs { BrowserTab, css, role }
+import ./music { Note }
+import ./speaker { Speaker }
+
+// A speaker that makes no sound. A test reads what was played from the port's calls.
+pub data Ear {}
+
+pub Ear is Speaker {
+  fn play(self, _notes: [Note]) {}
+  fn hush(self) {}
+}
 
 // One bird's row as it's drawn, such as "Bow Clack Moo".
 pub fn row(tab: BrowserTab, bird: Str) -> Text { tab.texts(css(".lane-{bird} li")).join(" ") }

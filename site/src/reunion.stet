@@ -19,3 +19,6 @@ pub fn Reunion.name_of(self, bird: Bird) -> Str {
 }
 
 pub fn Reunion.title(self) -> Text { "{@names.0} & {@names.1}" }
+
+// Each pair sings in a key of its own, given in semitones from C.
+pub fn Reunion.key(self) -> Int { @title().bytes.sum(byte => Int(byte)) % 7 - 1 }

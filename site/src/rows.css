@@ -24,20 +24,24 @@
   overflow: auto hidden;
   border-radius: var(--radius);
   scrollbar-width: thin;
+  scroll-behavior: smooth;
 }
 
 /* The beats shrink to fit the width, and scroll once they're as small as they can be. A beat that's
-   set aside takes 0.6 of the room of one that isn't. */
+   set aside is smaller, until the whole dance is. */
 .lanes {
-  --room: calc(var(--beats) - var(--together) * 0.4 + 0.4);
+  --aside-scale: 0.6;
+  --room: calc(var(--beats) - var(--together) * (1 - var(--aside-scale)) + 0.4);
   --pitch: clamp(38px, (100cqw - 20px) / var(--room), var(--lane-height) - 4px);
   --token-size: calc(var(--pitch) * 0.88);
-  --aside-pitch: calc(var(--pitch) * 0.6);
+  --aside-pitch: calc(var(--pitch) * var(--aside-scale));
   position: relative;
   width: max-content;
   min-width: 100%;
   padding: 8px 10px;
 }
+
+.whole { --aside-scale: 1 }
 
 .lane {
   display: flex;
@@ -46,9 +50,11 @@
   margin: 0;
   padding: 0;
   list-style: none;
-  background: linear-gradient(90deg, var(--line), transparent) center / 100% 2px no-repeat;
+  background: linear-gradient(90deg, var(--line), transparent) no-repeat
+    calc(var(--aside-pitch) * var(--together)) 50% / 100% 2px;
 }
 
+.whole .lane { background: none }
 .lane-upper { --line: #ffb9a644; --toward-middle: calc(var(--lane-height) / 2) }
 .lane-lower { --line: #9fdcf044; --toward-middle: calc(var(--lane-height) / -2) }
 
@@ -69,12 +75,15 @@ button {
   padding: 0;
   border-radius: 22%;
   background: none;
-  transition: scale 0.35s;
+  transition: scale 0.2s, filter 0.2s;
 }
 
 .together { width: var(--aside-pitch); translate: 0 var(--toward-middle) }
-.together button { scale: 0.64 }
+.together button { scale: calc(var(--aside-scale) * 1.04) }
 .together + .clash { margin-left: calc(var(--pitch) * 0.3) }
+.sounding { z-index: 1 }
+.sounding button { scale: 1.12; filter: brightness(1.08) drop-shadow(0 0 5px #fffb) }
+.sounding.together button { scale: calc(var(--aside-scale) + 0.2) }
 .chosen button { box-shadow: 0 0 0 2px var(--background), 0 0 0 4px #fff }
 
 /* Each of the two clashing beats draws half of a frame. */
@@ -99,8 +108,10 @@ button {
   translate: 0 -50%;
   border-radius: 16px;
   background: color-mix(in srgb, var(--gold) 20%, transparent);
-  transition: width 0.35s;
+  transition: width 0.35s, height 0.35s;
 }
+
+.whole .set-aside span { display: none }
 
 .set-aside span {
   position: absolute;

@@ -1,10 +1,22 @@
 // The two dances, drawn as rows that zip together where they begin alike.
 import ./duet { Bird }
 import ./game
+import ./stage
 import ./token { Token }
 
+live clash = game.duet.unison()
+
 pub view Rows() {
-  live unison = game.duet.unison()
+  live unison = stage.set_aside else game.duet.unison()
+
+  // Rows that are too long for the window keep the beat that matters in view. They only scroll once
+  // their beats are at the least widths that rows.css gives them, which are the numbers here.
+  task follow {
+    restart on stage.beat, @unison
+
+    beat = stage.beat else @unison
+    Window.scroll("rows", max(23 * min(beat, @unison) + 38 * max(beat - @unison, 0) - 90, 0), 0)
+  }
 
   <section class="rows" aria-label="The two dances">
     <div class="names" aria-hidden="true">
@@ -13,7 +25,12 @@ pub view Rows() {
       }
     </div>
     <div class="scroller" id="rows" tabindex="0">
-      <div class="lanes" style.--beats={game.duet.beats()} style.--together={@unison}>
+      <div
+        class="lanes"
+        class.whole={@unison == game.duet.beats()}
+        style.--beats={game.duet.beats()}
+        style.--together={@unison}
+      >
         if @unison > 0 {
           <div class="set-aside" aria-hidden="true"><span>"together"</span></div>
         }
@@ -28,7 +45,8 @@ view Row(bird: Bird, unison: Int) {
     for beat, gesture in game.duet.row(bird) key beat {
       <li
         class.together={beat < unison}
-        class.clash={beat == unison}
+        class.clash={beat == unison and beat == @clash}
+        class.sounding={stage.beat == beat}
         class.chosen={game.target == gesture}
       >
         // The picker has the same choices for the keyboard, in far fewer stops.

@@ -4,6 +4,8 @@ import ./backdrop { Backdrop, ground }
 import ./duet { Bird }
 import ./game
 import ./pose { Pose }
+import ./stage
+import ./token { Token }
 
 pub view Scene() {
   // The sun glows brighter as more of the dance is in unison.
@@ -19,13 +21,36 @@ pub view Scene() {
       <Backdrop shore={game.reunion.shore}/>
       for bird in Bird.all { <Dancer bird={bird}/> }
     </svg>
+    for bird in Bird.all { <Caption bird={bird}/> }
   </div>
 }
 
+// Matched birds stand close, with their bills together, whenever they aren't dancing.
 view Dancer(bird: Bird) {
-  live side = if bird == :upper { -1 } else { 1 }
+  live motion = stage.motion_of(bird)
+  live is_close = game.duet.is_matched() and not stage.is_performing
+  live stance = if @motion is some((gesture, phase)) {
+    pose.during(gesture, phase)
+  } else {
+    Pose {}
+  }
 
-  <g class="dancer-{bird.name}" transform="translate({@side * 152} {ground})">
-    <g transform="scale({-@side} 1)"><Albatross bird={bird} pose={Pose {}}/></g>
+  <g transform="translate(0 {ground})">
+    <g class="dancer dancer-{bird.name}" class.close={@is_close}>
+      <g transform="scale({if bird == :upper { 1 } else { -1 }} 1)">
+        <Albatross bird={bird} pose={@stance}/>
+      </g>
+    </g>
   </g>
+}
+
+// Names what a bird is doing, above its back.
+view Caption(bird: Bird) {
+  live doing = stage.motion_of(bird).map(motion => motion.0)
+
+  if @doing is some(gesture) {
+    <div class="caption caption-{bird.name}" key={stage.beat} aria-hidden="true">
+      <Token gesture={gesture}/>
+    </div>
+  }
 }

@@ -1,0 +1,82 @@
+import test_tabs { BrowserTab, css, open_tab, wait }
+import ./playing { Ear, add, drop }
+
+with test_tabs, Speaker = Ear {}
+
+// The gestures that one bird was last told to sound, which come from its own side.
+fn heard_from(bird: Bird) -> List<Gesture> {
+  notes = (Speaker.play.calls.last() else panic("nothing was played")).args.notes
+  notes.filter_map(note => match note.voice {
+    :bird(gesture) if (note.pan < 0.0) == (bird == :upper) => gesture
+    else => none
+  })
+}
+
+fn dancing(tab: BrowserTab) -> List<Text> { tab.texts(css(".caption")) }
+
+test "the page is silent until it's asked, and then plays each bird's whole row" {
+  tab = open_tab("/")
+  wait(1s)
+  expect Speaker.play.calls.is_empty()
+  tab.click("Listen")
+  expect heard_from(:upper) == [:bow, :sway, :clack, :clack, :moo, :sway, :flap, :moo]
+  expect heard_from(:lower) == [:bow, :clack, :sway, :clack, :moo, :flap, :moo]
+}
+
+test "the birds and the rows keep time with the music" {
+  tab = open_tab("/")
+  tab.click("Listen")
+  wait(800ms)
+  expect dancing(tab) == ["Sway", "Clack"]
+  expect tab.texts(css("li.sounding")) == ["Sway", "Clack"]
+  wait(3s)
+  expect dancing(tab) == ["Moo"]
+  wait(500ms)
+  expect dancing(tab).is_empty() and tab.is_visible("Listen")
+}
+
+test "Stop ends both the dance and its sound" {
+  tab = open_tab("/")
+  tab.click("Listen")
+  wait(800ms)
+  hushes = Speaker.hush.calls.size
+  tab.click("Stop")
+  expect Speaker.hush.calls.size == hushes + 1
+  expect dancing(tab).is_empty() and tab.count(css("li.sounding")) == 0
+}
+
+test "what a lesson brings into unison is danced, and then set aside" {
+  tab = open_tab("/")
+  add(tab, "Clack", "Sway")
+  expect heard_from(:upper) == [:clack, :sway] and heard_from(:lower) == [:clack, :clack]
+  expect tab.texts(css(".lane-upper .together")) == ["Bow"]
+  wait(700ms)
+  expect dancing(tab) == ["Clack", "Clack"]
+  wait(500ms)
+  expect tab.texts(css(".lane-upper .together")) == ["Bow", "Clack"]
+  expect tab.texts(css("li.clash")) == ["Sway", "Clack"]
+}
+
+test "a lesson in the middle of a performance takes over from it" {
+  tab = open_tab("/")
+  tab.click("Listen")
+  wait(2s)
+  drop(tab, "Sway")
+  expect heard_from(:lower) == [:bow, :clack, :clack, :moo, :flap, :moo]
+  wait(700ms)
+  expect dancing(tab) == ["Bow", "Bow"]
+  wait(3s)
+  expect tab.count(css("li.together")) == 12 and tab.count(css(".dancer.close")) == 2
+}
+
+test "with the sound off the birds still dance, and the choice is remembered" {
+  tab = open_tab("/")
+  tab.click("Sound")
+  tab.reload()
+  tab.click("Listen")
+  wait(300ms)
+  expect dancing(tab) == ["Bow", "Bow"] and Speaker.play.calls.is_empty()
+  tab.click("Sound")
+  tab.click("Choose Flap")
+  expect heard_from(:upper) == [:flap]
+}

@@ -1,0 +1,8 @@
+.toolbar {
+  display: flex;
+  flex-wrap: wrap;
+  align-items: center;
+  gap: 4px;
+}
+
+.listen { min-width: 6.5rem }
