@@ -63,3 +63,15 @@ test "a lesson that would make a dance too long is refused" {
   expect tab.count(css(".lane-upper li")) == 40
   expect commentary(tab) == "That's too much to remember. A dance can have 40 gestures at most."
 }
+
+test "pointing at a lesson shows what it would do, and changes nothing" {
+  tab = open_tab("/")
+  tab.click("Choose Sway")
+  tab.hover("Add Moo before every Sway")
+  expect tab.texts(css(".chosen .coming")) == ["Moo", "Moo", "Moo"]
+  tab.hover("Drop every Sway")
+  expect tab.texts(css(".doomed")) == ["Sway", "Sway", "Sway"] and tab.count(css(".coming")) == 0
+  tab.hover("Listen")
+  expect tab.count(css(".doomed")) == 0
+  expect row(tab, "lower") == "Bow Clack Sway Clack Moo Flap Moo"
+}

@@ -1,5 +1,6 @@
 // The state of the game that's being played, and everything that the player can do to it.
 import ./colony
+import ./duet { Duet }
 import ./gesture { Gesture }
 import ./lesson { Change, Lesson }
 import ./music
@@ -13,6 +14,13 @@ pub live duet = @rehearsal.duet
 
 // The gesture that the next lesson will work on.
 pub var target: Gesture? = none
+
+// The lesson whose button is under the pointer or has the focus, which the rows give a preview of.
+var considered_change: Change? = none
+pub live considered = if @considered_change is some(change) { lesson_with(change) } else { none }
+
+// The lesson that has just been taught, and the duet from before it.
+pub var last_change: (Duet, Lesson)? = none
 
 // An answer to the player's last step, which is shown in place of the usual commentary.
 var remark: Text? = none
@@ -36,16 +44,20 @@ pub fn lesson_with(change: Change) -> Lesson? {
   Lesson.of(chosen, change)
 }
 
+pub fn consider(change: Change?) { @considered_change = change }
+
 pub fn teach(lesson: Lesson) {
-  set_aside = lesson.apply(@duet.upper[..@duet.unison()]).size
+  before = copy @duet
   @rehearsal.teach(lesson) catch refusal {
     @remark = words.for_refusal(refusal)
     return
   }
 
   @remark = none
+  @considered_change = none
+  @last_change = (before, lesson)
   if lesson.change == :drop { @target = none }
-  rehearse(set_aside)
+  rehearse(lesson.apply(before.upper[..before.unison()]).size)
 }
 
 // After a lesson, the birds dance what has just come into unison, and then their first clash. Once

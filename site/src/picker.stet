@@ -64,6 +64,10 @@ view ChangeButton(change: Change, name: Str, children: view()) {
     aria-label={if @lesson is some(lesson) { words.for_lesson(lesson) } else { name }}
     disabled={@lesson is none}
     on.click={teach()}
+    on.pointerenter={game.consider(change)}
+    on.pointerleave={game.consider(none)}
+    on.focus={game.consider(change)}
+    on.blur={game.consider(none)}
   >
     children()
   </button>

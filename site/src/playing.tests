@@ -12,7 +12,9 @@ pub Ear is Speaker {
 }
 
 // One bird's row as it's drawn, such as "Bow Clack Moo".
-pub fn row(tab: BrowserTab, bird: Str) -> Text { tab.texts(css(".lane-{bird} li")).join(" ") }
+pub fn row(tab: BrowserTab, bird: Str) -> Text {
+  tab.texts(css(".lane-{bird} .beat > button")).join(" ")
+}
 
 pub fn commentary(tab: BrowserTab) -> Text { tab.texts(css(".commentary")).join(" ") }
 

@@ -80,11 +80,46 @@ button {
 
 .together { width: var(--aside-pitch); translate: 0 var(--toward-middle) }
 .together button { scale: calc(var(--aside-scale) * 1.04) }
-.together + .clash { margin-left: calc(var(--pitch) * 0.3) }
+.together ~ .clash { margin-left: calc(var(--pitch) * 0.3) }
 .sounding { z-index: 1 }
 .sounding button { scale: 1.12; filter: brightness(1.08) drop-shadow(0 0 5px #fffb) }
 .sounding.together button { scale: calc(var(--aside-scale) + 0.2) }
 .chosen button { box-shadow: 0 0 0 2px var(--background), 0 0 0 4px #fff }
+
+/* While a lesson is being considered, each gesture that it would change shows how. */
+.doomed button { filter: grayscale(1) brightness(0.55) }
+
+.doomed::after {
+  content: "";
+  position: absolute;
+  inset: calc(50% - 2px) 4%;
+  rotate: -45deg;
+  border-radius: 2px;
+  background: var(--clash);
+}
+
+.coming {
+  --token-size: calc(var(--pitch) * 0.48);
+  position: absolute;
+  top: calc(50% - var(--token-size) / 2);
+  left: calc(var(--token-size) * -0.5);
+  z-index: 2;
+  filter: drop-shadow(0 0 3px #000);
+  pointer-events: none;
+}
+
+.added { animation: arrive 0.4s ease-out }
+.dropped { width: 0; opacity: 0; pointer-events: none; animation: leave 0.4s ease-in }
+.dropped.aside { --token-size: 0px; animation: none }
+
+@keyframes arrive {
+  from { width: 0; scale: 0 }
+}
+
+@keyframes leave {
+  from { width: var(--pitch); opacity: 1 }
+  to { scale: 0 }
+}
 
 /* Each of the two clashing beats draws half of a frame. */
 .clash::before {

@@ -2,6 +2,7 @@
 import ./duet { Bird }
 import ./game
 import ./stage
+import ./tiles { Tile }
 import ./token { Token }
 
 live clash = game.duet.unison()
@@ -41,19 +42,48 @@ pub view Rows() {
 }
 
 view Row(bird: Bird, unison: Int) {
-  <ol class="lane lane-{bird.name}" aria-label="{game.reunion.name_of(bird)}'s dance">
-    for beat, gesture in game.duet.row(bird) key beat {
-      <li
-        class.together={beat < unison}
-        class.clash={beat == unison and beat == @clash}
-        class.sounding={stage.beat == beat}
-        class.chosen={game.target == gesture}
-      >
-        // The picker has the same choices for the keyboard, in far fewer stops.
-        <button class="plain" tabindex="-1" on.click={game.choose(gesture)}>
-          <Token gesture={gesture}/>
-        </button>
-      </li>
+  live drawn = if game.last_change is some((before, lesson)) {
+    tiles.changed_by(lesson, before.row(bird))
+  } else {
+    tiles.unchanged(game.duet.row(bird))
+  }
+
+  // A new key for each lesson starts the tiles' animations afresh.
+  <ol
+    class="lane lane-{bird.name}"
+    key={game.rehearsal.lessons.size}
+    aria-label="{game.reunion.name_of(bird)}'s dance"
+  >
+    for i, tile in @drawn key i {
+      if tile.fate == :dropped {
+        <li class="dropped" class.aside={tile.beat < unison} aria-hidden="true">
+          <Token gesture={tile.gesture}/>
+        </li>
+      } else {
+        <Beat tile={tile} unison={unison}/>
+      }
     }
   </ol>
+}
+
+view Beat(tile: Tile, unison: Int) {
+  live preview = if game.target == tile.gesture { game.considered?.change } else { none }
+
+  <li
+    class="beat"
+    class.together={tile.beat < unison}
+    class.clash={tile.beat == unison and unison == @clash}
+    class.sounding={stage.beat == tile.beat}
+    class.chosen={game.target == tile.gesture}
+    class.added={tile.fate == :added}
+    class.doomed={@preview == :drop}
+  >
+    // The picker has the same choices for the keyboard, in far fewer stops.
+    <button class="plain" tabindex="-1" on.click={game.choose(tile.gesture)}>
+      <Token gesture={tile.gesture}/>
+    </button>
+    if @preview is some(:add(added)) {
+      <span class="coming" aria-hidden="true"><Token gesture={added}/></span>
+    }
+  </li>
 }
