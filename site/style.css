@@ -25,12 +25,12 @@ main {
   padding: 0 16px 24px;
 }
 
-.commentary {
-  min-height: 1.5em;
-  margin: 0;
-  font: 1.15rem/1.4 var(--font-heading);
-  text-align: center;
-}
+/* It keeps its height as the words change, so that the buttons below don't move. */
+.narration { display: grid; align-content: center; min-height: 3rem; text-align: center }
+.narration p { margin: 0 }
+.commentary { font: 1.15rem/1.35 var(--font-heading) }
+.commentary.stuck { color: #ffb0bb }
+.tip { color: var(--muted-foreground); font-size: 0.9rem; line-height: 1.35 }
 
 /* It floats over the sky. */
 .masthead {
@@ -51,3 +51,11 @@ main {
 
 .masthead button { background: #0f1a2855; color: #fff }
 .masthead button:hover { background: #0f1a2899 }
+
+@media (width < 640px) {
+  main { gap: 8px; padding-inline: 10px }
+  .masthead { padding: 8px 10px }
+  .narration { min-height: 4.8rem }
+  .commentary { font-size: 1rem }
+  .tip { font-size: 0.82rem }
+}

@@ -5,7 +5,7 @@ import ./rows { Rows }
 import ./scene { Scene }
 import ./speaker { Speaker, WebAudio }
 import ./stage
-import ./toolbar { Toolbar }
+import ./toolbar { LessonLog, Toolbar }
 
 with Speaker = WebAudio {}
 
@@ -15,9 +15,10 @@ view Page() {
     <Scene/>
     <main>
       <Rows/>
-      <p class="commentary" role="status">{game.commentary}</p>
+      <Commentary/>
       if not game.duet.is_matched() { <Picker/> }
       <Toolbar/>
+      <LessonLog/>
     </main>
   </div>
 }
@@ -34,4 +35,15 @@ view Masthead() {
       <Icon name={if stage.is_sound_on { icons.volume_2 } else { icons.volume_x }}/>
     </button>
   </header>
+}
+
+view Commentary() {
+  <div class="narration">
+    <p class="commentary" class.stuck={game.is_stuck} role="status">{game.commentary}</p>
+    if game.is_stuck {
+      <p class="tip">"No lessons can match them from here. Undo, or start over."</p>
+    } else if game.reunion.tip is some(tip) and not game.duet.is_matched() {
+      <p class="tip">{tip}</p>
+    }
+  </div>
 }

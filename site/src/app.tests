@@ -1,5 +1,5 @@
 import test_tabs { css, open_tab }
-import ./playing { Ear, add, commentary, drop, row }
+import ./playing { Ear, add, commentary, drop, row, tally }
 
 with test_tabs, Speaker = Ear {}
 
@@ -74,4 +74,54 @@ test "pointing at a lesson shows what it would do, and changes nothing" {
   tab.hover("Listen")
   expect tab.count(css(".doomed")) == 0
   expect row(tab, "lower") == "Bow Clack Sway Clack Moo Flap Moo"
+}
+
+test "lessons are counted and listed, and can be undone and redone" {
+  tab = open_tab("/")
+  expect tab.is_disabled("Undo") and tab.is_disabled("Redo") and tab.is_disabled("Start over")
+  add(tab, "Moo", "Flap")
+  drop(tab, "Clack")
+  expect tally(tab) == "2 lessons · can be done in 1"
+  expect tab.texts(css(".log li")) == ["Add Moo before every Flap", "Drop every Clack"]
+  tab.click("Undo")
+  expect row(tab, "lower") == "Bow Clack Sway Clack Moo Moo Flap Moo"
+  expect tally(tab) == "1 lesson · can be done in 1"
+  tab.click("Redo")
+  expect row(tab, "lower") == "Bow Sway Moo Moo Flap Moo"
+}
+
+test "starting over can be undone too" {
+  tab = open_tab("/")
+  drop(tab, "Bow")
+  drop(tab, "Flap")
+  tab.click("Start over")
+  expect row(tab, "lower") == "Bow Clack Sway Clack Moo Flap Moo"
+  expect tally(tab) == "0 lessons · can be done in 1"
+  tab.click("Undo")
+  expect row(tab, "lower") == "Clack Sway Clack Moo Moo"
+}
+
+test "undoing a lesson stops its performance" {
+  tab = open_tab("/")
+  drop(tab, "Sway")
+  expect tab.is_visible("Stop")
+  tab.click("Undo")
+  expect tab.is_visible("Listen") and tab.texts(css("li.clash")) == ["Sway", "Clack"]
+}
+
+test "a gesture that Redo drops is no longer the chosen one" {
+  tab = open_tab("/")
+  drop(tab, "Flap")
+  tab.click("Undo")
+  tab.click("Choose Flap")
+  tab.click("Redo")
+  expect tab.is_disabled("Drop")
+}
+
+test "a dead end is pointed out, and Undo leads out of it" {
+  tab = open_tab("/")
+  add(tab, "Moo", "Sway")
+  expect commentary(tab) == "A dead end: Kai moos more often, and no lesson can even that out."
+  tab.click("Undo")
+  expect commentary(tab) == "After 1 beat together, Kai sways while Nalu clacks."
 }

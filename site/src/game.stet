@@ -1,5 +1,7 @@
 // The state of the game that's being played, and everything that the player can do to it.
+import extra/undo
 import ./colony
+import ./dead_end
 import ./duet { Duet }
 import ./gesture { Gesture }
 import ./lesson { Change, Lesson }
@@ -11,6 +13,11 @@ import ./words
 pub var reunion = colony.reunions[0]
 pub var rehearsal = Rehearsal(colony.reunions[0].pair)
 pub live duet = @rehearsal.duet
+pub live is_stuck = dead_end.find(@duet) is not none
+
+var history = undo.History<Rehearsal>.new()
+pub live can_undo = @history.can_undo()
+pub live can_redo = @history.can_redo()
 
 // The gesture that the next lesson will work on.
 pub var target: Gesture? = none
@@ -47,17 +54,41 @@ pub fn lesson_with(change: Change) -> Lesson? {
 pub fn consider(change: Change?) { @considered_change = change }
 
 pub fn teach(lesson: Lesson) {
-  before = copy @duet
+  before = copy @rehearsal
   @rehearsal.teach(lesson) catch refusal {
     @remark = words.for_refusal(refusal)
     return
   }
 
+  settle()
+  @last_change = (before.duet, lesson)
+  rehearse(lesson.apply(before.duet.upper[..before.duet.unison()]).size)
+  @history.record(before)
+}
+
+pub fn take_back() {
+  if @history.undo(edit @rehearsal) { settle() }
+}
+
+pub fn teach_again() {
+  if @history.redo(edit @rehearsal) { settle() }
+}
+
+// This is a step like any other, so it can be undone.
+pub fn start_over() {
+  if @rehearsal.lessons.is_empty() { return }
+  @history.change(edit @rehearsal, it => it = Rehearsal(it.pair))
+  @target = none
+  settle()
+}
+
+// Clears away whatever was about the duet as it used to be.
+fn settle() {
+  stage.stop()
   @remark = none
   @considered_change = none
-  @last_change = (before, lesson)
-  if lesson.change == :drop { @target = none }
-  rehearse(lesson.apply(before.upper[..before.unison()]).size)
+  @last_change = none
+  if @target is some(chosen) and (@duet.is_matched() or not @duet.has(chosen)) { @target = none }
 }
 
 // After a lesson, the birds dance what has just come into unison, and then their first clash. Once

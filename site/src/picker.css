@@ -80,8 +80,8 @@ legend b {
 }
 
 @media (width < 640px) {
-  .picker { grid-template-columns: minmax(0, 1fr); gap: 8px }
+  .picker { --token-size: 45px; grid-template-columns: minmax(0, 1fr); gap: 8px }
   fieldset { padding: 8px 6px 6px }
   legend { margin-bottom: 4px }
-  .choice { margin: 3px }
+  .choice { margin: 2.5px }
 }

@@ -27,3 +27,5 @@ pub fn drop(tab: BrowserTab, target: Str) {
   tab.click("Choose {target}")
   tab.click("Drop every {target}")
 }
+
+pub fn tally(tab: BrowserTab) -> Text { tab.texts(css(".tally")).join(" ") }

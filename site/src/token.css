@@ -49,7 +49,7 @@ svg {
 
 .call .name { margin-bottom: 7cqw; font-size: 18cqw }
 
-@container (width < 46px) {
+@container (width < 44px) {
   svg, .call svg { width: 60cqw; height: 60cqw }
   .name { position: absolute; opacity: 0 }
 }

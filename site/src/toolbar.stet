@@ -1,7 +1,10 @@
-// The row of buttons under the dances.
+// The row of buttons under the picker, and the record of the lessons so far.
 import icons { Icon }
 import ./game
 import ./stage
+import ./words
+
+live taught = game.rehearsal.lessons.size
 
 pub view Toolbar() {
   <div class="toolbar">
@@ -12,5 +15,36 @@ pub view Toolbar() {
         <Icon name={icons.play}/>"Listen"
       }
     </button>
+    <Tool name="Undo" icon={icons.undo_2} disabled={not game.can_undo} on.click={game.take_back()}/>
+    <Tool
+      name="Redo"
+      icon={icons.redo_2}
+      disabled={not game.can_redo}
+      on.click={game.teach_again()}
+    />
+    <Tool
+      name="Start over"
+      icon={icons.rotate_ccw}
+      disabled={@taught == 0}
+      on.click={game.start_over()}
+    />
+    <p class="tally">
+      <b>{@taught.with_noun("lesson", "lessons")}</b>" · can be done in {game.reunion.pair.par()}"
+    </p>
   </div>
+}
+
+// On a phone there's only room for the icon.
+view Tool(name: Str, icon: icons.Drawing, ...button) {
+  <button class="ghost tool" aria-label={name} ...>
+    <Icon name={icon}/><span class="wide-only">{name}</span>
+  </button>
+}
+
+pub view LessonLog() {
+  if @taught > 0 {
+    <ol class="log" aria-label="Lessons so far">
+      for i, lesson in game.rehearsal.lessons key i { <li>{words.for_lesson(lesson)}</li> }
+    </ol>
+  }
 }
