@@ -1,4 +1,5 @@
 @import "stet/look";
+@import "./shores.css";
 
 @palette { color: #f3c877; gray: cool }
 
@@ -38,19 +39,26 @@ main {
   inset: 0 0 auto;
   z-index: 1;
   display: flex;
-  align-items: center;
-  gap: 4px;
+  align-items: start;
+  gap: 6px;
   padding: 12px 20px;
   color: #fff;
 }
 
+.masthead hgroup { margin-right: auto }
+.masthead p { margin: 0; color: #fff; font-size: 0.9rem; opacity: 0.9 }
+
 .masthead h1 {
-  margin: 0 auto 0 0;
+  margin: 0;
   font: 500 clamp(1.1rem, 4.6vw, 1.7rem) var(--font-heading);
 }
 
 .masthead button { background: #0f1a2855; color: #fff }
 .masthead button:hover { background: #0f1a2899 }
+
+.wide-dialog { width: min(50rem, 100vw - 20px); max-width: none }
+.wide-dialog > header { display: flex; align-items: center; gap: 12px; margin: 0 }
+.wide-dialog h2 { margin: 0 auto 0 0; font: 500 1.6rem var(--font-heading) }
 
 @media (width < 640px) {
   main { gap: 8px; padding-inline: 10px }

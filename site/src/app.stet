@@ -1,31 +1,47 @@
 import icons { Icon }
+import ./colony
 import ./game
+import ./ovation { Ovation }
 import ./picker { Picker }
 import ./rows { Rows }
 import ./scene { Scene }
 import ./speaker { Speaker, WebAudio }
 import ./stage
 import ./toolbar { LessonLog, Toolbar }
+import ./voyage
+import ./voyage_map { VoyageMap }
 
 with Speaker = WebAudio {}
 
+var is_map_open = false
+
 view Page() {
+  <title>"{game.reunion.title()} · The Albatross Duet"</title>
   <div class="page dark">
     <Masthead/>
     <Scene/>
     <main>
       <Rows/>
       <Commentary/>
-      if not game.duet.is_matched() { <Picker/> }
+      if game.duet.is_matched() { <Ovation on.open_map={@is_map_open = true}/> } else { <Picker/> }
       <Toolbar/>
       <LessonLog/>
     </main>
+    if @is_map_open { <VoyageMap on.close={@is_map_open = false}/> }
   </div>
 }
 
 view Masthead() {
   <header class="masthead">
-    <h1>"The Albatross Duet"</h1>
+    <hgroup>
+      <h1>"The Albatross Duet"</h1>
+      <p class="whereabouts">
+        "Pair {voyage.number} of {colony.numbers.size} · {game.reunion.shore.label}"
+      </p>
+    </hgroup>
+    <button class="ghost" aria-label="All pairs" on.click={@is_map_open = true}>
+      <Icon name={icons.map}/><span class="wide-only">"All pairs"</span>
+    </button>
     <button
       class="ghost icon"
       aria-label="Sound"

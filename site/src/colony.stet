@@ -222,6 +222,13 @@ pub const reunions: List<Reunion> = [
   },
 ]
 
+// Pairs are numbered from 1. Saved progress goes by these numbers, so add new pairs at the end.
+pub const numbers: List<Int> = List.filled_by(reunions.size, index => index + 1)
+
+pub fn numbered(number: Int) -> read Reunion? {
+  if number < 1 { none } else { reunions.get(number - 1) }
+}
+
 // This runs at build time, so a pair with a wrong solution stops the build.
 fn solved(upper: [Gesture], lower: [Gesture], solution: [Lesson]) -> Pair {
   Pair.of(Duet { upper, lower }, solution) else panic("a pair's solution doesn't work")

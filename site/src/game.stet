@@ -7,7 +7,9 @@ import ./gesture { Gesture }
 import ./lesson { Change, Lesson }
 import ./music
 import ./rehearsal { Rehearsal }
+import ./reunion { Reunion }
 import ./stage { Performance }
+import ./voyage
 import ./words
 
 pub var reunion = colony.reunions[0]
@@ -32,6 +34,14 @@ pub var last_change: (Duet, Lesson)? = none
 // An answer to the player's last step, which is shown in place of the usual commentary.
 var remark: Text? = none
 pub live commentary = @remark else words.for_duet(@reunion, @duet)
+
+pub fn meet(newcomers: Reunion) {
+  @reunion = newcomers
+  @rehearsal = Rehearsal(newcomers.pair)
+  @history.clear()
+  @target = none
+  settle()
+}
 
 pub fn choose(gesture: Gesture) {
   if @duet.is_matched() or not @duet.has(gesture) { return }
@@ -64,6 +74,7 @@ pub fn teach(lesson: Lesson) {
   @last_change = (before.duet, lesson)
   rehearse(lesson.apply(before.duet.upper[..before.duet.unison()]).size)
   @history.record(before)
+  if @duet.is_matched() { voyage.record_match(@rehearsal.lessons.size) }
 }
 
 pub fn take_back() {

@@ -1,5 +1,6 @@
 // Steps and questions that the page tests share.
 import test_tabs { BrowserTab, css, role }
+import ./lesson { Lesson }
 import ./music { Note }
 import ./speaker { Speaker }
 
@@ -29,3 +30,12 @@ pub fn drop(tab: BrowserTab, target: Str) {
 }
 
 pub fn tally(tab: BrowserTab) -> Text { tab.texts(css(".tally")).join(" ") }
+
+pub fn teach_all(tab: BrowserTab, lessons: [Lesson]) {
+  for lesson in lessons {
+    match lesson.change {
+      :add(added) => add(tab, added.label, lesson.target.label)
+      :drop => drop(tab, lesson.target.label)
+    }
+  }
+}

@@ -8,7 +8,11 @@ live taught = game.rehearsal.lessons.size
 
 pub view Toolbar() {
   <div class="toolbar">
-    <button class="primary listen" on.click={game.toggle_listening()}>
+    <button
+      class="listen"
+      class.primary={not game.duet.is_matched()}
+      on.click={game.toggle_listening()}
+    >
       if stage.is_performing {
         <Icon name={icons.square}/>"Stop"
       } else {

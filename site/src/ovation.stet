@@ -1,0 +1,37 @@
+// What takes the picker's place once the birds match.
+import icons { Icon }
+import ./feathers { FeatherRow }
+import ./game
+import ./progress { feathers_for }
+import ./voyage
+
+pub view Ovation(on.open_map) {
+  live lessons = game.rehearsal.lessons.size
+  live par = game.reunion.pair.par()
+  live count = @lessons.with_noun("lesson", "lessons")
+
+  <section class="ovation" aria-label="Result" tabindex="-1" autofocus>
+    <div class="prize"><FeatherRow earned={feathers_for(@lessons, @par)}/></div>
+    <div class="verdict">
+      if @lessons <= @par {
+        <h2>"Perfect unison"</h2>
+        <p>"{@count}, and it can't be done in fewer."</p>
+      } else {
+        <h2>"In unison"</h2>
+        <p>"{@count}. There's a way to do it in {@par}."</p>
+      }
+    </div>
+    <div class="onward">
+      if @lessons > @par {
+        <button on.click={game.start_over()}>"Try for fewer"</button>
+      }
+      if voyage.next_number is some(next) {
+        <button class="primary" on.click={voyage.visit(next)}>
+          "Next pair"<Icon name={icons.arrow_right}/>
+        </button>
+      } else {
+        <button class="primary" on.click={on.open_map()}>"See your voyage"</button>
+      }
+    </div>
+  </section>
+}

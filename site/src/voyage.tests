@@ -1,0 +1,97 @@
+import test_tabs { BrowserTab, css, open_tab, role }
+import ./playing { Ear, add, drop, row, tally, teach_all }
+import ./speaker { Speaker }
+
+with test_tabs, Speaker = Ear {}
+
+fn verdict(tab: BrowserTab) -> List<Text> { tab.texts(css(".verdict > *")) }
+
+fn whereabouts(tab: BrowserTab) -> Text { tab.texts(css(".whereabouts")).join(" ") }
+
+fn feathers_on_map(tab: BrowserTab) -> Text {
+  tab.click("All pairs")
+  total = tab.texts(css(".total")).join(" ")
+  tab.click("Close")
+  total
+}
+
+test "the whole voyage can be played at par, from pair to pair" {
+  set_time_limit(120s)
+  tab = open_tab("/")
+  for number, reunion in colony.reunions {
+    if number > 0 { tab.click("Next pair") }
+    teach_all(tab, reunion.pair.solution)
+    expect row(tab, "upper") == row(tab, "lower") and tab.is_visible("Perfect unison")
+  }
+
+  tab.click("See your voyage")
+  expect tab.texts(css(".total")) == ["60 of 60 feathers"]
+}
+
+test "a longer way earns fewer feathers, and only a better try replaces it" {
+  tab = open_tab("/")
+  drop(tab, "Bow")
+  drop(tab, "Sway")
+  expect verdict(tab) == ["In unison", "2 lessons. There's a way to do it in 1."]
+  expect tab.count(css(".ovation .earned")) == 2 and feathers_on_map(tab) == "2 of 60 feathers"
+
+  tab.click("Try for fewer")
+  for gesture in ["Bow", "Clack", "Flap", "Sway"] { drop(tab, gesture) }
+  expect tab.count(css(".ovation .earned")) == 1 and feathers_on_map(tab) == "2 of 60 feathers"
+
+  tab.click("Try for fewer")
+  drop(tab, "Sway")
+  expect verdict(tab) == ["Perfect unison", "1 lesson, and it can't be done in fewer."]
+  expect feathers_on_map(tab) == "3 of 60 feathers"
+}
+
+test "a later visit starts at the first pair that's waiting, and the map shows what was earned" {
+  drop(open_tab("/"), "Sway")
+  tab = open_tab("/")
+  expect whereabouts(tab) == "Pair 2 of 20 · Midway"
+  tab.click("All pairs")
+  expect tab.count(css(".midway .stop:first-child .earned")) == 3
+  expect tab.count(css(".stop .earned")) == 3
+}
+
+test "another pair starts clean, and Back returns to the one before" {
+  tab = open_tab("/")
+  add(tab, "Moo", "Bow")
+  tab.click("All pairs")
+  tab.click(css(".stop", showing: "Luz & Mateo"))
+  expect not tab.is_visible(role(:dialog)) and whereabouts(tab) == "Pair 6 of 20 · Española"
+  expect row(tab, "upper") == "Flap Whistle Clack Bow Moo Whistle Whinny"
+  expect tally(tab) == "0 lessons · can be done in 4"
+  expect tab.is_disabled("Undo") and tab.is_disabled("Drop") and tab.is_visible("Listen")
+  tab.back()
+  expect whereabouts(tab) == "Pair 1 of 20 · Midway"
+}
+
+test "choosing the pair that's being played keeps its lessons" {
+  tab = open_tab("/")
+  add(tab, "Moo", "Bow")
+  tab.click("All pairs")
+  tab.click(css(".stop", showing: "Kai & Nalu"))
+  expect tally(tab) == "1 lesson · can be done in 1"
+}
+
+test "an address that names no pair leads to the first" {
+  tab = open_tab(each("/?pair=0", "/?pair=21", "/?pair=-9223372036854775808", "/?pair=gull"))
+  expect whereabouts(tab) == "Pair 1 of 20 · Midway" and tab.address() == "/?pair=1"
+}
+
+test "two tabs both keep their results" {
+  (first, second) = (open_tab("/?pair=1"), open_tab("/?pair=2"))
+  add(second, "Moo", "Bow")
+  drop(first, "Sway")
+  drop(second, "Bow")
+  expect feathers_on_map(open_tab("/")) == "6 of 60 feathers"
+}
+
+test "the game goes on when what was saved can't be read" {
+  tab = open_tab("/")
+  tab.store(:local, "albatross-duet.progress", "squawk")
+  tab.reload()
+  drop(tab, "Sway")
+  expect feathers_on_map(tab) == "3 of 60 feathers"
+}

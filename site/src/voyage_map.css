@@ -1,0 +1,26 @@
+.total { margin: 0; color: var(--gold) }
+h3 { margin: 14px 0 6px; font: italic 1.05rem var(--font-heading) }
+
+.stops {
+  display: grid;
+  grid-template-columns: repeat(auto-fill, minmax(8.4rem, 1fr));
+  gap: 8px;
+  margin: 0;
+}
+
+.stop {
+  display: grid;
+  grid-template-columns: 1fr auto;
+  align-items: center;
+  gap: 2px;
+  padding: 8px 10px;
+  border-radius: 10px;
+  background: linear-gradient(#0b132466, #0b1324aa), linear-gradient(var(--sky-high), var(--sky-low));
+  color: #fff;
+  text-align: start;
+}
+
+.stop:hover { filter: brightness(1.25) }
+.stop[aria-current="true"] { box-shadow: inset 0 0 0 2px var(--gold) }
+.stop b { font: 1.25rem var(--font-heading) }
+.title { grid-column: 1 / -1; font-size: 0.8rem; white-space: nowrap }
