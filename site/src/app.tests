@@ -1,4 +1,4 @@
-import test_tabs { css, open_tab }
+import test_tabs { css, open_tab, wait }
 import ./playing { Ear, add, commentary, drop, row, tally }
 
 with test_tabs, Speaker = Ear {}
@@ -124,4 +124,35 @@ test "a dead end is pointed out, and Undo leads out of it" {
   expect commentary(tab) == "A dead end: Kai moos more often, and no lesson can even that out."
   tab.click("Undo")
   expect commentary(tab) == "After 1 beat together, Kai sways while Nalu clacks."
+}
+
+test "a hint names a lesson and lights its button, but leaves the teaching to the player" {
+  tab = open_tab("/?pair=2")
+  tab.click("Hint")
+  wait(1s)
+  expect commentary(tab) == "Hint: Add Moo before every Bow. That leaves 1 more."
+  expect tally(tab) == "0 lessons · can be done in 2"
+  tab.click(css(".suggested"))
+  expect tab.count(css(".suggested")) == 0
+  tab.click("Hint")
+  wait(1s)
+  expect commentary(tab) == "Hint: Drop every Bow. That will do it."
+  tab.click(css(".suggested"))
+  expect tab.is_visible("Perfect unison") and tab.is_disabled("Hint")
+}
+
+test "at a dead end, a hint says how far to go back" {
+  tab = open_tab("/?pair=2")
+  for gesture in ["Clack", "Bow", "Sway"] { drop(tab, gesture) }
+  tab.click("Hint")
+  wait(1s)
+  expect commentary(tab) == "Hint: no way on turned up from here. Undo 2 lessons."
+}
+
+test "a hint that's overtaken by a lesson never shows" {
+  tab = open_tab("/?pair=2")
+  tab.click("Hint")
+  drop(tab, "Clack")
+  wait(1s)
+  expect commentary(tab) == "From the start, Lani bows while Koa moos."
 }

@@ -1,9 +1,11 @@
 // The state of the game that's being played, and everything that the player can do to it.
+import worker
 import extra/undo
 import ./colony
 import ./dead_end
 import ./duet { Duet }
 import ./gesture { Gesture }
+import ./hint
 import ./lesson { Change, Lesson }
 import ./music
 import ./rehearsal { Rehearsal }
@@ -27,6 +29,9 @@ pub var target: Gesture? = none
 // The lesson whose button is under the pointer or has the focus, which the rows give a preview of.
 var considered_change: Change? = none
 pub live considered = if @considered_change is some(change) { lesson_with(change) } else { none }
+
+// The lesson that a hint has pointed to.
+pub var suggested: Lesson? = none
 
 // The lesson that has just been taught, and the duet from before it.
 pub var last_change: (Duet, Lesson)? = none
@@ -93,9 +98,26 @@ pub fn start_over() {
   settle()
 }
 
+pub action ask_for_hint() {
+  skip if running
+
+  // A browser that can't start a worker has to wait for the search instead.
+  asked_about = copy @rehearsal
+  answer =
+    await worker.run(() => hint.for_rehearsal(asked_about)) else hint.for_rehearsal(asked_about)
+  found = answer else return
+  @remark = words.for_hint(found)
+  if found is :teach(lesson, _) {
+    @target = lesson.target
+    @suggested = lesson
+  }
+}
+
 // Clears away whatever was about the duet as it used to be.
 fn settle() {
   stage.stop()
+  ask_for_hint.stop()
+  @suggested = none
   @remark = none
   @considered_change = none
   @last_change = none

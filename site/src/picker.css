@@ -55,6 +55,10 @@ legend b {
 .choice:disabled { opacity: 0.3 }
 .choice[aria-pressed="true"] { box-shadow: 0 0 0 2px var(--background), 0 0 0 4px #fff }
 
+.suggested {
+  box-shadow: 0 0 0 2px var(--background), 0 0 0 4px var(--gold), 0 0 18px 6px #f3c87788;
+}
+
 @media (hover: hover) {
   .choice:enabled:hover { translate: 0 -3px }
 }

@@ -62,6 +62,7 @@ view ChangeButton(change: Change, name: Str, children: view()) {
   <button
     class="plain choice"
     aria-label={if @lesson is some(lesson) { words.for_lesson(lesson) } else { name }}
+    class.suggested={@lesson is not none and @lesson == game.suggested}
     disabled={@lesson is none}
     on.click={teach()}
     on.pointerenter={game.consider(change)}

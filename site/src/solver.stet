@@ -49,6 +49,9 @@ fn Search.explore(edit self, duet: Duet, depth: Int) -> List<Lesson>? {
 
   leads = Gesture.all.map(gesture => dead_end.lead(duet.upper, duet.lower, gesture))
   for lesson in lessons_for(duet) {
+    // An addition can be read backward, so it never makes two rows the same. The last lesson is a
+    // drop.
+    if depth == 1 and lesson.change != :drop { continue }
     if uneven_after(leads, lesson) >= depth { continue }
     next = duet.after(lesson)
     if next.beats() > longest_dance { continue }

@@ -32,6 +32,13 @@ pub view Toolbar() {
       disabled={@taught == 0}
       on.click={game.start_over()}
     />
+    <Tool
+      name="Hint"
+      icon={icons.lightbulb}
+      disabled={game.duet.is_matched()}
+      aria-busy={game.ask_for_hint.running}
+      on.click={game.ask_for_hint()}
+    />
     <p class="tally">
       <b>{@taught.with_noun("lesson", "lessons")}</b>" · can be done in {game.reunion.pair.par()}"
     </p>

@@ -15,7 +15,7 @@ h3 { margin: 14px 0 6px; font: italic 1.05rem var(--font-heading) }
   gap: 2px;
   padding: 8px 10px;
   border-radius: 10px;
-  background: linear-gradient(#0b132466, #0b1324aa), linear-gradient(var(--sky-high), var(--sky-low));
+  background: linear-gradient(#0b132444, #0b132466), linear-gradient(var(--sky-high), var(--sky-middle));
   color: #fff;
   text-align: start;
 }

@@ -1,6 +1,7 @@
 // The sentences in which the page describes a game.
 import ./dead_end { DeadEnd }
 import ./duet { Bird, Duet }
+import ./hint { Hint }
 import ./lesson { Lesson }
 import ./pair { Refusal, longest_dance }
 import ./reunion { Reunion }
@@ -41,5 +42,14 @@ pub fn for_refusal(refusal: Refusal) -> Text {
     :already_matched => "They already dance as one."
     :not_danced => "That gesture isn't in the dance."
     :too_long => "That's too much to remember. A dance can have {longest_dance} gestures at most."
+  }
+}
+
+pub fn for_hint(hint: Hint) -> Text {
+  match hint {
+    :teach(lesson, 1) => "Hint: {for_lesson(lesson)}. That will do it."
+    :teach(lesson, to_go) => "Hint: {for_lesson(lesson)}. That leaves {to_go - 1} more."
+    :take_back(lessons) =>
+      "Hint: no way on turned up from here. Undo {lessons.with_noun("lesson", "lessons")}."
   }
 }
