@@ -38,7 +38,7 @@ fn both_calls(a: Gesture, b: Gesture) -> (Gesture, Gesture)? {
 }
 
 // How many gestures the rows end with in common.
-fn shared_ending(a: [Gesture], b: [Gesture]) -> Size {
+pub fn shared_ending(a: [Gesture], b: [Gesture]) -> Size {
   claim result <= a.size and result <= b.size and a[a.size - result..] == b[b.size - result..]
   claim result == a.size or result == b.size or a[a.size - result - 1] != b[b.size - result - 1]
 

@@ -1,10 +1,12 @@
+import ./colony
 import ./pair { refusal }
+import ./wanderers
 
 const plenty = 1_000_000
 const bow_for_two_calls = Duet { upper: [:bow], lower: [:moo, :whinny] }
 
 // Tries every run of lessons that the game accepts, with none of the solver's shortcuts.
-pub fn can_match_within(duet: Duet, depth: Int) -> Bool {
+fn can_match_within(duet: Duet, depth: Int) -> Bool {
   if duet.upper == duet.lower { return true }
   if depth == 0 { return false }
   for target in Gesture.all.filter(it => not it.is_call) {
@@ -37,4 +39,13 @@ test "it needs as many lessons as a plain search" (upper: ShortRow, lower: Short
   duet = Duet { upper, lower }
   fewest = [0, 1, 2, 3].first_where(depth => can_match_within(duet, depth))
   expect shortest(duet, 3, plenty)?.size == fewest
+}
+
+// Random rows are mostly hopeless, so these are the cases in which the shortcuts matter.
+test "a plain search can't beat par with the easier pairs either" {
+  set_time_limit(120s)
+  gentle = List.filled_by(20, i => wanderers.meet(:gentle, i + 1))
+  for reunion in (colony.reunions + gentle).filter(it => it.pair.par() <= 5) {
+    expect not can_match_within(reunion.pair.opening, reunion.pair.par() - 1)
+  }
 }
