@@ -1,5 +1,4 @@
 import icons { Icon }
-import ./colony
 import ./game
 import ./ovation { Ovation }
 import ./picker { Picker }
@@ -35,9 +34,7 @@ view Masthead() {
   <header class="masthead">
     <hgroup>
       <h1>"The Albatross Duet"</h1>
-      <p class="whereabouts">
-        "Pair {voyage.number} of {colony.numbers.size} · {game.reunion.shore.label}"
-      </p>
+      <p class="whereabouts">"{voyage.here.label()} · {game.reunion.shore.label}"</p>
     </hgroup>
     <button class="ghost" aria-label="All pairs" on.click={@is_map_open = true}>
       <Icon name={icons.map}/><span class="wide-only">"All pairs"</span>

@@ -223,11 +223,11 @@ pub const reunions: List<Reunion> = [
 ]
 
 // Pairs are numbered from 1. Saved progress goes by these numbers, so add new pairs at the end.
-pub const numbers: List<Int> = List.filled_by(reunions.size, index => index + 1)
+pub const size = 20
+pub type Number = Int where 1 <= it <= size
+pub const numbers: List<Number> = List.filled_by(size, index => Number(index + 1))
 
-pub fn numbered(number: Int) -> read Reunion? {
-  if number < 1 { none } else { reunions.get(number - 1) }
-}
+pub fn numbered(number: Number) -> read Reunion { reunions[number - 1] }
 
 // This runs at build time, so a pair with a wrong solution stops the build.
 fn solved(upper: [Gesture], lower: [Gesture], solution: [Lesson]) -> Pair {

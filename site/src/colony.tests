@@ -7,6 +7,7 @@ test "no pair can be matched in fewer lessons than its par" {
 }
 
 test "every shore has five pairs, and within a shore the par never falls" {
+  expect reunions.size == size
   for shore in Shore.all {
     pars = reunions.filter(it => it.shore == shore).map(it => it.pair.par())
     expect pars.size == 5 and pars == pars.sorted()

@@ -25,7 +25,7 @@ pub view Ovation(on.open_map) {
       if @lessons > @par {
         <button on.click={game.start_over()}>"Try for fewer"</button>
       }
-      if voyage.next_number is some(next) {
+      if voyage.next is some(next) {
         <button class="primary" on.click={voyage.visit(next)}>
           "Next pair"<Icon name={icons.arrow_right}/>
         </button>

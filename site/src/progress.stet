@@ -22,16 +22,15 @@ pub fn Progress.record(edit self, number: Int, lessons: Int) {
   @best[number] = min(lessons, @best.get(number) else lessons)
 }
 
-pub fn Progress.feathers(self, number: Int) -> Feathers {
+pub fn Progress.feathers(self, number: colony.Number) -> Feathers {
   lessons = @best.get(number) else return 0
-  reunion = colony.numbered(number) else return 0
-  feathers_for(lessons, reunion.pair.par())
+  feathers_for(lessons, colony.numbered(number).pair.par())
 }
 
 pub fn Progress.total_feathers(self) -> Int { colony.numbers.sum(number => @feathers(number)) }
 
 // The next pair that hasn't been matched, going round to the start if need be.
-pub fn Progress.unmatched_after(self, number: Int) -> Int? {
+pub fn Progress.unmatched_after(self, number: Int) -> colony.Number? {
   waiting = colony.numbers.filter(it => not @best.has(it))
   waiting.first_where(it => it > number) else waiting.first()
 }

@@ -1,35 +1,42 @@
 // Which pair the player is with, as the address says, and what they've achieved so far.
 import router
 import storage
-import ./colony
 import ./game
+import ./place { Place }
 import ./progress { Progress }
+import ./wanderers { Temper }
 
 live saved = storage.slot("albatross-duet.progress", Progress {})
 pub live progress = @saved.value
 
-// The number of the pair that's on the shore.
-pub var number = 1
-pub live next_number = @progress.unmatched_after(@number)
+pub var here = Place.colony(1)
+
+// Where "Next pair" leads. It's none once the whole colony has been matched.
+pub live next: Place? = match @here {
+  :colony(number) => @progress.unmatched_after(number).map(it => Place.colony(it))
+  :sea(temper, number) => Place.sea(temper, number % wanderers.last_number + 1)
+}
 
 // An address that names no pair leads to the first one that's still waiting.
 task follow_address {
   restart on router.query("pair")
 
-  asked_for = (router.query("pair") else "").to_int() else 0
-  if colony.numbered(asked_for) is some(reunion) {
-    @number = asked_for
-    game.meet(reunion)
+  if place.parse(router.query("pair") else "") is some(asked_for) {
+    @here = asked_for
+    game.meet(asked_for.reunion())
   } else {
     router.replace("?pair={@progress.unmatched_after(0) else 1}")
   }
 }
 
-pub fn visit(destination: Int) {
-  if destination != @number { router.push("?pair={destination}") }
+pub fn visit(destination: Place) {
+  if destination != @here { router.push("?pair={destination.code()}") }
 }
 
+pub fn put_to_sea(temper: Temper) { visit(:sea(temper, Random.below(wanderers.last_number) + 1)) }
+
+// Only the colony's results are kept.
 pub fn record_match(lessons: Int) {
-  matched = @number
-  @saved.change(it => it.record(matched, lessons))
+  :colony(number) = copy @here else return
+  @saved.change(it => it.record(number, lessons))
 }

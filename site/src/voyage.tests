@@ -1,4 +1,5 @@
 import test_tabs { BrowserTab, css, open_tab, role }
+import ./colony
 import ./playing { Ear, add, drop, row, tally, teach_all }
 import ./speaker { Speaker }
 
@@ -94,4 +95,19 @@ test "the game goes on when what was saved can't be read" {
   tab.reload()
   drop(tab, "Sway")
   expect feathers_on_map(tab) == "3 of 60 feathers"
+}
+
+test "wanderers can be met at sea, shared by their address, and matched" {
+  tab = open_tab("/")
+  tab.click("All pairs")
+  tab.click(css(".stop", showing: "Lively"))
+  expect whereabouts(tab).starts_with("Lively wanderers no. ")
+  friend = open_tab(tab.address(), browser: "friend")
+  expect row(friend, "upper") == row(tab, "upper") and whereabouts(friend) == whereabouts(tab)
+
+  tab.visit("/?pair=wild-200")
+  teach_all(tab, wanderers.meet(:wild, 200).pair.solution)
+  expect tab.is_visible("Perfect unison") and feathers_on_map(tab) == "0 of 60 feathers"
+  tab.click("Next pair")
+  expect tab.address() == "/?pair=wild-1"
 }

@@ -8,6 +8,12 @@ h3 { margin: 14px 0 6px; font: italic 1.05rem var(--font-heading) }
   margin: 0;
 }
 
+.open-sea {
+  --sky-high: #14456b;
+  --sky-middle: #1f7387;
+  grid-template-columns: repeat(auto-fit, minmax(8.4rem, 1fr));
+}
+
 .stop {
   display: grid;
   grid-template-columns: 1fr auto;

@@ -3,16 +3,15 @@ import icons { Icon }
 import widgets/dialog
 import ./colony
 import ./feathers { FeatherRow }
-import ./reunion { Reunion, Shore }
+import ./reunion { Shore }
 import ./voyage
+import ./wanderers { Temper }
 
 pub view VoyageMap(on.close) {
   <dialog.Dialog class="wide-dialog" aria-label="The voyage" on.close={on.close()}>
     <header>
       <h2>"The voyage"</h2>
-      <p class="total">
-        "{voyage.progress.total_feathers()} of {3 * colony.numbers.size} feathers"
-      </p>
+      <p class="total">"{voyage.progress.total_feathers()} of {3 * colony.size} feathers"</p>
       <button class="ghost icon" aria-label="Close" on.click={on.close()}>
         <Icon name={icons.x}/>
       </button>
@@ -20,29 +19,46 @@ pub view VoyageMap(on.close) {
     for shore in Shore.all {
       <h3>{shore.label}</h3>
       <div class="stops {shore.name}">
-        for number in colony.numbers {
-          reunion = colony.numbered(number) else continue
-          if reunion.shore == shore {
-            <Stop number={number} reunion={reunion} on.leave={on.close()}/>
-          }
+        for number in colony.numbers if colony.numbered(number).shore == shore {
+          <Stop number={number} on.leave={on.close()}/>
         }
       </div>
     }
+    <h3>"The open sea"</h3>
+    <div class="stops open-sea">
+      for temper in Temper.all { <Wanderers temper={temper} on.leave={on.close()}/> }
+    </div>
   </dialog.Dialog>
 }
 
-view Stop(number: Int, reunion: Reunion, on.leave) {
+view Stop(number: colony.Number, on.leave) {
+  live is_here = voyage.here == :colony(number)
+
   <button
     class="plain stop"
-    aria-current={voyage.number == number}
-    autofocus={voyage.number == number}
+    aria-current={@is_here}
+    autofocus={@is_here}
     on.click={
-      voyage.visit(number)
+      voyage.visit(:colony(number))
       on.leave()
     }
   >
     <b>"{number}"</b>
     <FeatherRow earned={voyage.progress.feathers(number)}/>
-    <span class="title">{reunion.title()}</span>
+    <span class="title">{colony.numbered(number).title()}</span>
+  </button>
+}
+
+view Wanderers(temper: Temper, on.leave) {
+  <button
+    class="plain stop"
+    on.click={
+      voyage.put_to_sea(temper)
+      on.leave()
+    }
+  >
+    <b>{temper.label}</b>
+    <Icon name={icons.shuffle}/>
+    <span class="title">"{temper.least_par} or {temper.most_par} lessons"</span>
   </button>
 }

@@ -1,0 +1,37 @@
+// Which pair is meant, and how that's written in the page's address.
+import ./colony
+import ./reunion { Reunion }
+import ./wanderers { Temper }
+
+pub type Place = colony(colony.Number) | sea(Temper, wanderers.Number)
+
+// Such as "7", or "lively-42".
+pub fn Place.code(self) -> Text {
+  match self {
+    :colony(number) => "{number}"
+    :sea(temper, number) => "{temper.name}-{number}"
+  }
+}
+
+pub fn parse(code: Str) -> Place? {
+  (first, second) = code.cut('-')
+  if second is some(number) {
+    :sea(try Temper.from_name(first), try wanderers.Number.of(try number.to_int()))
+  } else {
+    :colony(try colony.Number.of(try first.to_int()))
+  }
+}
+
+pub fn Place.reunion(self) -> Reunion {
+  match self {
+    :colony(number) => colony.numbered(number)
+    :sea(temper, number) => wanderers.meet(temper, number)
+  }
+}
+
+pub fn Place.label(self) -> Text {
+  match self {
+    :colony(number) => "Pair {number} of {colony.size}"
+    :sea(temper, number) => "{temper.label} wanderers no. {number}"
+  }
+}
