@@ -59,7 +59,7 @@ main {
 .masthead button:hover { background: #0f1a2899 }
 
 .wide-dialog { width: min(50rem, 100vw - 20px); max-width: none }
-.wide-dialog > header { display: flex; align-items: center; gap: 12px; margin: 0 }
+.wide-dialog > header { display: flex; align-items: center; gap: 12px; margin: 0 0 8px }
 .wide-dialog h2 { margin: 0 auto 0 0; font: 500 1.6rem var(--font-heading) }
 
 @media (width < 640px) {

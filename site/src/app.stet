@@ -1,5 +1,7 @@
 import icons { Icon }
 import ./game
+import ./help { Help }
+import ./keys
 import ./ovation { Ovation }
 import ./picker { Picker }
 import ./rows { Rows }
@@ -12,21 +14,24 @@ import ./voyage_map { VoyageMap }
 
 with Speaker = WebAudio {}
 
-var is_map_open = false
+type Overlay = map | help
+
+var overlay: Overlay? = none
 
 view Page() {
   <title>"{game.reunion.title()} · The Albatross Duet"</title>
-  <div class="page dark">
+  <div class="page dark" on.keydown={keys.press(event)}>
     <Masthead/>
     <Scene/>
     <main>
       <Rows/>
       <Commentary/>
-      if game.duet.is_matched() { <Ovation on.open_map={@is_map_open = true}/> } else { <Picker/> }
+      if game.duet.is_matched() { <Ovation on.open_map={@overlay = :map}/> } else { <Picker/> }
       <Toolbar/>
       <LessonLog/>
     </main>
-    if @is_map_open { <VoyageMap on.close={@is_map_open = false}/> }
+    if @overlay == :map { <VoyageMap on.close={@overlay = none}/> }
+    if @overlay == :help { <Help on.close={@overlay = none}/> }
   </div>
 }
 
@@ -36,7 +41,10 @@ view Masthead() {
       <h1>"The Albatross Duet"</h1>
       <p class="whereabouts">"{voyage.here.label()} · {game.reunion.shore.label}"</p>
     </hgroup>
-    <button class="ghost" aria-label="All pairs" on.click={@is_map_open = true}>
+    <button class="ghost" aria-label="How to play" on.click={@overlay = :help}>
+      <Icon name={icons.circle_question_mark}/><span class="wide-only">"How to play"</span>
+    </button>
+    <button class="ghost" aria-label="All pairs" on.click={@overlay = :map}>
       <Icon name={icons.map}/><span class="wide-only">"All pairs"</span>
     </button>
     <button

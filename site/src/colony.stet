@@ -9,7 +9,7 @@ pub const reunions: List<Reunion> = [
   Reunion {
     shore: :midway,
     names: ("Kai", "Nalu"),
-    tip: "One gesture keeps getting in the way. Choose it, and drop it.",
+    tip: "Listen to them clash, then make the rows the same. Dropping one gesture will do it.",
     pair: solved(
       [:bow, :sway, :clack, :clack, :moo, :sway, :flap, :moo],
       [:bow, :clack, :sway, :clack, :moo, :flap, :moo],

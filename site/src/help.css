@@ -1,0 +1,16 @@
+.examples { display: flex; flex-wrap: wrap; gap: 10px; margin-block: 14px }
+
+figure {
+  --token-size: clamp(26px, 7.4vw, 46px);
+  flex: auto;
+  margin: 0;
+  padding: 10px 12px 12px;
+  border-radius: 12px;
+  background: var(--background);
+}
+
+figcaption { margin: 0 0 8px; color: var(--gold); font: italic 1rem var(--font-heading) }
+figure div { display: flex; align-items: center; gap: 3px }
+li { margin-block: 6px }
+.keys { display: block; columns: 12rem; column-gap: 32px }
+.keys :global(div) { break-inside: avoid }

@@ -1,0 +1,30 @@
+import test_tabs { css, open_tab }
+import ./playing { Ear, row, tally }
+import ./speaker { Speaker }
+
+with test_tabs, Speaker = Ear {}
+
+test "a pair can be matched with the keyboard alone" {
+  tab = open_tab("/?pair=2")
+  for key in ["b", "shift+m", "shift+d"] { tab.press(key) }
+  expect tab.is_visible("Perfect unison") and tab.is_focused(css(".ovation"))
+  tab.press("ctrl+z")
+  expect row(tab, "lower") == "Moo Clack Moo Sway Moo Bow"
+  tab.press("ctrl+shift+z")
+  expect row(tab, "lower") == "Moo Clack Moo Sway Moo"
+}
+
+test "keys that make no lesson do nothing" {
+  tab = open_tab("/?pair=2")
+  for key in ["shift+d", "f", "shift+d", "b", "shift+b", "shift+w"] { tab.press(key) }
+  expect tally(tab) == "0 lessons · can be done in 2"
+}
+
+test "the keys are listed in the help, and do nothing while it's open" {
+  tab = open_tab("/")
+  tab.click("How to play")
+  tab.click("Keys")
+  expect tab.is_visible("Add Whinny")
+  for key in ["s", "shift+d", "escape"] { tab.press(key) }
+  expect not tab.is_visible("Add Whinny") and tally(tab) == "0 lessons · can be done in 1"
+}
