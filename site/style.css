@@ -69,3 +69,7 @@ main {
   .commentary { font-size: 1rem }
   .tip { font-size: 0.82rem }
 }
+
+@media (prefers-reduced-motion: reduce) {
+  *, ::before { animation: none !important; transition: none !important; scroll-behavior: auto !important }
+}

@@ -1,4 +1,5 @@
 import icons { Icon }
+import site
 import ./game
 import ./help { Help }
 import ./keys
@@ -11,6 +12,8 @@ import ./stage
 import ./toolbar { LessonLog, Toolbar }
 import ./voyage
 import ./voyage_map { VoyageMap }
+
+const config = site.Config { base: "./" }
 
 with Speaker = WebAudio {}
 

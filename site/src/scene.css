@@ -14,6 +14,23 @@ svg { display: block; width: 100%; height: 100%; overflow: visible }
 .dancer-upper.close { translate: -118px 0 }
 .dancer-lower.close { translate: 118px 0 }
 
+.flock { fill: none; stroke: #fff; stroke-width: 2.2; stroke-linecap: round; opacity: 0.85 }
+
+@media (prefers-reduced-motion: no-preference) {
+  .flock { animation: pass 16s linear infinite }
+  .flock path { animation: wingbeat 0.7s calc(var(--order) * -0.2s) ease-in-out infinite alternate }
+}
+
+@keyframes pass {
+  from { translate: -420px 40px; opacity: 0 }
+  8%, 88% { opacity: 0.85 }
+  to { translate: 800px -30px; opacity: 0 }
+}
+
+@keyframes wingbeat {
+  to { scale: 1 0.25 }
+}
+
 /* --unit is the size on the screen of one unit of the drawing. */
 .caption {
   --unit: min(100cqw / 640, 100cqh / 340);

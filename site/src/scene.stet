@@ -19,6 +19,7 @@ pub view Scene() {
       aria-label="{game.reunion.title()}, two albatrosses face to face on {game.reunion.shore.label}"
     >
       <Backdrop shore={game.reunion.shore}/>
+      if game.duet.is_matched() { <Flock/> }
       for bird in Bird.all { <Dancer bird={bird}/> }
     </svg>
     for bird in Bird.all { <Caption bird={bird}/> }
@@ -53,4 +54,15 @@ view Caption(bird: Bird) {
       <Token gesture={gesture}/>
     </div>
   }
+}
+
+// The rest of the colony flies past to see the match.
+view Flock() {
+  <g class="flock">
+    for i in -4..=4 {
+      <g transform="translate({-46 * i.abs() + 7 * i} {84 + 13 * i})">
+        <path d="M-15-2q8-6 15 3q7-9 15-3" style.--order={i.abs()}/>
+      </g>
+    }
+  </g>
 }

@@ -67,6 +67,7 @@ test "a lesson in the middle of a performance takes over from it" {
   expect dancing(tab) == ["Bow", "Bow"]
   wait(3s)
   expect tab.count(css("li.together")) == 12 and tab.count(css(".dancer.close")) == 2
+  expect tab.count(css(".flock")) == 1
 }
 
 test "with the sound off the birds still dance, and the choice is remembered" {
