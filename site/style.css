@@ -9,8 +9,8 @@
   --font-heading: "Iowan Old Style", "Palatino Linotype", Palatino, Georgia, serif;
   --background: light-dark(#fff, #0f1a28);
   --popover: light-dark(#fff, #182739);
-  --secondary: light-dark(#eee, #27394f);
-  --accent: light-dark(#eee, #2c405a);
+  --secondary: light-dark(#eee, #203044);
+  --accent: light-dark(#eee, #263850);
   --panel: #182739;
   --gold: #f3c877;
   --clash: #ff7d8f;

@@ -156,3 +156,8 @@ test "a hint that's overtaken by a lesson never shows" {
   wait(1s)
   expect commentary(tab) == "From the start, Lani bows while Koa moos."
 }
+
+test "nothing that a person can click or type breaks the page" {
+  set_time_limit(120s)
+  open_tab(each("/", "/?pair=9", "/?pair=gentle-3")).run_random_steps(80)
+}

@@ -14,7 +14,9 @@ pub view Help(on.close) {
   <dialog.Dialog class="wide-dialog" aria-label="How to play" on.close={on.close()}>
     <header>
       <h2>"How to play"</h2>
-      <button class="ghost icon" aria-label="Close" on.click={on.close()}><Icon name={icons.x}/></button>
+      <button class="ghost icon" aria-label="Close" on.click={on.close()}>
+        <Icon name={icons.x}/>
+      </button>
     </header>
     <p>
       "After months apart at sea, two albatrosses remember their dance differently. "
@@ -26,10 +28,18 @@ pub view Help(on.close) {
       <Example lesson={drop(:bow)}/>
     </div>
     <ul>
-      <li>"The round medals are signature calls. You can add one before a gesture, but you can never drop one or teach it a flourish."</li>
-      <li>"Where the rows begin alike, the birds dance together, and that part is set aside. Lessons still reach it, and it stays in unison."</li>
-      <li>"Listen for the clashes, which are out of tune and out of step. The first one is framed in red."</li>
-      <li>"The fewest possible lessons earn three feathers, and up to two more lessons earn two. Undo and hints are free."</li>
+      <li>
+        "The round medals are signature calls. You can add one before a gesture, but you can never drop one or teach it a flourish."
+      </li>
+      <li>
+        "Where the rows begin alike, the birds dance together, and that part is set aside. Lessons still reach it, and it stays in unison."
+      </li>
+      <li>
+        "Listen for the clashes, which are out of tune and out of step. The first one is framed in red."
+      </li>
+      <li>
+        "The fewest possible lessons earn three feathers, and up to two more lessons earn two. Undo and hints are free."
+      </li>
     </ul>
     <details>
       <summary>"Keys"</summary>

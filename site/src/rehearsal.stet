@@ -12,8 +12,8 @@ pub type Rehearsal {
   claim @duet.upper == taught(@lessons, @pair.opening.upper)
   claim @duet.lower == taught(@lessons, @pair.opening.lower)
 
-pub fn Rehearsal.new(pair: Pair) -> Rehearsal {
-  Rehearsal { pair, lessons: [], duet: pair.opening }
+pub fn Rehearsal.new(take pair: Pair) -> Rehearsal {
+  Rehearsal { duet: copy pair.opening, lessons: [], pair }
 }
 
 pub fn Rehearsal.teach(edit self, lesson: Lesson) {

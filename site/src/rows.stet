@@ -5,18 +5,24 @@ import ./stage
 import ./tiles { Tile }
 import ./token { Token }
 
+// The rows only scroll once their beats are as narrow as rows.css lets them be, in pixels.
+const least_beat_width = 38
+const least_aside_width = 23
+
 live clash = game.duet.unison()
 
 pub view Rows() {
   live unison = stage.set_aside else game.duet.unison()
+  live is_whole = @unison == game.duet.beats()
 
-  // Rows that are too long for the window keep the beat that matters in view. They only scroll once
-  // their beats are at the least widths that rows.css gives them, which are the numbers here.
+  // Rows that are too long for the window keep the beat that matters in view.
   task follow {
-    restart on stage.beat, @unison
+    restart on stage.beat, @unison, game.duet
 
     beat = stage.beat else @unison
-    Window.scroll("rows", max(23 * min(beat, @unison) + 38 * max(beat - @unison, 0) - 90, 0), 0)
+    aside = if @is_whole { 0 } else { min(beat, @unison) }
+    left = aside * least_aside_width + (beat - aside) * least_beat_width
+    Window.scroll("rows", max(left - 2 * least_beat_width, 0), 0)
   }
 
   <section class="rows" aria-label="The two dances">
@@ -28,7 +34,7 @@ pub view Rows() {
     <div class="scroller" id="rows" tabindex="0">
       <div
         class="lanes"
-        class.whole={@unison == game.duet.beats()}
+        class.whole={@is_whole}
         style.--beats={game.duet.beats()}
         style.--together={@unison}
       >

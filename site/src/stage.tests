@@ -81,3 +81,20 @@ test "with the sound off the birds still dance, and the choice is remembered" {
   tab.click("Choose Flap")
   expect heard_from(:upper) == [:flap]
 }
+
+test "the birds strike the pose of the gesture that they're dancing" {
+  tab = open_tab("/")
+  head = css(".dancer-lower .head")
+  expect tab.attribute(head, "transform") == "translate(46 -164) rotate(10)"
+  tab.click("Listen")
+  wait(310ms)
+  expect tab.attribute(head, "transform") == "translate(84 -98) rotate(48)"
+}
+
+test "a match ends with a chord, just after its last beat" {
+  tab = open_tab("/")
+  drop(tab, "Sway")
+  notes = (Speaker.play.calls.last() else panic("nothing was played")).args.notes
+  finale = notes.filter(note => note.at > 3.4)
+  expect finale.size == 8 and finale.all(note => note.voice == :chime)
+}
