@@ -9,8 +9,8 @@
   --font-heading: "Iowan Old Style", "Palatino Linotype", Palatino, Georgia, serif;
   --background: light-dark(#fff, #0f1a28);
   --popover: light-dark(#fff, #182739);
-  --secondary: light-dark(#eee, #203044);
-  --accent: light-dark(#eee, #263850);
+  --secondary: light-dark(#eee, #1d2d41);
+  --accent: light-dark(#eee, #203044);
   --panel: #182739;
   --gold: #f3c877;
   --clash: #ff7d8f;
