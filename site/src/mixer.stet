@@ -6,7 +6,7 @@ import ./synth
 // Notes go into `fader`, and from there to `room`, which adds the echo. `sounds` has each voice at
 // each whole semitone that has been needed so far.
 pub type Mixer {
-  context: AudioContext,
+  pub readonly context: AudioContext,
   room: GainNode,
   fader: GainNode,
   sounds: Map<(Voice, Int), AudioBuffer> = Map(),

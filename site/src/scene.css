@@ -1,7 +1,7 @@
 .scene {
   container-type: size;
   position: relative;
-  height: clamp(210px, min(100dvh - 440px, 60vw), 480px);
+  height: clamp(210px, min(100dvh - 464px, 60vw), 480px);
   overflow: hidden;
   background: linear-gradient(var(--sky-high), var(--sky-middle) 42%, var(--sky-low) 70%);
 }

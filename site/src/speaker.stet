@@ -24,6 +24,16 @@ var output: Mixer? = none
 fn play_aloud(notes: [Note]) {
   if @output is none and window.supports("AudioContext") { @output = Mixer() }
   if edit @output is some(mixer) { mixer.play(notes) }
+  wake()
+}
+
+// A phone suspends the sound for a call or a locked screen, and doesn't always bring it back.
+action wake() {
+  overlap if running
+
+  context = @output?.context else return
+  if context.state == :running { return }
+  await context.resume() catch _ { return }  // It's tried again with the next note.
 }
 
 fn fade_out() {
