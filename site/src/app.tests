@@ -161,3 +161,20 @@ test "nothing that a person can click or type breaks the page" {
   set_time_limit(120s)
   open_tab(each("/", "/?pair=9", "/?pair=gentle-3")).run_random_steps(80)
 }
+
+test "the rows are named, the sun glows with the unison, and the flock waits for the match" {
+  tab = open_tab("/")
+  expect tab.texts(css(".names span")) == ["Kai", "Nalu"]
+  expect (tab.attribute(css(".scene"), "style") else "").contains("0.125")
+  expect tab.count(css(".flock")) == 0
+  drop(tab, "Sway")
+  expect tab.count(css(".flock")) == 1
+}
+
+test "the help's examples show each kind of lesson, before and after" {
+  tab = open_tab("/")
+  tab.click("How to play")
+  expect tab.texts(css("figure:first-child .token")).join(" ")
+    == "Bow Moo Bow Clack Bow Moo Clack Bow"
+  expect tab.texts(css("figure:last-child .token")).join(" ") == "Bow Moo Bow Moo"
+}

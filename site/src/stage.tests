@@ -98,3 +98,18 @@ test "a match ends with a chord, just after its last beat" {
   finale = notes.filter(note => note.at > 3.4)
   expect finale.size == 8 and finale.all(note => note.voice == :chime)
 }
+
+test "what was set aside stays there when a lesson lengthens it, and isn't danced again" {
+  tab = open_tab("/")
+  add(tab, "Moo", "Bow")
+  expect tab.texts(css(".lane-upper .together")) == ["Moo", "Bow"]
+  expect heard_from(:upper) == [:sway] and heard_from(:lower) == [:clack]
+}
+
+test "a bird whose row has ended stands still while the other dances on" {
+  tab = open_tab("/")
+  tab.click("Listen")
+  wait(3810ms)
+  expect tab.attribute(css(".dancer-upper .head"), "transform") == "translate(46 -186) rotate(-66)"
+  expect tab.attribute(css(".dancer-lower .head"), "transform") == "translate(46 -164) rotate(10)"
+}
