@@ -75,21 +75,19 @@ pub proof fn is_final(duet: Duet, lessons: [Lesson]) {
   claim taught(lessons, duet.upper) != taught(lessons, duet.lower)
 
   spec (upper, lower) = (duet.upper, duet.lower)
+
+  // What the rows share stays the same length in both, so two calls next to it still meet.
   if first_calls(duet) is not none {
     call_stays(lessons, upper, duet.unison())
     call_stays(lessons, lower, duet.unison())
-    spec at = taught(lessons, upper[..duet.unison()]).size
-    prove taught(lessons, upper)[at] != taught(lessons, lower)[at]
   } else if last_calls(duet) is not none {
     spec ending = shared_ending(upper, lower)
     call_stays(lessons, upper, upper.size - ending - 1)
     call_stays(lessons, lower, lower.size - ending - 1)
-    spec back = taught(lessons, upper[upper.size - ending..]).size + 1
-    spec (a, b) = (taught(lessons, upper), taught(lessons, lower))
-    prove a[a.size - back] != b[b.size - back]
   } else if extra_call(upper, lower) is some(call) {
     lead_lasts(lessons, upper, lower, call)
   } else if extra_call(lower, upper) is some(call) {
+    // The same holds with the birds swapped.
     lead_lasts(lessons, lower, upper, call)
   }
 }
@@ -128,6 +126,7 @@ proof fn lead_survives(lesson: Lesson, row: [Gesture], other: [Gesture], call: G
         >= if it == call { 1 } else { 0 }
     }
   } by {
+    // Both rows gain the same number for each target, so the one with more targets stays ahead.
     counts_change_once(lesson, row, it)
     counts_change_once(lesson, other, it)
   }

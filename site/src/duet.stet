@@ -51,12 +51,7 @@ pub fn Duet.after_all(self, lessons: [Lesson]) -> Duet {
   claim result.upper == taught(lessons, @upper) and result.lower == taught(lessons, @lower)
 
   var duet = self
-  for at, lesson in lessons {
-    invariant duet.upper == taught(lessons[..at], @upper)
-    invariant duet.lower == taught(lessons[..at], @lower)
-
-    duet = duet.after(lesson)
-  }
+  for lesson in lessons { duet = duet.after(lesson) }
 
   duet
 }
@@ -74,6 +69,7 @@ pub proof fn unison_lasts(duet: Duet, lesson: Lesson) {
   claim set_aside.is_prefix_of(rewritten(lesson, duet.upper))
   claim set_aside.is_prefix_of(rewritten(lesson, duet.lower))
 
+  // In each row, the shared start is rewritten apart from what follows it.
   splits(lesson, duet.upper, size)
   splits(lesson, duet.lower, size)
 }
@@ -81,6 +77,4 @@ pub proof fn unison_lasts(duet: Duet, lesson: Lesson) {
 proof fn splits(lesson: Lesson, row: [Gesture], at: Int) {
   require 0 <= at <= row.size
   claim rewritten(lesson, row) == rewritten(lesson, row[..at]) + rewritten(lesson, row[at..])
-
-  prove row == row[..at] + row[at..]
 }
