@@ -111,3 +111,38 @@ test "wanderers can be met at sea, shared by their address, and matched" {
   tab.click("Next pair")
   expect tab.address() == "/?pair=wild-1"
 }
+
+// The page runs the generator as JavaScript, while the test that pins all six hundred runs
+// natively.
+test "an address that was shared leads to the puzzle that it always did" {
+  tab = open_tab("/?pair=gentle-42")
+  expect whereabouts(tab) == "Gentle wanderers no. 42 · Taiaroa Head"
+  expect row(tab, "upper") == "Moo Bow Bow Clack Moo"
+  tab.visit("/?pair=lively-42")
+  expect row(tab, "upper") == "Whistle Moo Whistle Sway Bow Whistle"
+  tab.visit("/?pair=wild-42")
+  expect tab.title() == "Kelp & Reef · The Albatross Duet"
+  expect row(tab, "upper") == "Sway Whistle Flap Whinny Bow Moo"
+  expect row(tab, "lower") == "Clack Whistle Whistle Flap Clack Bow Bow"
+  expect tally(tab) == "0 lessons · can be done in 7"
+}
+
+test "at sea, Next pair leads to the following number, of the same temper" {
+  tab = open_tab("/?pair=lively-41")
+  teach_all(tab, wanderers.meet(:lively, 41).pair.solution)
+  tab.click("Next pair")
+  expect tab.address() == "/?pair=lively-42"
+  expect row(tab, "upper") == "Whistle Moo Whistle Sway Bow Whistle"
+}
+
+test "results that an earlier release saved show on their own pairs" {
+  tab = open_tab("/")
+  tab.store(:local, "albatross-duet.progress", `{"best":[[1,1],[12,6],[13,9]]}`)
+  tab.visit("/")
+  expect whereabouts(tab) == "Pair 2 of 20 · Midway"
+  tab.click("All pairs")
+  expect tab.texts(css(".stop:has(.earned) .title"))
+    == ["Kai & Nalu", "Marama & Manu", "Kiri & Rangi"]
+  expect tab.count(css(".taiaroa .stop:nth-child(2) .earned")) == 3
+  expect tab.count(css(".taiaroa .stop:nth-child(3) .earned")) == 1
+}
