@@ -1,14 +1,44 @@
 // A puzzle: a pair's opening dances, and a way to match them.
 import ./duet { Duet }
-import ./lesson { Lesson }
+import ./gesture { Gesture }
+import ./lesson { Lesson, rewritten }
 
 // Rows can grow exponentially, so there has to be a limit to what a bird will remember.
 pub const longest_dance = 40
 
 pub type Refusal = already_matched | not_danced | too_long
 
+// The limit is written out again here, so that changing the code's can't change the rule unnoticed.
+pub spec fn fits(upper: [Gesture], lower: [Gesture]) -> Bool {
+  upper.size <= 40 and lower.size <= 40
+}
+
+// Each gesture that the lesson names is in one row or the other.
+pub spec fn is_danced(lesson: Lesson, upper: [Gesture], lower: [Gesture]) -> Bool {
+  (upper.has(lesson.target) or lower.has(lesson.target)) and match lesson.change {
+    :add(added) => upper.has(added) or lower.has(added)
+    :drop => true
+  }
+}
+
+// The lessons that birds with these rows will take.
+pub spec fn is_accepted(lesson: Lesson, upper: [Gesture], lower: [Gesture]) -> Bool {
+  upper != lower
+    and is_danced(lesson, upper, lower)
+    and fits(rewritten(lesson, upper), rewritten(lesson, lower))
+}
+
 // Why the birds won't take this lesson, if they won't.
 pub fn refusal(duet: Duet, lesson: Lesson) -> Refusal? {
+  spec upper = duet.upper
+  spec lower = duet.lower
+  claim (result is none) == is_accepted(lesson, upper, lower)
+
+  // The reason that's given is true.
+  claim if result == :already_matched { upper == lower }
+  claim if result == :not_danced { not is_danced(lesson, upper, lower) }
+  claim if result == :too_long { not fits(rewritten(lesson, upper), rewritten(lesson, lower)) }
+
   if duet.is_matched() { return :already_matched }
   if not duet.has(lesson.target) { return :not_danced }
   if lesson.change is :add(added) and not duet.has(added) { return :not_danced }
@@ -31,9 +61,12 @@ pub type Pair { pub readonly opening: Duet, pub readonly solution: List<Lesson> 
   claim every at in 0..@solution.size {
     refusal(@opening.after_all(@solution[..at]), @solution[at]) is none
   }
+  claim fits(@opening.upper, @opening.lower)
 
-// This is the only way to make a pair, and it gives none unless the solution works.
+// This is the only way to make a pair, and it gives none unless the rows fit and the solution
+// works.
 pub fn Pair.of(opening: Duet, solution: [Lesson]) -> Pair? {
+  if opening.beats() > longest_dance { return none }
   if solves(solution, opening) { Pair { opening, solution } } else { none }
 }
 

@@ -25,3 +25,9 @@ test "a dance can reach forty gestures, but not pass them" {
   expect refusal(Duet { upper: bows, lower: [:moo] }, add(:moo, :bow)) is none
   expect refusal(Duet { upper: [:moo], lower: bows + [:moo] }, add(:moo, :bow)) == :too_long
 }
+
+test "a pair can't open with a dance that's already too long" {
+  moos = List.filled(39, Gesture.moo)
+  expect Pair.of(Duet { upper: moos + [:bow], lower: moos }, [drop(:bow)]) is not none
+  expect Pair.of(Duet { upper: moos + [:bow, :bow], lower: moos }, [drop(:bow)]) is none
+}

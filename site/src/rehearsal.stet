@@ -1,7 +1,8 @@
 // A game in progress: a pair, and the lessons that it has had.
 import ./duet { Duet, taught }
-import ./lesson { Lesson }
-import ./pair { Pair, refusal }
+import ./gesture { Gesture }
+import ./lesson { Lesson, counts_change_once }
+import ./pair { Pair, fits, is_accepted, refusal }
 
 pub type Rehearsal {
   pub readonly pair: Pair,
@@ -11,13 +12,25 @@ pub type Rehearsal {
   // Nothing changes the dances but the lessons that are counted, and each applies to both rows.
   claim @duet.upper == taught(@lessons, @pair.opening.upper)
   claim @duet.lower == taught(@lessons, @pair.opening.lower)
+  // No dance ever has more than forty gestures.
+  claim fits(@duet.upper, @duet.lower)
+  // A gesture that has been dropped never comes back.
+  claim every lesson in @lessons {
+    if lesson.change == :drop { not @duet.has(lesson.target) }
+  }
+  // Nor does one turn up that the pair didn't begin with, which the picker has no button for.
+  claim every gesture: Gesture {
+    if @duet.has(gesture) { @pair.opening.has(gesture) }
+  }
 
 pub fn Rehearsal.new(take pair: Pair) -> Rehearsal {
+  claim result.pair == pair and result.lessons.is_empty()
+
   Rehearsal { duet: copy pair.opening, lessons: [], pair }
 }
 
 pub fn Rehearsal.teach(edit self, lesson: Lesson) {
-  claim succeeds == (refusal(old @duet, lesson) is none)
+  claim succeeds == is_accepted(lesson, old @duet.upper, old @duet.lower)
   claim if fails { identical(self, old self) } else { @lessons == old @lessons + [lesson] }
   claim @pair == old @pair
 
