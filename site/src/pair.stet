@@ -55,6 +55,17 @@ pub fn solves(lessons: [Lesson], duet: Duet) -> Bool {
   duet.after_all(lessons).is_matched()
 }
 
+// Some run of at most `within` lessons, each of which the birds take, makes these rows the same.
+pub spec fn can_match(upper: [Gesture], lower: [Gesture], within: Int) -> Bool {
+  decreases max(within + 1, 0)
+
+  if within < 0 { return false }
+  upper == lower or any lesson: Lesson {
+    is_accepted(lesson, upper, lower)
+      and can_match(rewritten(lesson, upper), rewritten(lesson, lower), within - 1)
+  }
+}
+
 pub type Pair { pub readonly opening: Duet, pub readonly solution: List<Lesson> }
   // Every pair comes with a solution, and the game would accept each of its lessons.
   claim @opening.after_all(@solution).upper == @opening.after_all(@solution).lower
