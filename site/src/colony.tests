@@ -1,6 +1,7 @@
 import ./reunion { describe }
 import ./solver
 
+// The solver is proved to give the fewest lessons, so this leaves no run of lessons untried.
 test "no pair can be matched in fewer lessons than its par" {
   set_time_limit(120s)
   pair = reunions[each(0..reunions.size)].pair

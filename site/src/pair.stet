@@ -83,3 +83,9 @@ pub fn Pair.of(opening: Duet, solution: [Lesson]) -> Pair? {
 
 // The number of lessons to aim for.
 pub fn Pair.par(self) -> Size { @solution.size }
+
+// What the page means by "it can't be done in fewer". It isn't a claim of Pair, since the colony
+// would then have to be searched at each build. A test does that, with the proved solver.
+pub spec fn Pair.has_true_par(self) -> Bool {
+  not can_match(@opening.upper, @opening.lower, @solution.size - 1)
+}

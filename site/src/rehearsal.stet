@@ -2,7 +2,7 @@
 import ./duet { Duet, taught }
 import ./gesture { Gesture }
 import ./lesson { Lesson, counts_change_once }
-import ./pair { Pair, fits, is_accepted, refusal }
+import ./pair { Pair, can_match, fits, is_accepted, refusal }
 
 pub type Rehearsal {
   pub readonly pair: Pair,
@@ -12,6 +12,11 @@ pub type Rehearsal {
   // Nothing changes the dances but the lessons that are counted, and each applies to both rows.
   claim @duet.upper == taught(@lessons, @pair.opening.upper)
   claim @duet.lower == taught(@lessons, @pair.opening.lower)
+  // Nobody can beat a true par, either with the lessons so far or with any that may follow.
+  claim if @pair.has_true_par() and @duet.upper == @duet.lower { @lessons.size >= @pair.par() }
+  claim if @pair.has_true_par() {
+    not can_match(@duet.upper, @duet.lower, @pair.par() - @lessons.size - 1)
+  }
   // No dance ever has more than forty gestures.
   claim fits(@duet.upper, @duet.lower)
   // A gesture that has been dropped never comes back.

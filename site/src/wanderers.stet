@@ -28,6 +28,9 @@ const names: List<Text> = [
 ]
 
 pub fn meet(temper: Temper, number: Number) -> Reunion {
+  claim result.pair.has_true_par()
+  claim temper.least_par <= result.pair.par() <= temper.most_par
+
   var rng = random.stream(number, Int(temper))
   couple = rng.sample(names, 2)
   shore = Shore.all[rng.below(Shore.all.size)]
