@@ -22,6 +22,9 @@ pub fn parse(code: Str) -> Place? {
   }
 }
 
+// Each place has an address that leads back to it, and so no two share one.
+pub proof fn code_reads_back(place: Place) { claim parse(place.code()) == place }
+
 pub fn Place.reunion(self) -> Reunion {
   match self {
     :colony(number) => colony.numbered(number)

@@ -1,11 +1,17 @@
 // What the player has achieved, which is kept in the browser.
 import json { Json }
 import ./colony
+import ./place { Place }
+import ./wanderers
 
 pub type Feathers = Int where 0 <= it <= 3
 
 // Any match earns a feather, one within two lessons of par earns two, and par earns all three.
 pub fn feathers_for(lessons: Int, par: Size) -> Feathers {
+  claim result >= 1
+  claim (result >= 2) == (lessons - par <= 2)
+  claim (result == 3) == (lessons <= par)
+
   if lessons <= par { 3 } else if lessons <= par + 2 { 2 } else { 1 }
 }
 
@@ -16,6 +22,11 @@ pub Progress is Json
 pub fn Progress.record(edit self, number: Int, lessons: Int) {
   claim @best.get(number) == min(lessons, (old @best).get(number) else lessons)
 
+  // No other pair's result is made up or changed.
+  claim every other: Int {
+    other == number or @best.get(other) == (old @best).get(other)
+  }
+
   // No result is ever lost, or replaced by a worse one.
   claim every other, earlier in old @best { @best.get(other) is some(now) and now <= earlier }
 
@@ -23,6 +34,13 @@ pub fn Progress.record(edit self, number: Int, lessons: Int) {
 }
 
 pub fn Progress.feathers(self, number: colony.Number) -> Feathers {
+  claim result
+    == if @best.get(number) is some(lessons) {
+      feathers_for(lessons, colony.numbered(number).pair.par())
+    } else {
+      0
+    }
+
   lessons = @best.get(number) else return 0
   feathers_for(lessons, colony.numbered(number).pair.par())
 }
@@ -31,6 +49,32 @@ pub fn Progress.total_feathers(self) -> Int { colony.numbers.sum(number => @feat
 
 // The next pair that hasn't been matched, going round to the start if need be.
 pub fn Progress.unmatched_after(self, number: Int) -> colony.Number? {
-  waiting = colony.numbers.filter(it => not @best.has(it))
-  waiting.first_where(it => it > number) else waiting.first()
+  claim (result is none) == every it in 1..=colony.size { @best.has(it) }
+  claim if result is some(next) { not @best.has(next) }
+
+  // It passes over no pair that's waiting.
+  claim if result is some(next) {
+    every it in 1..=colony.size {
+      is_passed = if next > number { number < it < next } else { it > number or it < next }
+      if is_passed { @best.has(it) }
+    }
+  }
+
+  later = colony.numbers.first_where(it => it > number and not @best.has(it))
+  later else colony.numbers.first_where(it => not @best.has(it))
+}
+
+// Where "Next pair" leads. It's none once the whole colony has been matched.
+pub fn Progress.next_after(self, here: Place) -> Place? {
+  claim match here {
+    :colony(number) => result == @unmatched_after(number).map(it => Place.colony(it))
+    :sea(temper, number) => result is some(:sea(next_temper, next))
+      and next_temper == temper
+      and next == if number == wanderers.last_number { 1 } else { number + 1 }
+  }
+
+  match here {
+    :colony(number) => Place.colony(try @unmatched_after(number))
+    :sea(temper, number) => Place.sea(temper, number % wanderers.last_number + 1)
+  }
 }

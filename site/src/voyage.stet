@@ -10,12 +10,7 @@ live saved = storage.slot("albatross-duet.progress", Progress {})
 pub live progress = @saved.value
 
 pub var here = Place.colony(1)
-
-// Where "Next pair" leads. It's none once the whole colony has been matched.
-pub live next: Place? = match @here {
-  :colony(number) => @progress.unmatched_after(number).map(it => Place.colony(it))
-  :sea(temper, number) => Place.sea(temper, number % wanderers.last_number + 1)
-}
+pub live next = @progress.next_after(@here)
 
 // An address that names no pair leads to the first one that's still waiting.
 task follow_address {
