@@ -1,10 +1,12 @@
 import icons { Icon }
+import router
 import site
 import ./game
 import ./help { Help }
 import ./keys
 import ./ovation { Ovation }
 import ./picker { Picker }
+import ./place
 import ./rows { Rows }
 import ./scene { Scene }
 import ./speaker { Speaker, WebAudio }
@@ -16,6 +18,14 @@ import ./voyage_map { VoyageMap }
 const config = site.Config { base: "./" }
 
 with Speaker = WebAudio {}
+
+// The page turns to another pair only by reading that pair from the address.
+claim before game.meet(asked_for) {
+  any router.query(name) returned code { name == "pair" and place.parse(code else "") == asked_for }
+}
+
+// Nothing is saved but a match, by way of `Progress.credit`, and whether the sound is on.
+claim never uses Storage.set except [voyage.record_match, stage.toggle_sound]
 
 type Overlay = map | help
 

@@ -1,25 +1,25 @@
 // The state of the game that's being played, and everything that the player can do to it.
 import worker
 import extra/undo
-import ./colony
 import ./dead_end
 import ./duet { Duet }
+import ./encounter { Encounter }
 import ./gesture { Gesture }
 import ./hint
 import ./lesson { Change, Lesson }
 import ./music
-import ./rehearsal { Rehearsal }
-import ./reunion { Reunion }
+import ./place { Place }
 import ./stage { Performance }
 import ./voyage
 import ./words
 
-pub var reunion = colony.reunions[0]
-pub var rehearsal = Rehearsal(colony.reunions[0].pair)
+pub var encounter = Encounter(:colony(1))
+pub live reunion = @encounter.reunion
+pub live rehearsal = @encounter.rehearsal
 pub live duet = @rehearsal.duet
 pub live is_stuck = dead_end.find(@duet) is not none
 
-var history = undo.History<Rehearsal>.new()
+var history = undo.History<Encounter>.new()
 pub live can_undo = @history.can_undo()
 pub live can_redo = @history.can_redo()
 
@@ -40,9 +40,8 @@ pub var last_change: (Duet, Lesson)? = none
 var remark: Text? = none
 pub live commentary = @remark else words.for_duet(@reunion, @duet)
 
-pub fn meet(newcomers: Reunion) {
-  @reunion = newcomers
-  @rehearsal = Rehearsal(newcomers.pair)
+pub fn meet(place: Place) {
+  @encounter = Encounter(place)
   @history.clear()
   @target = none
   settle()
@@ -69,31 +68,32 @@ pub fn lesson_with(change: Change) -> Lesson? {
 pub fn consider(change: Change?) { @considered_change = change }
 
 pub fn teach(lesson: Lesson) {
-  before = copy @rehearsal
-  @rehearsal.teach(lesson) catch refusal {
+  before = copy @encounter
+  @encounter.teach(lesson) catch refusal {
     @remark = words.for_refusal(refusal)
     return
   }
 
   settle()
-  @last_change = (before.duet, lesson)
-  rehearse(lesson.apply(before.duet.upper[..before.duet.unison()]).size)
+  earlier = before.rehearsal.duet
+  @last_change = (earlier, lesson)
+  rehearse(lesson.apply(earlier.upper[..earlier.unison()]).size)
   @history.record(before)
-  if @duet.is_matched() { voyage.record_match(@rehearsal.lessons.size) }
+  if @duet.is_matched() { voyage.record_match(@encounter) }
 }
 
 pub fn take_back() {
-  if @history.undo(edit @rehearsal) { settle() }
+  if @history.undo(edit @encounter) { settle() }
 }
 
 pub fn teach_again() {
-  if @history.redo(edit @rehearsal) { settle() }
+  if @history.redo(edit @encounter) { settle() }
 }
 
 // This is a step like any other, so it can be undone.
 pub fn start_over() {
   if @rehearsal.lessons.is_empty() { return }
-  @history.change(edit @rehearsal, it => it = Rehearsal(it.pair))
+  @history.change(edit @encounter, it => it.start_over())
   @target = none
   settle()
 }

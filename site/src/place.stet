@@ -26,6 +26,9 @@ pub fn parse(code: Str) -> Place? {
 pub proof fn code_reads_back(place: Place) { claim parse(place.code()) == place }
 
 pub fn Place.reunion(self) -> Reunion {
+  claim if self is :colony(number) { result == colony.reunions[number - 1] }
+  claim if self is :sea(temper, number) { result == wanderers.meet(temper, number) }
+
   match self {
     :colony(number) => colony.numbered(number)
     :sea(temper, number) => wanderers.meet(temper, number)

@@ -1,6 +1,8 @@
 // What the player has achieved, which is kept in the browser.
 import json { Json }
 import ./colony
+import ./duet { taught }
+import ./encounter { Encounter }
 import ./place { Place }
 import ./wanderers
 
@@ -16,10 +18,43 @@ pub fn feathers_for(lessons: Int, par: Size) -> Feathers {
 }
 
 // The fewest lessons in which each pair of the colony has been matched, by the pair's number.
-pub data Progress { best: Map<Int, Int> = Map() }
+pub type Progress { pub readonly best: Map<Int, Int> = Map() }
 pub Progress is Json
 
-pub fn Progress.record(edit self, number: Int, lessons: Int) {
+pub fn Progress.new() -> Progress {
+  claim result.best.is_empty()
+
+  Progress {}
+}
+
+// This is the only way for another module to change a result. Only the colony's are kept.
+pub fn Progress.credit(edit self, encounter: Encounter) {
+  spec game = encounter.rehearsal
+  claim every number in 1..=colony.size {
+    earlier = (old @best).get(number)
+    if encounter.place == :colony(number) and game.duet.upper == game.duet.lower {
+      @best.get(number) == min(game.lessons.size, earlier else game.lessons.size)
+    } else {
+      @best.get(number) == earlier
+    }
+  }
+
+  // A result is never made up: that many lessons did match the pair that has that number.
+  claim every number: Int {
+    if @best.get(number) != (old @best).get(number) {
+      1 <= number <= colony.size
+        and @best.get(number) == game.lessons.size
+        and taught(game.lessons, colony.reunions[number - 1].pair.opening.upper)
+          == taught(game.lessons, colony.reunions[number - 1].pair.opening.lower)
+    }
+  }
+
+  if encounter.place is :colony(number) and encounter.rehearsal.duet.is_matched() {
+    @record(number, encounter.rehearsal.lessons.size)
+  }
+}
+
+fn Progress.record(edit self, number: Int, lessons: Int) {
   claim @best.get(number) == min(lessons, (old @best).get(number) else lessons)
 
   // No other pair's result is made up or changed.

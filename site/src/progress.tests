@@ -19,3 +19,20 @@ test "the next pair is the first one waiting, going round from the last" {
   for number in 1..=20 { progress.record(number, 9) }
   expect progress.unmatched_after(7) is none
 }
+
+test "only a match in the colony is credited, and to its own pair" {
+  var progress = Progress(), encounter = Encounter(:colony(4))
+  for lesson in copy encounter.reunion.pair.solution {
+    progress.credit(encounter)
+    expect progress.best.is_empty()
+    encounter.teach(lesson)
+  }
+
+  var at_sea = Encounter(:sea(:gentle, 5))
+  for lesson in copy at_sea.reunion.pair.solution { at_sea.teach(lesson) }
+  progress.credit(at_sea)
+  expect progress.best.is_empty()
+
+  progress.credit(encounter)
+  expect progress.best.keys() == [4] and progress.best.get(4) == 3
+}
