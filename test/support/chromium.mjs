@@ -1,0 +1,98 @@
+// Serves a built site on the loopback address, and runs code in it with a headless Chromium.
+import { spawn } from "node:child_process";
+import { once } from "node:events";
+import { mkdtemp, readFile, rm } from "node:fs/promises";
+import { createServer } from "node:http";
+import { tmpdir } from "node:os";
+import { extname, join } from "node:path";
+
+const types = {
+  ".html": "text/html",
+  ".js": "text/javascript",
+  ".css": "text/css",
+  ".svg": "image/svg+xml",
+};
+
+async function serve(folder) {
+  const server = createServer(async (request, response) => {
+    const path = new URL(request.url, "http://site").pathname.replace(/\/$/, "/index.html");
+    const body = await readFile(join(folder, path)).catch(() => null);
+    response.writeHead(body ? 200 : 404, { "content-type": types[extname(path)] ?? "text/plain" });
+    response.end(body);
+  });
+  await once(server.listen(0, "127.0.0.1"), "listening");
+  return server;
+}
+
+// Chromium ends when its pipe closes, so it can't outlive this process.
+function launch(profile) {
+  const flags = ["--headless", "--remote-debugging-pipe", `--user-data-dir=${profile}`];
+
+  // It won't start as root with its own sandbox on.
+  if (process.getuid?.() === 0) flags.push("--no-sandbox");
+  const program = process.env.CHROME_PATH || process.env.CHROME || "chromium";
+  return spawn(program, flags, { stdio: ["ignore", "ignore", "ignore", "pipe", "pipe"] });
+}
+
+// The DevTools protocol: JSON messages, each ended by a zero byte. `next` waits for the reply with
+// some id, or the event with some name.
+function connect(browser) {
+  const waiting = new Map();
+  let unread = "", lastId = 0;
+  browser.stdio[4].setEncoding("utf8").on("data", (chunk) => {
+    const parts = chunk.split("\0");
+    parts[0] = unread + parts[0];
+    unread = parts.pop();
+    for (const message of parts.map((it) => JSON.parse(it))) {
+      waiting.get(message.id ?? message.method)?.(message);
+    }
+  });
+
+  const next = (key) => new Promise((resolve) => waiting.set(key, resolve));
+  async function send(method, params, sessionId) {
+    browser.stdio[3].write(`${JSON.stringify({ id: ++lastId, method, params, sessionId })}\0`);
+    const reply = await next(lastId);
+    if (reply.error) throw new Error(`${method}: ${reply.error.message}`);
+    return reply.result;
+  }
+  return { next, send };
+}
+
+export async function openSite(folder) {
+  setTimeout(() => {
+    console.error("Chromium didn't finish within five minutes");
+    process.exit(1);
+  }, 300_000).unref();
+
+  const server = await serve(folder);
+  const profile = await mkdtemp(join(tmpdir(), "albatross-"));
+  const browser = launch(profile);
+  const { next, send } = connect(browser);
+
+  return {
+    // Opens a tab with empty storage, runs `setup` before the page's code, and awaits `expression`.
+    async run(address, setup, expression) {
+      const { browserContextId } = await send("Target.createBrowserContext");
+      const tab = await send("Target.createTarget", { url: "about:blank", browserContextId });
+      const { sessionId } = await send("Target.attachToTarget", { ...tab, flatten: true });
+      const sendToTab = (method, params) => send(method, params, sessionId);
+
+      await sendToTab("Page.enable");
+      await sendToTab("Page.addScriptToEvaluateOnNewDocument", { source: setup });
+      const url = `http://127.0.0.1:${server.address().port}/${address}`;
+      await Promise.all([next("Page.loadEventFired"), sendToTab("Page.navigate", { url })]);
+      const { result, exceptionDetails } =
+        await sendToTab("Runtime.evaluate", { expression, awaitPromise: true, returnByValue: true });
+      await send("Target.disposeBrowserContext", { browserContextId });
+      if (exceptionDetails) throw new Error(result.description);
+      return result.value;
+    },
+
+    async close() {
+      send("Browser.close");
+      await once(browser, "exit");
+      server.close();
+      await rm(profile, { recursive: true, force: true, maxRetries: 10 });
+    },
+  };
+}
