@@ -13,11 +13,38 @@ pub type DeadEnd =
   | outcalled(bird: Bird, call: Gesture)
 
 pub fn find(duet: Duet) -> DeadEnd? {
+  // The reason that's given is true of the rows.
+  claim match result {
+    some(:calls_meet(upper, lower)) =>
+      are_calls_at(duet, duet.unison(), duet.unison(), upper, lower)
+    some(:calls_meet_last(upper, lower)) => {
+      back = shared_ending(duet.upper, duet.lower) + 1
+      are_calls_at(duet, duet.upper.size - back, duet.lower.size - back, upper, lower)
+    }
+    some(:outcalled(:upper, call)) => outcalls(duet.upper, duet.lower, call)
+    some(:outcalled(:lower, call)) => outcalls(duet.lower, duet.upper, call)
+    none => true
+  }
+
   if first_calls(duet) is some((upper, lower)) { return :calls_meet(upper, lower) }
   if last_calls(duet) is some((upper, lower)) { return :calls_meet_last(upper, lower) }
   if extra_call(duet.upper, duet.lower) is some(call) { return :outcalled(:upper, call) }
   if extra_call(duet.lower, duet.upper) is some(call) { return :outcalled(:lower, call) }
   none
+}
+
+spec fn are_calls_at(
+  duet: Duet,
+  upper_at: Int,
+  lower_at: Int,
+  upper: Gesture,
+  lower: Gesture,
+) -> Bool {
+  upper.is_call
+    and lower.is_call
+    and upper != lower
+    and duet.upper.get(upper_at) == upper
+    and duet.lower.get(lower_at) == lower
 }
 
 fn first_calls(duet: Duet) -> (Gesture, Gesture)? {

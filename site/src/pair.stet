@@ -1,5 +1,5 @@
 // A puzzle: a pair's opening dances, and a way to match them.
-import ./duet { Duet }
+import ./duet { Duet, taught }
 import ./gesture { Gesture }
 import ./lesson { Lesson, rewritten }
 
@@ -47,7 +47,15 @@ pub fn refusal(duet: Duet, lesson: Lesson) -> Refusal? {
 }
 
 // The birds take each of the lessons in turn, and end up with the same dance.
+pub spec fn is_solution(lessons: [Lesson], upper: [Gesture], lower: [Gesture]) -> Bool {
+  taught(lessons, upper) == taught(lessons, lower) and every at in 0..lessons.size {
+    is_accepted(lessons[at], taught(lessons[..at], upper), taught(lessons[..at], lower))
+  }
+}
+
 pub fn solves(lessons: [Lesson], duet: Duet) -> Bool {
+  claim result == is_solution(lessons, duet.upper, duet.lower)
+
   for at in 0..lessons.size {
     if refusal(duet.after_all(lessons[..at]), lessons[at]) is not none { return false }
   }
@@ -68,15 +76,16 @@ pub spec fn can_match(upper: [Gesture], lower: [Gesture], within: Int) -> Bool {
 
 pub type Pair { pub readonly opening: Duet, pub readonly solution: List<Lesson> }
   // Every pair comes with a solution, and the game would accept each of its lessons.
-  claim @opening.after_all(@solution).upper == @opening.after_all(@solution).lower
-  claim every at in 0..@solution.size {
-    refusal(@opening.after_all(@solution[..at]), @solution[at]) is none
-  }
+  claim is_solution(@solution, @opening.upper, @opening.lower)
   claim fits(@opening.upper, @opening.lower)
 
 // This is the only way to make a pair, and it gives none unless the rows fit and the solution
 // works.
 pub fn Pair.of(opening: Duet, solution: [Lesson]) -> Pair? {
+  claim (result is not none)
+    == (fits(opening.upper, opening.lower) and is_solution(solution, opening.upper, opening.lower))
+  claim if result is some(pair) { pair.opening == opening and pair.solution == solution }
+
   if opening.beats() > longest_dance { return none }
   if solves(solution, opening) { Pair { opening, solution } } else { none }
 }
@@ -88,4 +97,18 @@ pub fn Pair.par(self) -> Size { @solution.size }
 // would then have to be searched at each build. A test does that, with the proved solver.
 pub spec fn Pair.has_true_par(self) -> Bool {
   not can_match(@opening.upper, @opening.lower, @solution.size - 1)
+}
+
+// Partway through a solution, its next lesson is taken, and leaves a match as near as the rest
+// does.
+pub proof fn solution_leads_on(lessons: [Lesson], upper: [Gesture], lower: [Gesture], done: Int) {
+  require is_solution(lessons, upper, lower) and 0 <= done <= lessons.size
+  decreases lessons.size - done
+  claim can_match(
+    taught(lessons[..done], upper),
+    taught(lessons[..done], lower),
+    lessons.size - done,
+  )
+
+  if done < lessons.size { solution_leads_on(lessons, upper, lower, done + 1) }
 }

@@ -3,14 +3,14 @@ import ./dead_end
 import ./duet { Duet, taught }
 import ./gesture { Gesture }
 import ./lesson { Lesson, add, counts_change_once, drop, rewritten }
-import ./pair { can_match, is_accepted, is_danced, longest_dance, solves }
+import ./pair { can_match, is_accepted, is_danced, is_solution, longest_dance, solves }
 
 part proofs/solver
 
 // Returns none if there's no solution of at most `within` lessons, or if none has turned up after
 // looking at `effort` duets. A solution that it does return is as short as any.
 pub fn shortest(duet: Duet, within: Int, effort: Int) -> List<Lesson>? {
-  claim if result is some(lessons) { solves(lessons, duet) }
+  claim if result is some(lessons) { is_solution(lessons, duet.upper, duet.lower) }
   claim if result is some(lessons) {
     lessons.size <= within and not can_match(duet.upper, duet.lower, lessons.size - 1)
   }
