@@ -159,6 +159,14 @@ test("after Stop, Listen starts the dance afresh, and the old one stays quiet", 
   }
 });
 
+test("Listen cuts off a gesture that's still being sung", async () => {
+  const alone = await record(kaiAndNalu.number, 1, { 0: ["Choose Flap"] });
+  const cut = await record(kaiAndNalu.number, 1, { 0: ["Choose Flap", "Listen"] });
+  const [whole, left] = [alone, cut]
+    .map((sound) => strength(during(sound.left, 0.23, 0.46), kaiAndNalu.key + 7));
+  assert.ok(left < whole / 10, `Flap is at ${left}, and would have been at ${whole}`);
+});
+
 test("a match is danced to its closing chord, without clipping", async () => {
   const sound = await record(kaiAndNalu.number, 6, { 0: ["Choose Sway", "Drop every Sway"] });
   assertAudible(sound, 0, 6);

@@ -101,6 +101,21 @@ test "starting over can be undone too" {
   expect row(tab, "lower") == "Clack Sway Clack Moo Moo"
 }
 
+test "starting over leaves no gesture chosen" {
+  tab = open_tab("/")
+  add(tab, "Moo", "Bow")
+  expect tab.count(css("li.chosen")) == 2
+  tab.click("Start over")
+  expect tab.count(css("li.chosen")) == 0
+}
+
+test "once the birds match, no gesture can be chosen in their rows" {
+  tab = open_tab("/")
+  drop(tab, "Sway")
+  tab.click(css(".lane-lower .beat button", text: "Flap"))
+  expect tab.count(css("li.chosen")) == 0
+}
+
 test "undoing a lesson stops its performance" {
   tab = open_tab("/")
   drop(tab, "Sway")
@@ -122,8 +137,11 @@ test "a dead end is pointed out, and Undo leads out of it" {
   tab = open_tab("/")
   add(tab, "Moo", "Sway")
   expect commentary(tab) == "A dead end: Kai moos more often, and no lesson can even that out."
+  advice = "No lessons can match them from here. Undo, or start over."
+  expect tab.is_visible(advice)
   tab.click("Undo")
   expect commentary(tab) == "After 1 beat together, Kai sways while Nalu clacks."
+  expect not tab.is_visible(advice)
 }
 
 test "a hint names a lesson and lights its button, but leaves the teaching to the player" {
@@ -139,6 +157,13 @@ test "a hint names a lesson and lights its button, but leaves the teaching to th
   expect commentary(tab) == "Hint: Drop every Bow. That will do it."
   tab.click(css(".suggested"))
   expect tab.is_visible("Perfect unison") and tab.is_disabled("Hint")
+}
+
+test "a hint counts all the lessons that are left" {
+  tab = open_tab("/?pair=20")
+  tab.click("Hint")
+  wait(1s)
+  expect commentary(tab) == "Hint: Add Moo before every Clack. That leaves 7 more."
 }
 
 test "at a dead end, a hint says how far to go back" {

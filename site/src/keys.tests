@@ -1,5 +1,5 @@
-import test_tabs { css, open_tab }
-import ./playing { Ear, row, tally }
+import test_tabs { css, open_tab, wait }
+import ./playing { Ear, commentary, row, tally }
 import ./speaker { Speaker }
 
 with test_tabs, Speaker = Ear {}
@@ -27,4 +27,29 @@ test "the keys are listed in the help, and do nothing while it's open" {
   expect tab.is_visible("Add Whinny")
   for key in ["s", "shift+d", "escape"] { tab.press(key) }
   expect not tab.is_visible("Add Whinny") and tally(tab) == "0 lessons · can be done in 1"
+}
+
+test "each gesture has its own letter" {
+  tab = open_tab("/?pair=16")
+  for key in ["b", "shift+c", "c", "shift+s", "s", "shift+f", "f", "shift+b"] { tab.press(key) }
+  for key in ["shift+m", "shift+n", "shift+w"] { tab.press(key) }
+  expect tab.texts(css(".log li")) == [
+    "Add Clack before every Bow",
+    "Add Sway before every Clack",
+    "Add Flap before every Sway",
+    "Add Bow before every Flap",
+    "Add Moo before every Flap",
+    "Add Whinny before every Flap",
+    "Add Whistle before every Flap",
+  ]
+}
+
+test "L listens and stops, and H asks for a hint" {
+  tab = open_tab("/")
+  tab.press("l")
+  expect tab.is_visible("Stop")
+  tab.press("l")
+  tab.press("h")
+  wait(1s)
+  expect tab.is_visible("Listen") and commentary(tab) == "Hint: Drop every Sway. That will do it."
 }

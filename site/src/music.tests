@@ -27,3 +27,15 @@ test "a duet sounds in tune throughout only when it's matched" (duet: Duet) {
   is_in_tune = notes(duet, 0, duet.beats(), 0).all(note => note.pitch == note.pitch.round())
   expect is_in_tune == (duet.upper == duet.lower)
 }
+
+test "each gesture has a note of its own, so two different dances never sound alike" {
+  pitches = Gesture.all.map(gesture => solo(gesture, :upper, 0).pitch)
+  expect pitches == [2.0, 9.0, 4.0, 7.0, 0.0, 12.0, 16.0]
+}
+
+test "a beat on which the birds happen to agree is in tune and in time, even after a clash" {
+  expect notes(Duet { upper: [:bow, :sway], lower: [:moo, :sway] }, 1, 2, 0) == [
+    Note { at: 0.0, voice: :bird(:sway), pitch: 4.0, pan: -0.6 },
+    Note { at: 0.0, voice: :bird(:sway), pitch: -8.0, pan: 0.6 },
+  ]
+}

@@ -113,3 +113,17 @@ test "a bird whose row has ended stands still while the other dances on" {
   expect tab.attribute(css(".dancer-upper .head"), "transform") == "translate(46 -186) rotate(-66)"
   expect tab.attribute(css(".dancer-lower .head"), "transform") == "translate(46 -164) rotate(10)"
 }
+
+test "a gesture that's chosen is sung in the pair's own key" {
+  tab = open_tab("/?pair=3")
+  tab.click("Choose Bow")
+  chosen = (Speaker.play.calls.last() else panic("nothing was played")).args.notes
+  expect chosen.map(note => note.pitch) == [4.0]
+}
+
+test "the Sound button shows whether the sound is on" {
+  tab = open_tab("/")
+  expect tab.attribute("Sound", "aria-pressed") == "true"
+  tab.click("Sound")
+  expect tab.attribute("Sound", "aria-pressed") == "false"
+}

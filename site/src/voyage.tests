@@ -43,6 +43,7 @@ test "a longer way earns fewer feathers, and only a better try replaces it" {
   tab.click("Try for fewer")
   drop(tab, "Sway")
   expect verdict(tab) == ["Perfect unison", "1 lesson, and it can't be done in fewer."]
+  expect not tab.is_visible("Try for fewer")
   expect feathers_on_map(tab) == "3 of 60 feathers"
 }
 
@@ -145,4 +146,50 @@ test "results that an earlier release saved show on their own pairs" {
     == ["Kai & Nalu", "Marama & Manu", "Kiri & Rangi"]
   expect tab.count(css(".taiaroa .stop:nth-child(2) .earned")) == 3
   expect tab.count(css(".taiaroa .stop:nth-child(3) .earned")) == 1
+}
+
+test "a match is saved under its own pair's number, and nothing is saved before it" {
+  tab = open_tab("/?pair=1")
+  drop(tab, "Bow")
+  tab.visit("/?pair=4")
+  drop(tab, "Clack")
+  add(tab, "Whinny", "Sway")
+  expect tab.stored(:local, "albatross-duet.progress") is none
+  drop(tab, "Sway")
+  expect tab.stored(:local, "albatross-duet.progress") == `{"best":[[4,3]]}`
+}
+
+test "the voyage goes on when the browser has no room for a result" {
+  tab = open_tab("/")
+  tab.set_storage_full(true)
+  drop(tab, "Sway")
+  tab.click("Next pair")
+  expect whereabouts(tab) == "Pair 2 of 20 · Midway"
+}
+
+test "Back doesn't stop at an address that named no pair" {
+  tab = open_tab("/?pair=5")
+  tab.visit("/?pair=gull")
+  tab.back()
+  expect tab.address() == "/?pair=5" and whereabouts(tab) == "Pair 5 of 20 · Midway"
+}
+
+test "the map marks the pair that's being played" {
+  tab = open_tab("/?pair=6")
+  tab.click("All pairs")
+  expect tab.texts(css(`.stop[aria-current="true"] .title`)) == ["Luz & Mateo"]
+}
+
+test "each of the sea's buttons leads to its own temper, and not always to one pair" {
+  label = each("Gentle", "Lively", "Wild")
+  tab = open_tab("/")
+  var met = Set<Text>()
+  for _ in 0..3 {
+    tab.click("All pairs")
+    tab.click(css(".stop", showing: label))
+    expect whereabouts(tab).starts_with("{label} wanderers no. ")
+    met.add(tab.address())
+  }
+
+  expect met.size > 1
 }
