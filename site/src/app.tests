@@ -203,3 +203,8 @@ test "the help's examples show each kind of lesson, before and after" {
     == "Bow Moo Bow Clack Bow Moo Clack Bow"
   expect tab.texts(css("figure:last-child .token")).join(" ") == "Bow Moo Bow Moo"
 }
+
+test "the signature calls, and only they, are drawn as medals" {
+  tab = open_tab("/?pair=16")
+  expect tab.texts(css(".lane-lower .token.call")) == ["Whistle", "Moo", "Moo", "Whinny"]
+}
