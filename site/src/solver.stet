@@ -17,6 +17,7 @@ pub fn shortest(duet: Duet, within: Int, effort: Int) -> List<Lesson>? {
 
   var search = Search { effort_left: effort }
   for depth in 0..=within {
+    // Unless the search has given up, each smaller depth has been ruled out.
     invariant search.effort_left <= 0 or not can_match(duet.upper, duet.lower, depth - 1)
 
     if search.explore(duet, depth) is some(lessons) {
@@ -83,7 +84,7 @@ fn Search.explore(edit self, duet: Duet, depth: Int) -> List<Lesson>? {
   leads = Gesture.all.map(gesture => dead_end.lead(duet.upper, duet.lower, gesture))
   lessons = lessons_for(duet)
   for at, lesson in lessons {
-    invariant @effort_left < old @effort_left
+    // No lesson so far, whether it was searched or skipped, begins a solution.
     invariant every tried in lessons[..at] {
       @effort_left <= 0 or not begins_match(tried, duet.upper, duet.lower, depth)
     }

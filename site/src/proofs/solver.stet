@@ -30,6 +30,7 @@ proof fn more_lessons_never_hurt(upper: [Gesture], lower: [Gesture], few: Int, m
   }
 }
 
+// `lessons` are those taught since the dead end, which the induction adds to.
 proof fn dead_ends_never_match(duet: Duet, lessons: [Lesson], within: Int) {
   decreases max(within + 1, 0)
   claim if dead_end.find(duet) is not none {
@@ -46,6 +47,7 @@ proof fn dead_ends_never_match(duet: Duet, lessons: [Lesson], within: Int) {
   }
 }
 
+// A solution ends with a drop, and has a lesson for each kind of gesture that's still uneven.
 proof fn shortcuts_are_safe(lesson: Lesson, upper: [Gesture], lower: [Gesture], within: Int) {
   claim if begins_match(lesson, upper, lower, within) {
     (within > 1 or lesson.change == :drop)
@@ -91,6 +93,7 @@ proof fn evens_out_one_kind(lesson: Lesson, upper: [Gesture], lower: [Gesture]) 
   counts_change(lesson, lower)
 }
 
+// What the solver works out from the leads, without teaching the lesson, is the true number.
 proof fn uneven_is_foreseen(leads: [Int], lesson: Lesson, upper: [Gesture], lower: [Gesture]) {
   require leads == Gesture.all.map(it => upper.count_of(it) - lower.count_of(it))
   claim uneven_after(leads, lesson) == uneven(rewritten(lesson, upper), rewritten(lesson, lower))
