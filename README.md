@@ -10,7 +10,7 @@ that you can share. Undo and hints are free, and **How to play** lists the keys.
 synthesized in the page.
 
     stet run --watch    # serves it at http://127.0.0.1:8080
-    stet test
+    stet test --scripts # the script listens to the built page, in Chromium
     stet prove
     stet release        # writes the site to site/dist, which works from any folder
 
@@ -35,6 +35,8 @@ SPEC.md leaves some things open, and they're settled like this.
   other match earns one.
 - The browser keeps the best result for each of the twenty pairs, and whether the sound is on. It
   doesn't keep results at sea, or a game that's half played.
+- A number always means the same puzzle, in the colony and at sea, since results are saved and
+  addresses are shared by it. A new pair goes at the end.
 
 ## What's proved
 
@@ -43,36 +45,64 @@ SPEC.md leaves some things open, and they're settled like this.
 - A signature call comes through every lesson in its place. A lesson that works on one can't be made.
 - The rules call a duet matched exactly when its two full rows are equal.
 - The part that's set aside is the longest start that the rows share, and no lesson pulls it apart.
+- A lesson is refused exactly when the birds already match, when it names a gesture that neither
+  dances, or when it would make a dance longer than 40. The reason that the rules give is true, and a
+  lesson that's refused changes nothing.
+- A game's rows are always its opening rows after exactly the lessons that are counted. Neither ever has
+  more than 40 gestures, a dropped gesture never comes back, and no new kind turns up.
 - A pair can't exist without a solution whose lessons the game accepts and that leaves the rows equal.
   That's because each solution is checked when its pair is made, which for the twenty is at build time.
-- A game's rows are always its opening rows after exactly the lessons that are counted. A lesson that's
-  refused changes nothing.
-- When a dead end is found, no run of lessons can match the birds. Not every dead end is found.
-- Recording a result never loses or worsens an earlier one.
+- When the solver gives an answer, no shorter one exists, however long it is. So no game can beat a
+  wanderer's par, and that par is in its temper's range. The twenty pairs' pars are tested (see below).
+- When a dead end is found, no run of lessons can match the birds, and the reason that's found is true of
+  the rows. Not every dead end is found.
+- A lesson that a hint suggests is accepted, and a match is then within as many lessons as the hint
+  says. A hint never says to undo more lessons than there are, and only a matched duet goes without one.
+- Each pair has an address that leads back to it. The page turns to another pair only by reading it
+  from the address, and a game is always played with the dances of the pair that it's labeled as.
+- Crediting a game changes a result only if its rows match, and then only that of its own pair in the
+  colony, to the fewer of the old count and the new. The page writes to storage only where it credits a
+  game and where it switches the sound.
+- A result earns the feathers that are listed above. **Next pair** leads to the next pair of the colony
+  that's still waiting, or at sea to the following number, and from 200 to 1.
 
-The solver's answers are checked on every call, and it panics sooner than give a wrong one.
+The proofs are about calls that return. They don't say that the solver finds an answer, or that making
+a wanderer ends. They stop at the values that the views are given, and those about the page rely on
+Stet's experimental model of one.
+
+## What's checked as it runs
+
+That the solver's answer really matches the birds is checked on every call, and it panics sooner than
+give a wrong one.
 
 ## What's only tested
 
-- That par is the fewest lessons possible. The solver finds no shorter way for any pair. It's compared
-  with a plain search on random duets, on the colony's pairs of up to five lessons, and on twenty
-  wanderers.
-- That all six hundred wanderers can be made, and are as hard as they say.
+- That the par of each of the twenty pairs is the fewest. A test runs the proved solver on all of them.
+- That all six hundred wanderers can be made, and that they and the twenty are the puzzles that they've
+  always been. A change to the solver's order or shortcuts can alter the wanderers, and fails that test.
+- That the solver finds an answer where a plain search does.
 - That following the hints ends in a match, after any first lesson with any of the twenty pairs. A hint
   searches only so far, so it may tell you to go back from a duet that could still be matched.
-- Which lessons are refused, the reason given for a dead end, and the feathers.
+- That the page keeps up with its address, through Back and Undo too. That's checked after every step of
+  every page test.
+- That each match is credited and saved, and read back on a later visit.
 - The music: which notes are played and when, that only a matched duet is in tune throughout, and each
-  voice's pitch and level. Its output was measured in Chromium, but nobody has judged it by ear.
-- All that the page shows and does, including saving. One test plays the whole voyage by its buttons.
+  voice's pitch and level.
+- The sound that comes out. test/sound.mjs presses the built page's buttons in Chromium, and measures
+  what Web Audio renders: that each beat is heard, that unison is in tune and a clash isn't, and that Stop
+  and Sound quiet it. It renders offline, so no loudspeaker is tried, and nobody has judged it by ear.
+- Which gestures are the signature calls, and all that the page shows and says. One test plays the whole
+  voyage by its buttons.
 
 ## The code
 
-It's all in site/src. A view's styles and a module's tests are in the files of the same name.
+It's all in site/src. A view's styles and a module's tests are in the files of the same name, and the
+solver's lemmas are in site/src/proofs.
 
 | Part | Files |
 |-|-|
 | The rules | gesture, lesson, duet, pair, rehearsal, dead_end |
-| The puzzles | colony, wanderers, reunion, place, solver, hint, progress |
+| The puzzles | colony, wanderers, reunion, place, encounter, solver, hint, progress |
 | The sound | music, synth, mixer, speaker |
 | The state | game, stage, voyage, keys |
 | The picture | scene, backdrop, albatross, pose |
