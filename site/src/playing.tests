@@ -1,5 +1,6 @@
 // Steps and questions that the page tests share.
 import test_tabs { BrowserTab, css, role }
+import ./gesture { Gesture }
 import ./lesson { Lesson }
 import ./music { Note }
 import ./speaker { Speaker }
@@ -38,4 +39,9 @@ pub fn teach_all(tab: BrowserTab, lessons: [Lesson]) {
       :drop => drop(tab, lesson.target.label)
     }
   }
+}
+
+// The key that the help gives for a gesture.
+pub fn letter(gesture: Gesture) -> Str {
+  if gesture == :whinny { "n" } else { gesture.name.first_bytes(1) }
 }
