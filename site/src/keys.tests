@@ -1,8 +1,13 @@
 import test_tabs { css, open_tab, wait }
+import ./music { Voice }
 import ./playing { Ear, commentary, row, tally }
 import ./speaker { Speaker }
 
 with test_tabs, Speaker = Ear {}
+
+fn voices_played() -> List<Voice> {
+  Speaker.play.calls.flat_map(call => call.args.notes.map(note => note.voice))
+}
 
 test "a pair can be matched with the keyboard alone" {
   tab = open_tab("/?pair=2")
@@ -52,4 +57,12 @@ test "L listens and stops, and H asks for a hint" {
   tab.press("h")
   wait(1s)
   expect tab.is_visible("Listen") and commentary(tab) == "Hint: Drop every Sway. That will do it."
+}
+
+test "a signature call can be heard by itself from the keyboard" {
+  tab = open_tab("/")
+  tab.press("m")
+  expect voices_played() == [:bird(:moo)]
+  expect commentary(tab)
+    == "Moo is a signature call. It can be added, but never changed or dropped."
 }
