@@ -66,3 +66,15 @@ test "a signature call can be heard by itself from the keyboard" {
   expect commentary(tab)
     == "Moo is a signature call. It can be added, but never changed or dropped."
 }
+
+// The rows' buttons aren't tab stops. The sixteenth pair dances every gesture.
+test "a gesture's letter does all that a click on it in a row does" {
+  gesture = each(Gesture.all)
+  by_mouse = open_tab("/?pair=16")
+  beat = by_mouse.texts(css(".lane-lower .beat")).find(gesture.label) else panic("it's danced")
+  by_mouse.click(css(".lane-lower .beat:nth-child({beat + 1}) > button"))
+  by_keys = open_tab("/?pair=16")
+  by_keys.press(playing.letter(gesture))
+  expect voices_played() == [:bird(gesture), :bird(gesture)]
+  expect by_keys.screen() == by_mouse.screen()
+}
