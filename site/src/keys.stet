@@ -19,9 +19,11 @@ table letter(gesture: Gesture) -> Str {
 pub live commands = all_commands()
 
 fn all_commands() -> List<Command<Step>> {
-  choices = Gesture.all
-    .filter(it => not it.is_call)
-    .map(it => command(:choose(it), "Choose {it.label}", letter(it)))
+  choices = Gesture.all.map(it => {
+    verb = if it.is_call { "Hear" } else { "Choose" }
+    command(:choose(it), "{verb} {it.label}", letter(it))
+  })
+
   additions =
     Gesture.all.map(it => command(:teach(:add(it)), "Add {it.label}", "shift+{letter(it)}"))
   choices + additions + [

@@ -29,7 +29,7 @@ test "the keys are listed in the help, and do nothing while it's open" {
   tab = open_tab("/")
   tab.click("How to play")
   tab.click("Keys")
-  expect tab.is_visible("Add Whinny")
+  expect tab.is_visible("Add Whinny") and tab.is_visible("Hear Whinny")
   for key in ["s", "shift+d", "escape"] { tab.press(key) }
   expect not tab.is_visible("Add Whinny") and tally(tab) == "0 lessons · can be done in 1"
 }

@@ -84,7 +84,7 @@ view Beat(tile: Tile, unison: Int) {
     class.added={tile.fate == :added}
     class.doomed={@preview == :drop}
   >
-    // The picker has the same choices for the keyboard, in far fewer stops.
+    // The keyboard does the same by the gesture's letter, so this needn't be a tab stop.
     <button class="plain" tabindex="-1" on.click={game.choose(tile.gesture)}>
       <Token gesture={tile.gesture}/>
     </button>
