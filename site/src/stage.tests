@@ -127,3 +127,21 @@ test "the Sound button shows whether the sound is on" {
   tab.click("Sound")
   expect tab.attribute("Sound", "aria-pressed") == "false"
 }
+
+test "switching the sound on partway through a dance lets the rest be heard" {
+  tab = open_tab("/")
+  tab.click("Sound")
+  tab.click("Listen")
+  wait(2300ms)
+  tab.click("Sound")
+  expect heard_from(:upper) == [:moo, :sway, :flap, :moo]
+}
+
+test "switching the sound off in another tab quiets this one" {
+  tab = open_tab("/")
+  tab.click("Listen")
+  hushes = Speaker.hush.calls.size
+  tab.store(:local, "albatross-duet.sound", "false")
+  expect tab.attribute("Sound", "aria-pressed") == "false"
+  expect Speaker.hush.calls.size == hushes + 1
+}
