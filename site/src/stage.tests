@@ -145,3 +145,32 @@ test "switching the sound off in another tab quiets this one" {
   expect tab.attribute("Sound", "aria-pressed") == "false"
   expect Speaker.hush.calls.size == hushes + 1
 }
+
+// Some notes have been played, and haven't been hushed since.
+fn is_sounding() -> Bool {
+  played = Speaker.play.calls.last() else return false
+  Speaker.hush.calls.all(hush => hush.start_index < played.start_index)
+}
+
+type Move = listen | teach | switch_here | switch_elsewhere | pause
+type Moves = List<Move> where it.size <= 10
+
+test "a dance is heard exactly while the Sound button says so" (moves: Moves) {
+  tab = open_tab("/")
+  tab.set_frame_rate(10)
+  tab.press("c")
+  var is_on = true
+  for move in moves {
+    if move is :switch_here | :switch_elsewhere { is_on = not is_on }
+    match move {
+      :listen => tab.press("l")
+      :teach => tab.press("shift+m")
+      :switch_here => tab.click("Sound")
+      :switch_elsewhere => tab.store(:local, "albatross-duet.sound", "{is_on}")
+      :pause => wait(700ms)
+    }
+
+    expect tab.attribute("Sound", "aria-pressed") == "{is_on}"
+    if tab.is_visible("Stop") or not is_on { expect is_sounding() == is_on }
+  }
+}
