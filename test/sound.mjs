@@ -146,6 +146,13 @@ for (const button of ["Stop", "Sound"]) {
   });
 }
 
+test("Sound brings back a dance that began without it", async () => {
+  const presses = { 0: ["Choose Flap", "Sound", "Listen"], 2: ["Sound"] };
+  const sound = await record(kaiAndNalu.number, 4, presses);
+  assertQuieterThan(0.04, sound, 0.2, 2.05);
+  for (let beat = 0; beat < 4; beat++) assertAudible(sound, 2.2 + beat / 2, 2.5 + beat / 2);
+});
+
 test("after Stop, Listen starts the dance afresh, and the old one stays quiet", async () => {
   const fresh = await record(kaiAndNalu.number, 5, { 0: ["Listen"] });
   const again = await record(kaiAndNalu.number, 7, { 0: ["Listen", "Stop"], 2: ["Listen"] });

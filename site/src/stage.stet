@@ -21,7 +21,7 @@ var current: Performance? = none
 // How far the performance has got, in beats from the start of the dance.
 var position = 0.0
 
-live sound_choice = storage.slot("albatross-duet.sound", true)
+live sound_choice = storage.slot("albatross-duet.sound", true, on.outside_change: follow_switch())
 pub live is_sound_on = @sound_choice.value
 pub live is_performing = @current is not none
 
@@ -69,7 +69,22 @@ pub fn play(notes: [Note]) {
 
 pub fn toggle_sound() {
   @sound_choice.set(not @is_sound_on)
+  follow_switch()
+}
+
+// A dance's notes are all sent as it starts, so for the rest to be heard, it's taken up again from
+// its beat. A hidden tab has no frames to keep its place by, and stays quiet.
+fn follow_switch() {
   Speaker.hush()
+  playing = @current else return
+  if not @is_sound_on or not Window.is_visible() { return }
+  perform(Performance {
+    duet: playing.duet,
+    key: playing.key,
+    first: @beat else playing.first,
+    end: playing.end,
+    set_aside: @set_aside else playing.set_aside,
+  })
 }
 
 fn notes_of(performance: Performance) -> List<Note> {

@@ -135,6 +135,18 @@ test "switching the sound on partway through a dance lets the rest be heard" {
   wait(2300ms)
   tab.click("Sound")
   expect heard_from(:upper) == [:moo, :sway, :flap, :moo]
+  wait(800ms)
+  expect dancing(tab) == ["Sway", "Flap"]
+}
+
+test "a hidden tab doesn't take up its dance when the sound is switched on in another" {
+  tab = open_tab("/")
+  tab.click("Sound")
+  tab.click("Listen")
+  tab.hide()
+  wait(1m)
+  tab.store(:local, "albatross-duet.sound", "true")
+  expect tab.attribute("Sound", "aria-pressed") == "true" and Speaker.play.calls.is_empty()
 }
 
 test "switching the sound off in another tab quiets this one" {
