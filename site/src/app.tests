@@ -182,6 +182,15 @@ test "a hint that's overtaken by a lesson never shows" {
   expect commentary(tab) == "From the start, Lani bows while Koa moos."
 }
 
+test "a hint that comes late doesn't change the gesture that has been chosen since" {
+  tab = open_tab("/?pair=2")
+  tab.press("h")
+  tab.press("c")
+  wait(1s)
+  tab.press("shift+d")
+  expect tab.texts(css(".log li")) == ["Drop every Clack"]
+}
+
 test "nothing that a person can click or type breaks the page" {
   set_time_limit(120s)
   open_tab(each("/", "/?pair=9", "/?pair=gentle-3")).run_random_steps(80)
