@@ -191,6 +191,22 @@ test "a hint that comes late doesn't change the gesture that has been chosen sin
   expect tab.texts(css(".log li")) == ["Drop every Clack"]
 }
 
+test "a hint that any move overtakes leaves the page as if it had never been asked for" {
+  move = each("b", "c", "s", "shift+m", "shift+d", "ctrl+z", "ctrl+shift+z")
+  var screens = List<Text>()
+  for asks in [false, true] {
+    tab = open_tab("/?pair=2")
+    for key in ["s", "shift+m", "shift+m", "ctrl+z"] { tab.press(key) }
+    if asks { tab.press("h") }
+    tab.press(move)
+    wait(10s)
+    screens.push(tab.screen())
+    tab.close()
+  }
+
+  expect screens[1] == screens[0]
+}
+
 test "nothing that a person can click or type breaks the page" {
   set_time_limit(120s)
   open_tab(each("/", "/?pair=9", "/?pair=gentle-3")).run_random_steps(80)
