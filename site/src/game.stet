@@ -53,6 +53,8 @@ pub fn choose(gesture: Gesture) {
   if gesture.is_call {
     @remark = "{gesture.label} is a signature call. It can be added, but never changed or dropped."
   } else {
+    // A hint that's still on its way would replace this choice with its own.
+    ask_for_hint.stop()
     @target = gesture
     @remark = none
   }
