@@ -30,16 +30,6 @@ function installRecorder(rate, seconds) {
   const nextFrame = window.requestAnimationFrame.bind(window);
   window.requestAnimationFrame = (draw) => nextFrame(() => draw(0));
 
-  async function press(label) {
-    for (let tries = 0; tries < 1000; tries++) {
-      await new Promise((resolve) => setTimeout(resolve, 20));
-      const button = [...document.querySelectorAll("button:enabled")]
-        .find((it) => (it.ariaLabel ?? it.textContent.trim()) === label);
-      if (button) return button.click();
-    }
-    throw new Error(`there's no button called ${label}`);
-  }
-
   async function pressAll(labels) {
     for (const label of labels) await press(label);
     await new Promise((resolve) => setTimeout(resolve, 20));

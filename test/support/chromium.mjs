@@ -24,14 +24,16 @@ async function serve(folder) {
   return server;
 }
 
-// Chromium ends when its pipe closes, so it can't outlive this process.
+// Chromium ends when its pipe closes, so it can't outlive this process. It gets a process group of
+// its own, so that `crash` can end all of it at once.
 function launch(profile) {
   const flags = ["--headless", "--remote-debugging-pipe", `--user-data-dir=${profile}`];
 
   // It won't start as root with its own sandbox on.
   if (process.getuid?.() === 0) flags.push("--no-sandbox");
   const program = process.env.CHROME_PATH || process.env.CHROME || "chromium";
-  return spawn(program, flags, { stdio: ["ignore", "ignore", "ignore", "pipe", "pipe"] });
+  const stdio = ["ignore", "ignore", "ignore", "pipe", "pipe"];
+  return spawn(program, flags, { stdio, detached: true });
 }
 
 // The DevTools protocol: JSON messages, each ended by a zero byte. `next` waits for the reply with
@@ -58,6 +60,17 @@ function connect(browser) {
   return { next, send };
 }
 
+// This runs in the page, where `setup` and `expression` can call it.
+async function press(label) {
+  for (let tries = 0; tries < 1000; tries++) {
+    await new Promise((resolve) => setTimeout(resolve, 20));
+    const button = [...document.querySelectorAll("button:enabled")]
+      .find((it) => (it.ariaLabel ?? it.textContent.trim()) === label);
+    if (button) return button.click();
+  }
+  throw new Error(`there's no button called ${label}`);
+}
+
 export async function openSite(folder) {
   setTimeout(() => {
     console.error("Chromium didn't finish within five minutes");
@@ -66,26 +79,36 @@ export async function openSite(folder) {
 
   const server = await serve(folder);
   const profile = await mkdtemp(join(tmpdir(), "albatross-"));
-  const browser = launch(profile);
-  const { next, send } = connect(browser);
+  let browser = launch(profile);
+  let { next, send } = connect(browser);
 
   return {
-    // Opens a tab with empty storage, runs `setup` before the page's code, and awaits `expression`.
-    async run(address, setup, expression) {
-      const { browserContextId } = await send("Target.createBrowserContext");
+    // Opens a tab, runs `setup` before the page's code, and awaits `expression`. The tab has empty
+    // storage, unless it's `lasting`. Then it uses the profile on disk, and is left open.
+    async run(address, setup, expression, { lasting = false } = {}) {
+      const { browserContextId } = lasting ? {} : await send("Target.createBrowserContext");
       const tab = await send("Target.createTarget", { url: "about:blank", browserContextId });
       const { sessionId } = await send("Target.attachToTarget", { ...tab, flatten: true });
       const sendToTab = (method, params) => send(method, params, sessionId);
 
       await sendToTab("Page.enable");
-      await sendToTab("Page.addScriptToEvaluateOnNewDocument", { source: setup });
+      const source = `${press}\n${setup}`;
+      await sendToTab("Page.addScriptToEvaluateOnNewDocument", { source });
       const url = `http://127.0.0.1:${server.address().port}/${address}`;
       await Promise.all([next("Page.loadEventFired"), sendToTab("Page.navigate", { url })]);
       const { result, exceptionDetails } =
         await sendToTab("Runtime.evaluate", { expression, awaitPromise: true, returnByValue: true });
-      await send("Target.disposeBrowserContext", { browserContextId });
+      if (!lasting) await send("Target.disposeBrowserContext", { browserContextId });
       if (exceptionDetails) throw new Error(result.description);
       return result.value;
+    },
+
+    // Kills the browser without warning, and starts it again on the same profile.
+    async crash() {
+      process.kill(-browser.pid, "SIGKILL");
+      await once(browser, "exit");
+      browser = launch(profile);
+      ({ next, send } = connect(browser));
     },
 
     async close() {
