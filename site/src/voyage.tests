@@ -1,4 +1,4 @@
-import test_tabs { BrowserTab, css, open_tab, role }
+import test_tabs { BrowserTab, css, open_blank_tab, open_tab, role }
 import ./colony
 import ./playing { Ear, add, drop, row, tally, teach_all }
 import ./speaker { Speaker }
@@ -88,6 +88,37 @@ test "two tabs both keep their results" {
   drop(first, "Sway")
   drop(second, "Bow")
   expect feathers_on_map(open_tab("/")) == "6 of 60 feathers"
+}
+
+// Each match is of the first pair, after this many lessons that weren't needed.
+type Detours = Int where 0 <= it <= 3
+type Happening = match_after(Detours) | flush | crash
+type Happenings = List<Happening> where it.size <= 6
+
+// A crash puts `:local` back as it was at the last flush to disk. It spares `:unsent`, as
+// test/crash.mjs shows in a real browser.
+test "no crash takes away a feather, old or new" (happenings: Happenings) {
+  key = "albatross-duet.progress"
+  var on_disk: Text? = `{"best":[[12,6]]}`, first_pairs = 0
+  tab = open_blank_tab()
+  tab.store(:local, key, on_disk)
+  for happening in happenings {
+    match happening {
+      :match_after(detours) => {
+        tab.visit("/?pair=1")
+        tab.press("b")
+        for _ in 0..detours { tab.press("shift+m") }
+        for step in ["s", "shift+d"] { tab.press(step) }
+        first_pairs = max(first_pairs, [3, 2, 2, 1][detours])
+      }
+      :flush => on_disk = tab.stored(:local, key)
+      :crash => tab.store(:local, key, on_disk, is_heard: false)
+    }
+  }
+
+  tab.visit("/")
+  expect feathers_on_map(tab) == "{3 + first_pairs} of 60 feathers"
+  expect tab.address() == if first_pairs > 0 { "/?pair=2" } else { "/?pair=1" }
 }
 
 test "the game goes on when what was saved can't be read" {
