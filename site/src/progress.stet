@@ -27,7 +27,7 @@ pub fn Progress.new() -> Progress {
   Progress {}
 }
 
-// This is the only way for another module to change a result. Only the colony's are kept.
+// This is the only way for another module to make a result. Only the colony's are kept.
 pub fn Progress.credit(edit self, encounter: Encounter) {
   spec game = encounter.rehearsal
   claim every number in 1..=colony.size {
@@ -52,6 +52,30 @@ pub fn Progress.credit(edit self, encounter: Encounter) {
   if encounter.place is :colony(number) and encounter.rehearsal.duet.is_matched() {
     @record(number, encounter.rehearsal.lessons.size)
   }
+}
+
+// Each pair's better result, of those in two copies.
+pub fn Progress.combined_with(self, other: Progress) -> Progress {
+  claim every number in 1..=colony.size {
+    result.best.get(number) == better(@best.get(number), other.best.get(number))
+  }
+
+  var both = self
+  for number in 1..=colony.size {
+    invariant every it in 1..=colony.size {
+      both.best.get(it)
+        == if it < number { better(@best.get(it), other.best.get(it)) } else { @best.get(it) }
+    }
+
+    if other.best.get(number) is some(lessons) { both.record(number, lessons) }
+  }
+
+  both
+}
+
+spec fn better(one: Int?, other: Int?) -> Int? {
+  lessons = one else return other
+  min(lessons, other else lessons)
 }
 
 fn Progress.record(edit self, number: Int, lessons: Int) {

@@ -36,3 +36,11 @@ test "only a match in the colony is credited, and to its own pair" {
   progress.credit(encounter)
   expect progress.best.keys() == [4] and progress.best.get(4) == 3
 }
+
+test "two copies combine into each pair's better result" {
+  var one = Progress {}, other = Progress {}
+  for (number, lessons) in [(1, 1), (2, 9), (3, 4)] { one.record(number, lessons) }
+  for (number, lessons) in [(1, 5), (2, 2), (20, 8)] { other.record(number, lessons) }
+  both = one.combined_with(other)
+  expect [1, 2, 3, 4, 20].map(it => both.best.get(it)) == [some(1), some(2), some(4), none, some(8)]
+}

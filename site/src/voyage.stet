@@ -7,8 +7,11 @@ import ./place { Place }
 import ./progress { Progress }
 import ./wanderers { Temper }
 
+// Each result is saved twice. A browser that's killed can lose the latest writes to `saved`, and
+// `spare` outlasts that, but it lacks the results from before there was one.
 live saved = storage.slot("albatross-duet.progress", Progress())
-pub live progress = @saved.value
+live spare = storage.slot("albatross-duet.spare", Progress(), area: :unsent, shows_notice: false)
+pub live progress = @saved.value.combined_with(@spare.value)
 
 pub live here = game.encounter.place
 pub live next = @progress.next_after(@here)
@@ -35,5 +38,7 @@ pub fn put_to_sea(temper: Temper) { visit(:sea(temper, Random.below(wanderers.la
 
 // A match at sea changes nothing, so it needn't be saved.
 pub fn record_match(encounter: Encounter) {
-  if encounter.place is :colony(_) { @saved.change(it => it.credit(encounter)) }
+  if encounter.place is not :colony(_) { return }
+  @saved.change(it => it.credit(encounter))
+  @spare.change(it => it.credit(encounter))
 }

@@ -186,8 +186,10 @@ test "a match is saved under its own pair's number, and nothing is saved before 
   drop(tab, "Clack")
   add(tab, "Whinny", "Sway")
   expect tab.stored(:local, "albatross-duet.progress") is none
+  expect tab.stored(:unsent, "albatross-duet.spare") is none
   drop(tab, "Sway")
   expect tab.stored(:local, "albatross-duet.progress") == `{"best":[[4,3]]}`
+  expect tab.stored(:unsent, "albatross-duet.spare") == `{"best":[[4,3]]}`
 }
 
 test "the voyage goes on when the browser has no room for a result" {
