@@ -20,11 +20,23 @@ pub fn for_rehearsal(rehearsal: Rehearsal) -> Hint? {
   claim if result is some(:teach(lesson, to_go)) { leads_on(lesson, now.upper, now.lower, to_go) }
   claim if result is some(:take_back(count)) { 1 <= count <= rehearsal.lessons.size }
 
+  // Going back as far as it says never leaves the player at a dead end.
+  claim if result is some(:take_back(count)) {
+    has_way_on(rehearsal.pair, rehearsal.lessons[..rehearsal.lessons.size - count])
+  }
+
   taught = rehearsal.lessons
   if way_on(rehearsal.pair, taught) is some(way) { return :teach(try way.first(), way.size) }
   for kept in reverse 1..taught.size {
     if way_on(rehearsal.pair, taught[..kept]) is not none { return :take_back(taught.size - kept) }
   }
+
+  proof solution_leads_on(
+    rehearsal.pair.solution,
+    rehearsal.pair.opening.upper,
+    rehearsal.pair.opening.lower,
+    0,
+  )
 
   :take_back(taught.size)
 }
@@ -35,10 +47,18 @@ spec fn leads_on(lesson: Lesson, upper: [Gesture], lower: [Gesture], to_go: Int)
     and can_match(rewritten(lesson, upper), rewritten(lesson, lower), to_go - 1)
 }
 
+// After these lessons, some more that the birds take will match them.
+spec fn has_way_on(pair: Pair, taught: [Lesson]) -> Bool {
+  (upper, lower) =
+    (duet.taught(taught, pair.opening.upper), duet.taught(taught, pair.opening.lower))
+  any within: Int { can_match(upper, lower, within) }
+}
+
 fn way_on(pair: Pair, taught: [Lesson]) -> List<Lesson>? {
   spec upper = duet.taught(taught, pair.opening.upper)
   spec lower = duet.taught(taught, pair.opening.lower)
   claim if taught.is_empty() { result is not none }
+  claim if result is some(way) { can_match(upper, lower, way.size) }
   claim if result is some(way) {
     if way.is_empty() { upper == lower } else { leads_on(way[0], upper, lower, way.size) }
   }
