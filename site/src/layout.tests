@@ -36,3 +36,11 @@ test "on a phone, a long dance scrolls to the beat that's being danced" {
   wait(12s)
   expect tab.count(css(".whole")) == 1 and is_in_view(tab, ".lane-upper .sounding", 360.0)
 }
+
+test "the help's examples fit a narrow phone" {
+  set_time_limit(120s)
+  tab = open_tab("/")
+  tab.resize(320, 568)
+  tab.click("How to play")
+  expect not tab.overflows_horizontally(css(".examples"))
+}
