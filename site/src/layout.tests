@@ -1,6 +1,7 @@
 // These need a real browser's layout.
 import test_tabs { BrowserTab, css, open_tab, wait }
-import ./playing { Ear, drop }
+import ./colony
+import ./playing { Ear, drop, teach_all }
 import ./speaker { Speaker }
 
 with test_tabs, Speaker = Ear {}
@@ -43,4 +44,22 @@ test "the help's examples fit a narrow phone" {
   tab.resize(320, 568)
   tab.click("How to play")
   expect not tab.overflows_horizontally(css(".examples"))
+}
+
+// Only the rows are meant to scroll.
+test "nothing else spills sideways on any screen, however narrow the window" {
+  set_time_limit(120s)
+  tab = open_tab("/?pair=16")
+  tab.set_reduced_motion(true)
+  tab.set_frame_rate(10)
+  teach_all(tab, colony.numbered(16).pair.solution)
+  for button in ["Undo", "How to play", "Keys", "Close", "All pairs", "Close", "Redo"] {
+    tab.click(button)
+    for width in [320, 360, 640, 900] {
+      tab.resize(width, 600)
+      expect not tab.overflows_horizontally(
+        css("html, dialog, .examples, .stops, .picker, .ovation")
+      )
+    }
+  }
 }
