@@ -10,7 +10,7 @@ figure {
 }
 
 figcaption { margin: 0 0 8px; color: var(--gold); font: italic 1rem var(--font-heading) }
-figure div { display: flex; align-items: center; gap: 3px }
+figure div { display: flex; flex-wrap: wrap; align-items: center; gap: 3px }
 li { margin-block: 6px }
 .keys { display: block; columns: 12rem; column-gap: 32px }
 .keys :global(div) { break-inside: avoid }
