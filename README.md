@@ -10,7 +10,7 @@ that you can share. Undo and hints are free, and **How to play** lists the keys.
 synthesized in the page.
 
     stet run --watch    # serves it at http://127.0.0.1:8080
-    stet test --scripts # the script listens to the built page, in Chromium
+    stet test --scripts # the scripts listen to the built page and crash it, in Chromium
     stet prove
     stet release        # writes the site to site/dist, which works from any folder
 
@@ -33,8 +33,11 @@ SPEC.md leaves some things open, and they're settled like this.
 - A lesson is refused if it would make a dance longer than 40 gestures.
 - Par, the fewest lessons possible, earns three feathers. Up to two more lessons earn two, and any
   other match earns one.
-- The browser keeps the best result for each of the twenty pairs, and whether the sound is on. It
-  doesn't keep results at sea, or a game that's half played.
+- The browser keeps the best result for each of the twenty pairs, even through a crash, and whether the
+  sound is on. It doesn't keep results at sea, or a game that's half played, which a reload or a change
+  of pair discards. If two tabs each save a match within a tenth of a second, one may be lost.
+- Switching the sound on during a dance takes it up again from the beat that it has reached.
+- Any move, even choosing a gesture, gives up a hint that's still being worked out.
 - A number always means the same puzzle, in the colony and at sea, since results are saved and
   addresses are shared by it. A new pair goes at the end.
 
@@ -57,12 +60,15 @@ SPEC.md leaves some things open, and they're settled like this.
 - When a dead end is found, no run of lessons can match the birds, and the reason that's found is true of
   the rows. Not every dead end is found.
 - A lesson that a hint suggests is accepted, and a match is then within as many lessons as the hint
-  says. A hint never says to undo more lessons than there are, and only a matched duet goes without one.
-- Each pair has an address that leads back to it. The page turns to another pair only by reading it
-  from the address, and a game is always played with the dances of the pair that it's labeled as.
+  says. A hint never says to undo more lessons than there are, and undoing that many leaves a duet that
+  can be matched. Only a matched duet goes without a hint.
+- Each pair has an address that leads back to it, and a game is always played with the dances of the
+  pair that it's labeled as. `game.meet`, which turns to another pair, is only given one that was read
+  from the address. That nothing else changes the pair, such as Undo, is only tested.
 - Crediting a game changes a result only if its rows match, and then only that of its own pair in the
-  colony, to the fewer of the old count and the new. The page writes to storage only where it credits a
-  game and where it switches the sound.
+  colony, to the fewer of the old count and the new. Combining the two saved copies gives each pair the
+  better of its results. The page writes to storage only where it records a match and where it switches
+  the sound. What it writes there is only tested.
 - A result earns the feathers that are listed above. **Next pair** leads to the next pair of the colony
   that's still waiting, or at sea to the following number, and from 200 to 1.
 
@@ -80,17 +86,22 @@ give a wrong one.
 - That the par of each of the twenty pairs is the fewest. A test runs the proved solver on all of them.
 - That all six hundred wanderers can be made, and that they and the twenty are the puzzles that they've
   always been. A change to the solver's order or shortcuts can alter the wanderers, and fails that test.
+  Two of them, gentle-62 and gentle-166, have the same rows.
 - That the solver finds an answer where a plain search does.
 - That following the hints ends in a match, after any first lesson with any of the twenty pairs. A hint
   searches only so far, so it may tell you to go back from a duet that could still be matched.
 - That the page keeps up with its address, through Back and Undo too. That's checked after every step of
   every page test.
-- That each match is credited and saved, and read back on a later visit.
+- That the keys, Undo, Redo and Start over do what the rules say. Random runs of them are compared with
+  a plain model.
+- That each match is credited and saved, leaves the other results alone, and is read back on a later
+  visit. test/crash.mjs kills Chromium three seconds after a match, and finds the result again.
 - The music: which notes are played and when, that only a matched duet is in tune throughout, and each
   voice's pitch and level.
 - The sound that comes out. test/sound.mjs presses the built page's buttons in Chromium, and measures
-  what Web Audio renders: that each beat is heard, that unison is in tune and a clash isn't, and that Stop
-  and Sound quiet it. It renders offline, so no loudspeaker is tried, and nobody has judged it by ear.
+  what Web Audio renders: that each beat is heard, that unison is in tune and a clash isn't, that Stop and
+  Sound quiet it, and that Sound brings it back. It renders offline, so no loudspeaker is tried, and
+  nobody has judged it by ear.
 - Which gestures are the signature calls, and all that the page shows and says. One test plays the whole
   voyage by its buttons.
 

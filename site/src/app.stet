@@ -19,12 +19,12 @@ const config = site.Config { base: "./" }
 
 with Speaker = WebAudio {}
 
-// The page turns to another pair only by reading that pair from the address.
+// A new pair is met only by reading that pair from the address.
 claim before game.meet(asked_for) {
   any router.query(name) returned code { name == "pair" and place.parse(code else "") == asked_for }
 }
 
-// Nothing is saved but a match, by way of `Progress.credit`, and whether the sound is on.
+// Only recording a match and switching the sound write to storage. What they write is only tested.
 claim never uses Storage.set except [voyage.record_match, stage.toggle_sound]
 
 type Overlay = map | help
