@@ -1,6 +1,6 @@
 import test_tabs { css, open_tab, wait }
 import ./music { Voice }
-import ./playing { Ear, commentary, row, tally }
+import ./playing { Ear, commentary, hold, row, tally }
 import ./speaker { Speaker }
 
 with test_tabs, Speaker = Ear {}
@@ -77,4 +77,23 @@ test "a gesture's letter does all that a click on it in a row does" {
   by_keys.press(playing.letter(gesture))
   expect voices_played() == [:bird(gesture), :bird(gesture)]
   expect by_keys.screen() == by_mouse.screen()
+}
+
+test "a key that's held teaches one lesson, and another once it's pressed again" {
+  tab = open_tab("/?pair=2")
+  tab.click("Choose Bow")
+  hold(tab, "shift+m", 9)
+  expect tally(tab) == "1 lesson · can be done in 2"
+  expect row(tab, "upper") == "Moo Bow Clack Moo Bow Sway Moo"
+  expect row(tab, "lower") == "Moo Clack Moo Sway Moo Bow"
+  tab.press("shift+m")
+  expect tally(tab) == "2 lessons · can be done in 2"
+}
+
+test "Enter that's held on a lesson's button teaches it once" {
+  tab = open_tab("/?pair=2")
+  tab.click("Choose Bow")
+  tab.focus("Add Moo before every Bow")
+  hold(tab, "enter", 9)
+  expect tally(tab) == "1 lesson · can be done in 2"
 }

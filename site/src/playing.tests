@@ -45,3 +45,11 @@ pub fn teach_all(tab: BrowserTab, lessons: [Lesson]) {
 pub fn letter(gesture: Gesture) -> Str {
   if gesture == :whinny { "n" } else { gesture.name.first_bytes(1) }
 }
+
+// Holds a key, or a chord such as "shift+m", while its last key repeats.
+pub fn hold(tab: BrowserTab, chord: Str, repeats: Int) {
+  keys = chord.split('+').list()
+  for key in keys { tab.key_down(key) }
+  for _ in 0..repeats { tab.key_repeat(keys[keys.size - 1]) }
+  for key in reverse keys { tab.key_up(key) }
+}
