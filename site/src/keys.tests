@@ -1,4 +1,4 @@
-import test_tabs { css, open_tab, wait }
+import test_tabs { BrowserTab, css, open_tab, wait }
 import ./music { Voice }
 import ./playing { Ear, commentary, hold, row, tally }
 import ./speaker { Speaker }
@@ -96,4 +96,24 @@ test "Enter that's held on a lesson's button teaches it once" {
   tab.focus("Add Moo before every Bow")
   hold(tab, "enter", 9)
   expect tally(tab) == "1 lesson · can be done in 2"
+}
+
+// What's shown and heard after `steps`, in a game that has lessons both to undo and to redo.
+fn outcome_of(browser: Str, steps: fn(BrowserTab)) -> (Text, List<Voice>) {
+  tab = open_tab("/?pair=16", browser: browser)
+  for key in ["b", "shift+c", "shift+s", "shift+f", "shift+m", "shift+n"] { tab.press(key) }
+  for _ in 0..3 { tab.press("ctrl+z") }
+  earlier = voices_played().size
+  steps(tab)
+  wait(200ms)
+  (tab.screen(), voices_played()[earlier..])
+}
+
+test "any shortcut that's held does what one press does, but Undo and Redo repeat" {
+  shortcut = each(all_commands())
+  chord = shortcut.keys.replace("mod", "ctrl")
+  repeats = each(1, 2)
+  presses = if shortcut.label is "Undo" | "Redo" { 1 + repeats } else { 1 }
+  held = outcome_of("held", tab => hold(tab, chord, repeats))
+  expect held == outcome_of("pressed", tab => for _ in 0..presses { tab.press(chord) })
 }
