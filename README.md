@@ -37,6 +37,7 @@ SPEC.md leaves some things open, and they're settled like this.
   sound is on. It doesn't keep results at sea, or a game that's half played, which a reload or a change
   of pair discards. If two tabs each save a match within a tenth of a second, one may be lost.
 - Switching the sound on during a dance takes it up again from the beat that it has reached.
+- A key that's held acts once. Only the keys for Undo and Redo repeat.
 - Any move, even choosing a gesture, gives up a hint that's still being worked out.
 - A number always means the same puzzle, in the colony and at sea, since results are saved and
   addresses are shared by it. A new pair goes at the end.
@@ -93,7 +94,7 @@ give a wrong one.
 - That the page keeps up with its address, through Back and Undo too. That's checked after every step of
   every page test.
 - That the keys, Undo, Redo and Start over do what the rules say. Random runs of them are compared with
-  a plain model.
+  a plain model, and every shortcut is tried held down.
 - That each match is credited and saved, leaves the other results alone, and is read back on a later
   visit. test/crash.mjs kills Chromium three seconds after a match, and finds the result again.
 - The music: which notes are played and when, that only a matched duet is in tune throughout, and each

@@ -42,7 +42,10 @@ fn command(id: Step, label: Str, keys: Str) -> Command<Step> {
 var listener = shortcuts.Listener()
 
 pub fn press(key: KeyEvent) {
-  match @listener.press(key, @commands) else return {
+  // The listener hears a held key's repeats too, so that the browser doesn't act on them.
+  step = @listener.press(key, @commands) else return
+  if key.repeat and step is not :undo | :redo { return }
+  match step {
     :choose(gesture) => game.choose(gesture)
     :teach(change) => game.teach(game.lesson_with(change) else return)
     :listen => game.toggle_listening()
