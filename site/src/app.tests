@@ -144,6 +144,21 @@ test "a dead end is pointed out, and Undo leads out of it" {
   expect not tab.is_visible(advice)
 }
 
+test "the first pair's tip promises that one drop will do only until a lesson is taught" {
+  advice = "Listen to them clash, then make the rows the same."
+  whole = "{advice} Dropping one gesture will do it."
+  tab = open_tab("/?pair=1")
+  expect tab.texts(css(".tip")) == [whole]
+  add(tab, "Bow", "Sway")
+  expect tab.texts(css(".tip")) == [advice]
+  tab.click("Undo")
+  expect tab.texts(css(".tip")) == [whole]
+  tab.click("Redo")
+  expect tab.texts(css(".tip")) == [advice]
+  tab.click("Start over")
+  expect tab.texts(css(".tip")) == [whole]
+}
+
 test "a hint names a lesson and lights its button, but leaves the teaching to the player" {
   tab = open_tab("/?pair=2")
   tab.click("Hint")
