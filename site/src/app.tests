@@ -1,5 +1,6 @@
-import test_tabs { css, open_tab, wait }
-import ./playing { Ear, add, commentary, drop, row, tally }
+import test_tabs { BrowserTab, css, open_tab, wait }
+import ./gesture { Gesture }
+import ./playing { Ear, add, commentary, drop, letter, row, tally }
 
 with test_tabs, Speaker = Ear {}
 
@@ -157,6 +158,31 @@ test "the first pair's tip promises that one drop will do only until a lesson is
   expect tab.texts(css(".tip")) == [advice]
   tab.click("Start over")
   expect tab.texts(css(".tip")) == [whole]
+}
+
+fn one_drop_matches(tab: BrowserTab) -> Bool {
+  (upper, lower) = (row(tab, "upper").words().list(), row(tab, "lower").words().list())
+  ["Bow", "Clack", "Sway", "Flap"].any(name => {
+    upper.filter(it => it != name) == lower.filter(it => it != name)
+  })
+}
+
+type Try = add(added: Gesture, before: Gesture) | drop(Gesture) | undo | redo
+type Tries = List<Try> where it.size <= 4
+
+test "wherever the page says that one drop will do, one does" (tries: Tries) {
+  tab = open_tab("/?pair=1")
+  for attempt in tries {
+    keys: List<Text> = match attempt {
+      :add(added, before) => [letter(before), "shift+{letter(added)}"]
+      :drop(target) => [letter(target), "shift+d"]
+      :undo => ["ctrl+z"]
+      :redo => ["ctrl+shift+z"]
+    }
+
+    for key in keys { tab.press(key) }
+    if tab.screen().contains("Dropping one gesture") { expect one_drop_matches(tab) }
+  }
 }
 
 test "a hint names a lesson and lights its button, but leaves the teaching to the player" {
