@@ -37,6 +37,7 @@ SPEC.md leaves some things open, and they're settled like this.
   sound is on. It doesn't keep results at sea, or a game that's half played, which a reload or a change
   of pair discards. If two tabs each save a match within a tenth of a second, one may be lost.
 - Switching the sound on during a dance takes it up again from the beat that it has reached.
+- The first pair's tip says that one drop will do it only while no lesson has been taught.
 - A key that's held acts once. Only the keys for Undo and Redo repeat.
 - Any move, even choosing a gesture, gives up a hint that's still being worked out.
 - A number always means the same puzzle, in the colony and at sea, since results are saved and

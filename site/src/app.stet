@@ -77,7 +77,12 @@ view Commentary() {
     if game.is_stuck {
       <p class="tip">"No lessons can match them from here. Undo, or start over."</p>
     } else if game.reunion.tip is some(tip) and not game.duet.is_matched() {
-      <p class="tip">{tip}</p>
+      <p class="tip">
+        {tip}
+        if game.rehearsal.lessons.is_empty() and game.reunion.opening_tip is some(more) {
+          " {more}"
+        }
+      </p>
     }
   </div>
 }

@@ -9,7 +9,8 @@ pub const reunions: List<Reunion> = [
   Reunion {
     shore: :midway,
     names: ("Kai", "Nalu"),
-    tip: "Listen to them clash, then make the rows the same. Dropping one gesture will do it.",
+    tip: "Listen to them clash, then make the rows the same.",
+    opening_tip: "Dropping one gesture will do it.",
     pair: solved(
       [:bow, :sway, :clack, :clack, :moo, :sway, :flap, :moo],
       [:bow, :clack, :sway, :clack, :moo, :flap, :moo],

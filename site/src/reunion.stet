@@ -9,7 +9,14 @@ pub table Shore | label: Str {
   south_georgia | "South Georgia"
 }
 
-pub data Reunion { shore: Shore, names: (Text, Text), tip: Text? = none, pair: Pair }
+pub data Reunion {
+  shore: Shore,
+  names: (Text, Text),
+  tip: Text? = none,
+  // A sentence to follow the tip, which is only sure to be true of the opening rows.
+  opening_tip: Text? = none,
+  pair: Pair,
+}
 
 pub fn Reunion.name_of(self, bird: Bird) -> Str {
   match bird {
