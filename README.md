@@ -33,15 +33,39 @@ SPEC.md leaves some things open, and they're settled like this.
 - A lesson is refused if it would make a dance longer than 40 gestures.
 - Par, the fewest lessons possible, earns three feathers. Up to two more lessons earn two, and any
   other match earns one.
-- The browser keeps the best result for each of the twenty pairs, even through a crash, and whether the
-  sound is on. It doesn't keep results at sea, or a game that's half played, which a reload or a change
-  of pair discards. If two tabs each save a match within a tenth of a second, one may be lost.
 - Switching the sound on during a dance takes it up again from the beat that it has reached.
 - The first pair's tip says that one drop will do it only while no lesson has been taught.
 - A key that's held acts once. Only the keys for Undo and Redo repeat.
 - Any move, even choosing a gesture, gives up a hint that's still being worked out.
 - A number always means the same puzzle, in the colony and at sea, since results are saved and
   addresses are shared by it. A new pair goes at the end.
+
+## What's kept
+
+The browser keeps each pair's best result and its unfinished game, in the colony and at sea, and whether
+the sound is on. Two things must always hold.
+
+- A game that comes back is that pair's opening rows after exactly the lessons in its log, each of which
+  the rules accept.
+- A result comes only from matching that very pair, and never gets worse.
+
+The rest goes like this.
+
+- However you come back to a pair, it has the same rows, count and log, in silence. Undo takes those
+  lessons back one at a time. What could have been redone isn't kept.
+- What's kept follows each lesson, Undo, Redo and Start over, and merely opening a pair changes nothing.
+  A matched game isn't kept, so that pair next opens fresh. Undoing a match makes the game unfinished
+  again, and leaves its result.
+- A move in one tab never changes the rows in another. Where two tabs play the same pair, the game with
+  the later move is kept. Games on different pairs never displace each other.
+- A kept game that can't be read, has a lesson that the rules refuse, or ends in a match opens as a fresh
+  pair. It earns nothing, and costs no result and no other game.
+- A crash may lose the latest lessons, but no result. If two tabs save within a tenth of a second, one of
+  the saves may be lost.
+- A pair that has been matched shows its best count beside the count of lessons.
+- The map marks each pair of the colony that has an unfinished game, and shows how many of each temper
+  have been matched. A temper's button leads to one that hasn't, while any remains.
+- Only the colony's 60 feathers count toward the total.
 
 ## What's proved
 
