@@ -16,6 +16,14 @@ async function matchFirstPair() {
   await new Promise((resolve) => setTimeout(resolve, 3000));
 }
 
+async function matchAtSea() {
+  await press("Choose Clack");
+  await press("Add Moo before every Clack");
+  await press("Add Whinny before every Clack");
+  await press("Drop every Clack");
+  await new Promise((resolve) => setTimeout(resolve, 3000));
+}
+
 // What a crash took comes back a moment after the page opens.
 async function readFeathers() {
   await press("All pairs");
@@ -25,8 +33,22 @@ async function readFeathers() {
   return document.querySelector(".total").textContent;
 }
 
+async function readBest() {
+  const best = () => document.querySelector(".tally")?.textContent.match(/your best is \d+/)?.[0];
+  for (let tries = 0; tries < 200 && !best(); tries++) {
+    await new Promise((resolve) => setTimeout(resolve, 50));
+  }
+  return best();
+}
+
 test("a result outlasts a browser that's killed while the birds are still dancing", async () => {
   await inPage("?pair=1", matchFirstPair);
   await site.crash();
   assert.equal(await inPage("", readFeathers), "3 of 60 feathers");
+});
+
+test("so does a result at sea", async () => {
+  await inPage("?pair=gentle-2", matchAtSea);
+  await site.crash();
+  assert.equal(await inPage("?pair=gentle-2", readBest), "your best is 3");
 });

@@ -17,9 +17,21 @@ pub fn feathers_for(lessons: Int, par: Size) -> Feathers {
   if lessons <= par { 3 } else if lessons <= par + 2 { 2 } else { 1 }
 }
 
-// The fewest lessons in which each pair of the colony has been matched, by the pair's number.
+// The fewest lessons in which each pair has been matched, by its `saved_number`.
 pub type Progress { pub readonly best: Map<Int, Int> = Map() }
 pub Progress is Json
+
+// A pair of the colony is saved under its own number, and gentle-2 under 1002. The wanderers have
+// no field of their own, since a tab that still has an earlier release would drop it at its next
+// save.
+fn saved_number(place: Place) -> Int {
+  match place {
+    :colony(number) => number
+    :sea(:gentle, number) => 1000 + number
+    :sea(:lively, number) => 2000 + number
+    :sea(:wild, number) => 3000 + number
+  }
+}
 
 pub fn Progress.new() -> Progress {
   claim result.best.is_empty()
@@ -27,47 +39,53 @@ pub fn Progress.new() -> Progress {
   Progress {}
 }
 
-// This is the only way for another module to make a result. Only the colony's are kept.
+pub fn Progress.best_at(self, place: Place) -> Int? {
+  claim if place is :colony(number) { result == @best.get(number) }
+
+  @best.get(saved_number(place))
+}
+
+// This is the only way for another module to make a result.
 pub fn Progress.credit(edit self, encounter: Encounter) {
   spec game = encounter.rehearsal
-  claim every number in 1..=colony.size {
-    earlier = (old @best).get(number)
-    if encounter.place == :colony(number) and game.duet.upper == game.duet.lower {
-      @best.get(number) == min(game.lessons.size, earlier else game.lessons.size)
+  claim every place: Place {
+    earlier = (old self).best_at(place)
+    if encounter.place == place and game.duet.upper == game.duet.lower {
+      @best_at(place) == min(game.lessons.size, earlier else game.lessons.size)
     } else {
-      @best.get(number) == earlier
+      @best_at(place) == earlier
     }
   }
 
   // A result is never made up: that many lessons did match the pair that has that number.
   claim every number: Int {
     if @best.get(number) != (old @best).get(number) {
-      1 <= number <= colony.size
+      number == saved_number(encounter.place)
         and @best.get(number) == game.lessons.size
-        and taught(game.lessons, colony.reunions[number - 1].pair.opening.upper)
-          == taught(game.lessons, colony.reunions[number - 1].pair.opening.lower)
+        and taught(game.lessons, encounter.place.reunion().pair.opening.upper)
+          == taught(game.lessons, encounter.place.reunion().pair.opening.lower)
     }
   }
 
-  if encounter.place is :colony(number) and encounter.rehearsal.duet.is_matched() {
-    @record(number, encounter.rehearsal.lessons.size)
+  if encounter.rehearsal.duet.is_matched() {
+    @record(saved_number(encounter.place), encounter.rehearsal.lessons.size)
   }
 }
 
 // Each pair's better result, of those in two copies.
 pub fn Progress.combined_with(self, other: Progress) -> Progress {
-  claim every number in 1..=colony.size {
+  claim every number: Int {
     result.best.get(number) == better(@best.get(number), other.best.get(number))
   }
 
   var both = self
-  for number in 1..=colony.size {
-    invariant every it in 1..=colony.size {
+  for number, lessons in other.best {
+    invariant every it: Int {
       both.best.get(it)
-        == if it < number { better(@best.get(it), other.best.get(it)) } else { @best.get(it) }
+        == if _rest.has(it) { @best.get(it) } else { better(@best.get(it), other.best.get(it)) }
     }
 
-    if other.best.get(number) is some(lessons) { both.record(number, lessons) }
+    both.record(number, lessons)
   }
 
   both

@@ -20,7 +20,7 @@ test "the next pair is the first one waiting, going round from the last" {
   expect progress.unmatched_after(7) is none
 }
 
-test "only a match in the colony is credited, and to its own pair" {
+test "only a match is credited, and to its own pair" {
   var progress = Progress(), encounter = Encounter(:colony(4))
   for lesson in copy encounter.reunion.pair.solution {
     progress.credit(encounter)
@@ -28,13 +28,23 @@ test "only a match in the colony is credited, and to its own pair" {
     encounter.teach(lesson)
   }
 
-  var at_sea = Encounter(:sea(:gentle, 5))
-  for lesson in copy at_sea.reunion.pair.solution { at_sea.teach(lesson) }
-  progress.credit(at_sea)
-  expect progress.best.is_empty()
-
   progress.credit(encounter)
   expect progress.best.keys() == [4] and progress.best.get(4) == 3
+}
+
+// Results are saved under these numbers, so they can never change.
+test "a wanderer's match is credited to it alone, even where another has the same rows" {
+  var progress = Progress()
+  places: List<Place> = [:sea(:gentle, 62), :sea(:lively, 1), :sea(:wild, 200)]
+  for place in places {
+    var encounter = Encounter(place)
+    for lesson in copy encounter.reunion.pair.solution { encounter.teach(lesson) }
+    progress.credit(encounter)
+    expect progress.best_at(place) == encounter.reunion.pair.par()
+  }
+
+  expect progress.best.keys() == [1062, 2001, 3200] and progress.total_feathers() == 0
+  expect progress.best_at(:sea(:gentle, 166)) is none
 }
 
 test "two copies combine into each pair's better result" {

@@ -2,6 +2,7 @@
 import icons { Icon }
 import ./game
 import ./stage
+import ./voyage
 import ./words
 
 live taught = game.rehearsal.lessons.size
@@ -41,6 +42,7 @@ pub view Toolbar() {
     />
     <p class="tally">
       <b>{@taught.with_noun("lesson", "lessons")}</b>" · can be done in {game.reunion.pair.par()}"
+      if voyage.best is some(best) { " · your best is {best}" }
     </p>
   </div>
 }

@@ -14,6 +14,7 @@ live spare = storage.slot("albatross-duet.spare", Progress(), area: :unsent, sho
 pub live progress = @saved.value.combined_with(@spare.value)
 
 pub live here = game.encounter.place
+pub live best = @progress.best_at(@here)
 pub live next = @progress.next_after(@here)
 
 // Whenever the page has settled, the game on screen is the one that the address names.
@@ -36,9 +37,7 @@ pub fn visit(destination: Place) {
 
 pub fn put_to_sea(temper: Temper) { visit(:sea(temper, Random.below(wanderers.last_number) + 1)) }
 
-// A match at sea changes nothing, so it needn't be saved.
 pub fn record_match(encounter: Encounter) {
-  if encounter.place is not :colony(_) { return }
   @saved.change(it => it.credit(encounter))
   @spare.change(it => it.credit(encounter))
 }

@@ -144,6 +144,42 @@ test "wanderers can be met at sea, shared by their address, and matched" {
   expect tab.address() == "/?pair=wild-1"
 }
 
+fn match_second_gentle(tab: BrowserTab) {
+  add(tab, "Moo", "Clack")
+  add(tab, "Whinny", "Clack")
+  drop(tab, "Clack")
+}
+
+test "a pair shows its best count once it has been matched, and no other pair does" {
+  tab = open_tab("/?pair=1")
+  drop(tab, "Bow")
+  expect tally(tab) == "1 lesson · can be done in 1"
+  drop(tab, "Sway")
+  expect tally(tab) == "2 lessons · can be done in 1 · your best is 2"
+  tab.click("Try for fewer")
+  expect tally(tab) == "0 lessons · can be done in 1 · your best is 2"
+  drop(tab, "Sway")
+  expect tally(tab) == "1 lesson · can be done in 1 · your best is 1"
+  tab.click("Next pair")
+  expect tally(tab) == "0 lessons · can be done in 2"
+}
+
+test "a result at sea is kept in both copies, and either is enough" {
+  tab = open_tab("/?pair=gentle-2")
+  match_second_gentle(tab)
+  if each(true, false) {
+    tab.store(:local, "albatross-duet.progress", none, is_heard: false)
+  } else {
+    tab.store(:unsent, "albatross-duet.spare", none, is_heard: false)
+  }
+
+  tab.reload()
+  expect tally(tab) == "0 lessons · can be done in 3 · your best is 3"
+  expect feathers_on_map(tab) == "0 of 60 feathers"
+  tab.visit("/?pair=2")
+  expect tally(tab) == "0 lessons · can be done in 2"
+}
+
 // The page runs the generator as JavaScript, while the test that pins all six hundred runs
 // natively.
 test "an address that was shared leads to the puzzle that it always did" {
