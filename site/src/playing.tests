@@ -32,6 +32,14 @@ pub fn drop(tab: BrowserTab, target: Str) {
 
 pub fn tally(tab: BrowserTab) -> Text { tab.texts(css(".tally")).join(" ") }
 
+// Opens the map, reads what `selector` finds there, and closes it again.
+pub fn on_map(tab: BrowserTab, selector: Str) -> List<Text> {
+  tab.click("All pairs")
+  found = tab.texts(css(selector))
+  tab.click("Close")
+  found
+}
+
 pub fn teach_all(tab: BrowserTab, lessons: [Lesson]) {
   for lesson in lessons {
     match lesson.change {

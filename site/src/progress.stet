@@ -4,7 +4,7 @@ import ./colony
 import ./duet { taught }
 import ./encounter { Encounter }
 import ./place { Place }
-import ./wanderers
+import ./wanderers { Temper }
 
 pub type Feathers = Int where 0 <= it <= 3
 
@@ -123,6 +123,24 @@ pub fn Progress.feathers(self, number: colony.Number) -> Feathers {
 }
 
 pub fn Progress.total_feathers(self) -> Int { colony.numbers.sum(number => @feathers(number)) }
+
+pub fn Progress.matched_at_sea(self, temper: Temper) -> Int {
+  wanderers.numbers.count(number => @best_at(:sea(temper, number)) is not none)
+}
+
+// The wanderers that a temper's button may lead to: those that are waiting, or else any.
+pub fn Progress.choices_at_sea(self, temper: Temper) -> List<wanderers.Number> {
+  spec are_all_matched = every it: wanderers.Number { @best_at(:sea(temper, it)) is not none }
+  claim not result.is_empty()
+  claim every it: wanderers.Number {
+    result.has(it) == (are_all_matched or @best_at(:sea(temper, it)) is none)
+  }
+
+  prove every it: wanderers.Number { wanderers.numbers[it - 1] == it }
+  prove every it: wanderers.Number { wanderers.numbers.has(it) }
+  waiting = wanderers.numbers.filter(number => @best_at(:sea(temper, number)) is none)
+  if waiting.is_empty() { wanderers.numbers } else { waiting }
+}
 
 // The next pair that hasn't been matched, going round to the start if need be.
 pub fn Progress.unmatched_after(self, number: Int) -> colony.Number? {

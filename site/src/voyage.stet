@@ -35,7 +35,10 @@ pub fn visit(destination: Place) {
   if destination != @here { router.push("?pair={destination.code()}") }
 }
 
-pub fn put_to_sea(temper: Temper) { visit(:sea(temper, Random.below(wanderers.last_number) + 1)) }
+pub fn put_to_sea(temper: Temper) {
+  choices = @progress.choices_at_sea(temper)
+  visit(:sea(temper, choices[Random.below(choices.size)]))
+}
 
 pub fn record_match(encounter: Encounter) {
   @saved.change(it => it.credit(encounter))

@@ -1,6 +1,6 @@
 import test_tabs { BrowserTab, css, open_blank_tab, open_tab, role }
 import ./colony
-import ./playing { Ear, add, drop, row, tally, teach_all }
+import ./playing { Ear, add, drop, on_map, row, tally, teach_all }
 import ./speaker { Speaker }
 
 with test_tabs, Speaker = Ear {}
@@ -9,12 +9,7 @@ fn verdict(tab: BrowserTab) -> List<Text> { tab.texts(css(".verdict > *")) }
 
 fn whereabouts(tab: BrowserTab) -> Text { tab.texts(css(".whereabouts")).join(" ") }
 
-fn feathers_on_map(tab: BrowserTab) -> Text {
-  tab.click("All pairs")
-  total = tab.texts(css(".total")).join(" ")
-  tab.click("Close")
-  total
-}
+fn feathers_on_map(tab: BrowserTab) -> Text { on_map(tab, ".total").join(" ") }
 
 test "the whole voyage can be played at par, from pair to pair" {
   set_time_limit(120s)
@@ -178,6 +173,56 @@ test "a result at sea is kept in both copies, and either is enough" {
   expect feathers_on_map(tab) == "0 of 60 feathers"
   tab.visit("/?pair=2")
   expect tally(tab) == "0 lessons · can be done in 2"
+}
+
+test "a wanderer counts once on the map, and a worse match leaves its best" {
+  tab = open_tab("/?pair=gentle-2")
+  expect on_map(tab, ".matched") == ["0 of 200", "0 of 200", "0 of 200"]
+  match_second_gentle(tab)
+  expect tab.count(css(".ovation .earned")) == 3
+  tab.reload()
+  expect row(tab, "upper") == "Clack Flap Flap Clack"
+  expect row(tab, "lower") == "Moo Whinny Flap Flap Moo Whinny"
+  expect on_map(tab, ".matched") == ["1 of 200", "0 of 200", "0 of 200"]
+
+  drop(tab, "Flap")
+  match_second_gentle(tab)
+  expect tally(tab) == "4 lessons · can be done in 3 · your best is 3"
+  expect on_map(tab, ".matched") == ["1 of 200", "0 of 200", "0 of 200"]
+}
+
+fn store_gentle_results(tab: BrowserTab, last: Int) {
+  results = List.filled_by(last, index => "[{1001 + index},9]")
+  tab.store(:local, "albatross-duet.progress", `{"best":[` + results.join(",") + "]}")
+}
+
+fn put_to_gentle_sea(tab: BrowserTab) {
+  tab.click("All pairs")
+  tab.click(css(".stop", showing: "Gentle"))
+}
+
+test "a temper's button leads to the one that's waiting, and to any once they're all matched" {
+  tab = open_tab("/?pair=1")
+  store_gentle_results(tab, 199)
+  expect on_map(tab, ".matched") == ["199 of 200", "0 of 200", "0 of 200"]
+  for _ in 0..2 {
+    put_to_gentle_sea(tab)
+    expect tab.address() == "/?pair=gentle-200"
+  }
+
+  store_gentle_results(tab, 200)
+  tab.visit("/?pair=1")
+  expect on_map(tab, ".matched") == ["200 of 200", "0 of 200", "0 of 200"]
+  put_to_gentle_sea(tab)
+  expect whereabouts(tab).starts_with("Gentle wanderers no. ")
+}
+
+test "at sea, Next pair doesn't pass over a wanderer that has been matched" {
+  tab = open_tab("/?pair=gentle-2")
+  store_gentle_results(tab, 5)
+  match_second_gentle(tab)
+  tab.click("Next pair")
+  expect tab.address() == "/?pair=gentle-3" and tally(tab).ends_with("your best is 9")
 }
 
 // The page runs the generator as JavaScript, while the test that pins all six hundred runs

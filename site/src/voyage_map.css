@@ -30,3 +30,4 @@ h3 { margin: 14px 0 6px; font: italic 1.05rem var(--font-heading) }
 .stop[aria-current="true"] { box-shadow: inset 0 0 0 2px var(--gold) }
 .stop b { font: 1.25rem var(--font-heading) }
 .title { grid-column: 1 / -1; font-size: 0.8rem; white-space: nowrap }
+.matched { color: var(--gold) }

@@ -60,5 +60,11 @@ view Wanderers(temper: Temper, on.leave) {
     <b>{temper.label}</b>
     <Icon name={icons.shuffle}/>
     <span class="title">"{temper.least_par} or {temper.most_par} lessons"</span>
+    <span class="title">
+      <span class="matched">
+        "{voyage.progress.matched_at_sea(temper)} of {wanderers.last_number}"
+      </span>
+      " matched"
+    </span>
   </button>
 }

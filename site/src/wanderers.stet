@@ -18,6 +18,7 @@ pub table Temper | label: Str | least_par: Int | most_par: Int | phrases: Int | 
 
 pub const last_number = 200
 pub type Number = Int where 1 <= it <= last_number
+pub const numbers: List<Number> = List.filled_by(last_number, index => Number(index + 1))
 
 // A draft that takes the solver longer than this is thrown away, so that a pair is quick to make.
 const effort = 1500
