@@ -46,11 +46,16 @@ pub fn refusal(duet: Duet, lesson: Lesson) -> Refusal? {
   none
 }
 
-// The birds take each of the lessons in turn, and end up with the same dance.
-pub spec fn is_solution(lessons: [Lesson], upper: [Gesture], lower: [Gesture]) -> Bool {
-  taught(lessons, upper) == taught(lessons, lower) and every at in 0..lessons.size {
+// The birds take each of the lessons in turn.
+pub spec fn are_accepted(lessons: [Lesson], upper: [Gesture], lower: [Gesture]) -> Bool {
+  every at in 0..lessons.size {
     is_accepted(lessons[at], taught(lessons[..at], upper), taught(lessons[..at], lower))
   }
+}
+
+// They take them all, and end up with the same dance.
+pub spec fn is_solution(lessons: [Lesson], upper: [Gesture], lower: [Gesture]) -> Bool {
+  taught(lessons, upper) == taught(lessons, lower) and are_accepted(lessons, upper, lower)
 }
 
 pub fn solves(lessons: [Lesson], duet: Duet) -> Bool {

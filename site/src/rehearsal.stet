@@ -2,7 +2,7 @@
 import ./duet { Duet, taught }
 import ./gesture { Gesture }
 import ./lesson { Lesson, counts_change_once }
-import ./pair { Pair, can_match, fits, is_accepted, refusal }
+import ./pair { Pair, are_accepted, can_match, fits, is_accepted, refusal }
 
 pub type Rehearsal {
   pub readonly pair: Pair,
@@ -12,6 +12,8 @@ pub type Rehearsal {
   // Nothing changes the dances but the lessons that are counted, and each applies to both rows.
   claim @duet.upper == taught(@lessons, @pair.opening.upper)
   claim @duet.lower == taught(@lessons, @pair.opening.lower)
+  // The rules accepted each of those lessons in its turn.
+  claim are_accepted(@lessons, @pair.opening.upper, @pair.opening.lower)
   // Nobody can beat a true par, either with the lessons so far or with any that may follow.
   claim if @pair.has_true_par() and @duet.upper == @duet.lower { @lessons.size >= @pair.par() }
   claim if @pair.has_true_par() {

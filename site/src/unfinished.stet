@@ -1,0 +1,52 @@
+// How a half-played game is written down, and read back. Only its lessons are kept, so its rows
+// can't disagree with them.
+import json { Json }
+import ./duet { taught }
+import ./lesson { Lesson }
+import ./pair { Pair, are_accepted }
+import ./place { Place }
+import ./rehearsal { Rehearsal }
+
+data KeptGame { lessons: List<Lesson> }
+KeptGame is Json { is_saved = true }
+
+pub const key_prefix = "albatross-duet.game."
+
+// Each game has a key of its own, so that neither saving it nor damage to it can touch another.
+pub fn key_for(place: Place) -> Text { "{key_prefix}{place.code()}" }
+
+pub proof fn keys_differ(one: Place, other: Place) {
+  claim if key_for(one) == key_for(other) { one == other }
+}
+
+// What to keep of a game, which is nothing if it hasn't begun or has ended in a match.
+pub fn text_for(game: Rehearsal) -> Text? {
+  claim (result is none) == (game.lessons.is_empty() or game.duet.upper == game.duet.lower)
+  claim if result is some(text) { lessons_in(text, game.pair) == game.lessons }
+
+  if game.lessons.is_empty() or game.duet.is_matched() { return none }
+  json.encode(KeptGame { lessons: game.lessons })
+}
+
+// The birds take each of the lessons in turn, and still don't match.
+spec fn is_unfinished(lessons: [Lesson], pair: Pair) -> Bool {
+  (upper, lower) = (pair.opening.upper, pair.opening.lower)
+  are_accepted(lessons, upper, lower) and taught(lessons, upper) != taught(lessons, lower)
+}
+
+// The lessons of a kept game. There are none unless all of it is an unfinished game of this pair.
+pub fn lessons_in(text: Str, pair: Pair) -> List<Lesson> {
+  claim if json.try_decode<KeptGame>(text) is some(kept) and is_unfinished(kept.lessons, pair) {
+    result == kept.lessons
+  } else {
+    result.is_empty()
+  }
+
+  kept = json.try_decode<KeptGame>(text) else return []
+  var game = Rehearsal(pair)
+  for lesson in kept.lessons {
+    game.teach(lesson) catch _ { return [] }
+  }
+
+  if game.duet.is_matched() { [] } else { kept.lessons }
+}
