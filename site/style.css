@@ -35,6 +35,8 @@ main {
 .commentary.stuck { color: #ffb0bb }
 .tip { color: var(--muted-foreground); font-size: 0.9rem; line-height: 1.35 }
 
+.unkept { margin: 0; padding: 0 4px; color: #ffb0bb; font-size: 0.85rem }
+
 /* It floats over the sky. */
 .masthead {
   position: absolute;

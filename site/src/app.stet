@@ -24,8 +24,9 @@ claim before game.meet(asked_for) {
   any router.query(name) returned code { name == "pair" and place.parse(code else "") == asked_for }
 }
 
-// Only recording a match and switching the sound write to storage. What they write is only tested.
-claim never uses Storage.set except [voyage.record_match, stage.toggle_sound]
+// Only recording a match, keeping a game and switching the sound write to storage. What they write
+// is only tested.
+claim never uses Storage.set except [voyage.record_match, voyage.keep_game, stage.toggle_sound]
 
 type Overlay = map | help
 
@@ -42,6 +43,9 @@ view Page() {
       if game.duet.is_matched() { <Ovation on.open_map={@overlay = :map}/> } else { <Picker/> }
       <Toolbar/>
       <LessonLog/>
+      if game.is_unkept {
+        <p class="unkept" role="status">"This browser couldn't keep your latest move."</p>
+      }
     </main>
     if @overlay == :map { <VoyageMap on.close={@overlay = none}/> }
     if @overlay == :help { <Help on.close={@overlay = none}/> }

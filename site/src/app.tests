@@ -152,6 +152,8 @@ test "the first pair's tip promises that one drop will do only until a lesson is
   expect tab.texts(css(".tip")) == [whole]
   add(tab, "Bow", "Sway")
   expect tab.texts(css(".tip")) == [advice]
+  tab.reload()
+  expect tab.texts(css(".tip")) == [advice]
   tab.click("Undo")
   expect tab.texts(css(".tip")) == [whole]
   tab.click("Redo")
@@ -236,7 +238,7 @@ test "a hint that any move overtakes leaves the page as if it had never been ask
   move = each("b", "c", "s", "shift+m", "shift+d", "ctrl+z", "ctrl+shift+z")
   var screens = List<Text>()
   for asks in [false, true] {
-    tab = open_tab("/?pair=2")
+    tab = open_tab("/?pair=2", browser: if asks { "asker" } else { "other" })
     for key in ["s", "shift+m", "shift+m", "ctrl+z"] { tab.press(key) }
     if asks { tab.press("h") }
     tab.press(move)

@@ -40,9 +40,22 @@ pub var last_change: (Duet, Lesson)? = none
 var remark: Text? = none
 pub live commentary = @remark else words.for_duet(@reunion, @duet)
 
+// The browser wouldn't keep the latest move.
+pub var is_unkept = false
+
+// A game that was kept is taught again in silence, so that Undo has each of its steps.
 pub fn meet(place: Place) {
+  claim never uses Storage.set
+
   @encounter = Encounter(place)
   @history.clear()
+  for lesson in voyage.kept_lessons(place, @reunion.pair) {
+    @history.change(edit @encounter, it => it.teach(lesson)) catch _ {
+      panic("the rules accept every lesson that's read back")
+    }
+  }
+
+  @is_unkept = false
   @target = none
   settle()
 }
@@ -76,7 +89,7 @@ pub fn teach(lesson: Lesson) {
     return
   }
 
-  settle()
+  finish_move()
   earlier = before.rehearsal.duet
   @last_change = (earlier, lesson)
   rehearse(lesson.apply(earlier.upper[..earlier.unison()]).size)
@@ -85,11 +98,11 @@ pub fn teach(lesson: Lesson) {
 }
 
 pub fn take_back() {
-  if @history.undo(edit @encounter) { settle() }
+  if @history.undo(edit @encounter) { finish_move() }
 }
 
 pub fn teach_again() {
-  if @history.redo(edit @encounter) { settle() }
+  if @history.redo(edit @encounter) { finish_move() }
 }
 
 // This is a step like any other, so it can be undone.
@@ -97,7 +110,7 @@ pub fn start_over() {
   if @rehearsal.lessons.is_empty() { return }
   @history.change(edit @encounter, it => it.start_over())
   @target = none
-  settle()
+  finish_move()
 }
 
 pub action ask_for_hint() {
@@ -113,6 +126,11 @@ pub action ask_for_hint() {
     @target = lesson.target
     @suggested = lesson
   }
+}
+
+fn finish_move() {
+  settle()
+  @is_unkept = not voyage.keep_game(@encounter)
 }
 
 // Clears away whatever was about the duet as it used to be.

@@ -1,19 +1,34 @@
-// Plays the page beside a plain model of the rules, which shares no code with it.
-import test_tabs { BrowserTab, css, open_tab }
-import ./playing { Ear, letter, row, tally }
+// Plays the page beside a plain model of the rules, which shares no code with it. The examples that
+// follow are of games that are kept.
+import test_tabs { BrowserTab, css, open_tab, wait }
+import ./playing { Ear, add, drop, go_by_map, letter, log, on_map, row, tally }
 import ./speaker { Speaker }
 
 with test_tabs, Speaker = Ear {}
 
-data Position { upper: List<Text>, lower: List<Text>, lessons: Int = 0 }
+// `earlier` has the rows from before each of the lessons that led here.
+data Position { upper: List<Text>, lower: List<Text>, earlier: List<(List<Text>, List<Text>)> = [] }
+
+fn Position.lessons(self) -> Int { @earlier.size }
 
 // `positions` are those that Undo and Redo move through, and `at` is the one on screen.
 data Model { positions: List<Position>, at: Int = 0, chosen: Text? = none }
 
-fn Model.of(tab: BrowserTab) -> Model {
-  upper = tab.texts(css(".lane-upper .beat > button"))
-  lower = tab.texts(css(".lane-lower .beat > button"))
-  Model { positions: [Position { upper, lower }] }
+fn names_in(dance: Str) -> List<Text> { dance.words().list().map(name => copy name) }
+
+fn Model.of(upper: Str, lower: Str) -> Model {
+  Model { positions: [Position { upper: names_in(upper), lower: names_in(lower) }] }
+}
+
+// The game as it is when its pair is next opened.
+fn Model.reopened(self) -> Model {
+  if @is_matched() { return Model { positions: [@positions[0]] } }
+  var positions = List<Position>()
+  for count, (upper, lower) in @now().earlier {
+    positions.push(Position { upper, lower, earlier: @now().earlier[..count] })
+  }
+
+  Model { positions: positions + [@now()], at: positions.size }
 }
 
 fn Model.now(self) -> Position { @positions[@at] }
@@ -33,7 +48,7 @@ fn Model.teach(edit self, chosen: Text, phrase: List<Text>) {
   upper = @now().upper.flat_map(it => if it == chosen { copy phrase } else { [it] })
   lower = @now().lower.flat_map(it => if it == chosen { copy phrase } else { [it] })
   if upper.size > 40 or lower.size > 40 { return }
-  @advance(Position { upper, lower, lessons: @now().lessons + 1 })
+  @advance(Position { upper, lower, earlier: @now().earlier + [(@now().upper, @now().lower)] })
 }
 
 fn Model.advance(edit self, take next: Position) {
@@ -55,10 +70,12 @@ type Step =
   | redo
   | start_over
   | visit_other
+  | reload
   // Random lessons seldom match the birds, so this one teaches the pair's solution.
   | solve
 
-fn play(tab: BrowserTab, edit model: Model, step: Step) {
+// `other` is the game of the pair that isn't on screen.
+fn play(tab: BrowserTab, edit model: Model, edit other: Model, step: Step) {
   match step {
     :choose(gesture) => {
       tab.press(letter(gesture))
@@ -82,16 +99,18 @@ fn play(tab: BrowserTab, edit model: Model, step: Step) {
       tab.press("ctrl+shift+z")
       model.go_to(model.at + 1)
     }
-    :start_over => if model.now().lessons > 0 {
+    :start_over => if model.now().lessons() > 0 {
       tab.click("Start over")
       model.advance(model.positions[0])
       model.chosen = none
     }
     :visit_other => {
-      other = if is_at_first(tab) { "Lani & Koa" } else { "Kai & Nalu" }
-      tab.click("All pairs")
-      tab.click(css(".stop", showing: other))
-      model = Model.of(tab)
+      go_by_map(tab, if is_at_first(tab) { "Lani & Koa" } else { "Kai & Nalu" })
+      other = replace(edit model, other.reopened())
+    }
+    :reload => {
+      tab.reload()
+      model = model.reopened()
     }
     :solve => {
       parts: List<Step> = if is_at_first(tab) {
@@ -100,7 +119,7 @@ fn play(tab: BrowserTab, edit model: Model, step: Step) {
         [:choose(:bow), :add(:moo), :drop]
       }
 
-      for part in parts { play(tab, edit model, part) }
+      for part in parts { play(tab, edit model, edit other, part) }
     }
   }
 }
@@ -112,12 +131,15 @@ type Steps = List<Step> where it.size <= 20
 test "whatever is pressed, the page shows and keeps what the rules say" (steps: Steps) {
   set_time_limit(120s)
   tab = open_tab("/?pair=1")
-  var model = Model.of(tab), feathers = [0, 0]
+  var model =
+    Model.of("Bow Sway Clack Clack Moo Sway Flap Moo", "Bow Clack Sway Clack Moo Flap Moo")
+  var other = Model.of("Bow Clack Bow Sway Moo", "Moo Clack Moo Sway Bow")
+  var feathers = [0, 0]
   for step in steps {
-    play(tab, edit model, step)
+    play(tab, edit model, edit other, step)
     now = model.now()
     expect row(tab, "upper") == now.upper.join(" ") and row(tab, "lower") == now.lower.join(" ")
-    expect tally(tab).starts_with("{now.lessons} lesson")
+    expect tally(tab).starts_with("{now.lessons()} lesson")
     expect tab.texts(css("li.chosen")) == (now.upper + now.lower).filter(it => model.chosen == it)
     expect tab.is_enabled("Undo") == (model.at > 0)
     expect tab.is_enabled("Redo") == (model.at + 1 < model.positions.size)
@@ -126,7 +148,7 @@ test "whatever is pressed, the page shows and keeps what the rules say" (steps: 
     // The first pair's par is one, and the second's is two.
     if model.is_matched() {
       par = if is_at_first(tab) { 1 } else { 2 }
-      earned = if now.lessons == par { 3 } else if now.lessons <= par + 2 { 2 } else { 1 }
+      earned = if now.lessons() == par { 3 } else if now.lessons() <= par + 2 { 2 } else { 1 }
       expect tab.count(css(".ovation .earned")) == earned
       feathers[par - 1] = max(feathers[par - 1], earned)
     }
@@ -137,4 +159,125 @@ test "whatever is pressed, the page shows and keeps what the rules say" (steps: 
   expect tab.count(css(".midway .stop:nth-child(1) .earned")) == feathers[0]
   expect tab.count(css(".midway .stop:nth-child(2) .earned")) == feathers[1]
   expect tab.count(css(".stop .earned")) == feathers.sum()
+}
+
+test "a game comes back from a reload in silence, and Undo takes it back a lesson at a time" {
+  tab = open_tab("/?pair=20")
+  add(tab, "Moo", "Clack")
+  add(tab, "Whistle", "Clack")
+  plays = Speaker.play.calls.size
+  tab.reload()
+  wait(2s)
+  expect Speaker.play.calls.size == plays and tab.is_visible("Listen")
+  expect tally(tab) == "2 lessons · can be done in 8"
+  expect log(tab) == ["Add Moo before every Clack", "Add Whistle before every Clack"]
+  expect row(tab, "upper") == "Moo Whistle Clack Flap Moo Whistle Clack Whistle Bow Whistle Whinny"
+  expect row(tab, "lower") == "Moo Whistle Whistle Moo Flap Moo Whistle Clack Whistle Bow Flap"
+
+  tab.click("Undo")
+  expect log(tab) == ["Add Moo before every Clack"]
+  tab.click("Undo")
+  expect row(tab, "upper") == "Clack Flap Clack Whistle Bow Whistle Whinny"
+  expect row(tab, "lower") == "Moo Whistle Whistle Moo Flap Clack Whistle Bow Flap"
+  expect tab.is_disabled("Undo") and tab.stored_keys(:local).is_empty()
+}
+
+test "a game at sea comes back by Back, and once it's matched its pair opens fresh" {
+  tab = open_tab("/?pair=gentle-2")
+  add(tab, "Moo", "Clack")
+  go_by_map(tab, "Makani & Hoku")
+  expect log(tab).is_empty()
+  tab.back()
+  expect tally(tab) == "1 lesson · can be done in 3"
+  add(tab, "Whinny", "Clack")
+  drop(tab, "Clack")
+  expect tab.count(css(".ovation .earned")) == 3
+  tab.reload()
+  expect tally(tab) == "0 lessons · can be done in 3 · your best is 3"
+}
+
+test "a game comes back by Next pair, and on a later visit" {
+  tab = open_tab("/?pair=2")
+  drop(tab, "Clack")
+  go_by_map(tab, "Kai & Nalu")
+  drop(tab, "Sway")
+  tab.click("Next pair")
+  expect log(tab) == ["Drop every Clack"]
+  tab.close()
+  expect log(open_tab("/")) == ["Drop every Clack"]
+}
+
+test "starting over leaves no game, and undoing a match leaves both the game and the result" {
+  tab = open_tab("/?pair=2")
+  add(tab, "Moo", "Bow")
+  tab.click("Start over")
+  tab.reload()
+  expect tally(tab) == "0 lessons · can be done in 2"
+
+  add(tab, "Moo", "Bow")
+  drop(tab, "Bow")
+  tab.click("Undo")
+  tab.reload()
+  expect tally(tab) == "1 lesson · can be done in 2 · your best is 2"
+  expect on_map(tab, ".total") == ["3 of 60 feathers"]
+}
+
+test "tabs leave each other's rows alone, and each pair keeps the game with the later move" {
+  (first, second, third) = (open_tab("/?pair=2"), open_tab("/?pair=2"), open_tab("/?pair=3"))
+  drop(first, "Clack")
+  wait(1s)
+  drop(second, "Sway")
+  wait(1s)
+  add(third, "Moo", "Bow")
+  expect row(first, "upper") == "Bow Bow Sway Moo" and row(first, "lower") == "Moo Moo Sway Bow"
+  expect log(open_tab("/?pair=2")) == ["Drop every Sway"]
+  expect log(open_tab("/?pair=3")) == ["Add Moo before every Bow"]
+
+  add(first, "Moo", "Bow")
+  expect log(open_tab("/?pair=2")) == ["Drop every Clack", "Add Moo before every Bow"]
+}
+
+test "what isn't a move leaves another tab's game as it's kept" {
+  (idle, busy) = (open_tab("/?pair=2"), open_tab("/?pair=2"))
+  drop(busy, "Sway")
+  for key in ["ctrl+z", "ctrl+shift+z", "b", "shift+b", "l", "h"] { idle.press(key) }
+  wait(1s)
+  go_by_map(idle, "Kai & Nalu")
+  idle.close()
+  expect log(open_tab("/?pair=2")) == ["Drop every Sway"]
+}
+
+test "a damaged game opens fresh, earns nothing, and costs no result and no other game" {
+  key = "albatross-duet.game.2"
+  damaged = each(
+    `{"lessons":[{"target":"flap","change":"drop"}]}`,
+    `{"lessons":[{"target":"bow","change":{"add":"moo"}},{"target":"bow","change":"drop"}]}`,
+    "squawk",
+  )
+
+  tab = open_tab("/?pair=1")
+  drop(tab, "Sway")
+  tab.visit("/?pair=3")
+  add(tab, "Moo", "Bow")
+  tab.store(:local, key, damaged)
+  tab.visit("/?pair=2")
+  expect row(tab, "upper") == "Bow Clack Bow Sway Moo"
+  expect row(tab, "lower") == "Moo Clack Moo Sway Bow"
+  expect tally(tab) == "0 lessons · can be done in 2" and tab.is_disabled("Undo")
+  expect tab.stored(:local, key) == damaged and on_map(tab, ".total") == ["3 of 60 feathers"]
+
+  drop(tab, "Clack")
+  tab.visit("/?pair=3")
+  expect log(tab) == ["Add Moo before every Bow"] and log(open_tab("/?pair=2")).size == 1
+}
+
+test "the game goes on when the browser can't keep it, and the page says so" {
+  warning = "This browser couldn't keep your latest move."
+  tab = open_tab("/?pair=2")
+  tab.set_storage_full(true)
+  drop(tab, "Clack")
+  expect tab.is_visible(warning) and log(tab).size == 1
+  tab.set_storage_full(false)
+  drop(tab, "Sway")
+  expect not tab.is_visible(warning) and log(open_tab("/?pair=2")).size == 2
 }

@@ -32,6 +32,13 @@ pub fn drop(tab: BrowserTab, target: Str) {
 
 pub fn tally(tab: BrowserTab) -> Text { tab.texts(css(".tally")).join(" ") }
 
+pub fn log(tab: BrowserTab) -> List<Text> { tab.texts(css(".log li")) }
+
+pub fn go_by_map(tab: BrowserTab, showing: Str) {
+  tab.click("All pairs")
+  tab.click(css(".stop", showing: showing))
+}
+
 // Opens the map, reads what `selector` finds there, and closes it again.
 pub fn on_map(tab: BrowserTab, selector: Str) -> List<Text> {
   tab.click("All pairs")

@@ -1,10 +1,14 @@
-// Which pair the player is with, as the address says, and what they've achieved so far.
+// Which pair the player is with, as the address says, what they've achieved so far, and the games
+// that they've left unfinished.
 import router
 import storage
 import ./encounter { Encounter }
 import ./game
+import ./lesson { Lesson }
+import ./pair { Pair }
 import ./place { Place }
 import ./progress { Progress }
+import ./unfinished
 import ./wanderers { Temper }
 
 // Each result is saved twice. A browser that's killed can lose the latest writes to `saved`, and
@@ -43,4 +47,18 @@ pub fn put_to_sea(temper: Temper) {
 pub fn record_match(encounter: Encounter) {
   @saved.change(it => it.credit(encounter))
   @spare.change(it => it.credit(encounter))
+}
+
+// Takes the place of whatever was kept for this pair. Returns false if the browser wouldn't have
+// it.
+pub fn keep_game(encounter: Encounter) -> Bool {
+  claim before Storage.set(_, key, _) { key == unfinished.key_for(encounter.place) }
+
+  Storage.set(:local, unfinished.key_for(encounter.place), unfinished.text_for(encounter.rehearsal))
+}
+
+// The lessons of the game that's kept for a place. It's given the pair that lives there, since a
+// wanderer takes a search to make.
+pub fn kept_lessons(place: Place, pair: Pair) -> List<Lesson> {
+  unfinished.lessons_in(Storage.get(:local, unfinished.key_for(place)) else return [], pair)
 }

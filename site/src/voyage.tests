@@ -1,6 +1,6 @@
 import test_tabs { BrowserTab, css, open_blank_tab, open_tab, role }
 import ./colony
-import ./playing { Ear, add, drop, on_map, row, tally, teach_all }
+import ./playing { Ear, add, drop, go_by_map, on_map, row, tally, teach_all }
 import ./speaker { Speaker }
 
 with test_tabs, Speaker = Ear {}
@@ -196,24 +196,19 @@ fn store_gentle_results(tab: BrowserTab, last: Int) {
   tab.store(:local, "albatross-duet.progress", `{"best":[` + results.join(",") + "]}")
 }
 
-fn put_to_gentle_sea(tab: BrowserTab) {
-  tab.click("All pairs")
-  tab.click(css(".stop", showing: "Gentle"))
-}
-
 test "a temper's button leads to the one that's waiting, and to any once they're all matched" {
   tab = open_tab("/?pair=1")
   store_gentle_results(tab, 199)
   expect on_map(tab, ".matched") == ["199 of 200", "0 of 200", "0 of 200"]
   for _ in 0..2 {
-    put_to_gentle_sea(tab)
+    go_by_map(tab, "Gentle")
     expect tab.address() == "/?pair=gentle-200"
   }
 
   store_gentle_results(tab, 200)
   tab.visit("/?pair=1")
   expect on_map(tab, ".matched") == ["200 of 200", "0 of 200", "0 of 200"]
-  put_to_gentle_sea(tab)
+  go_by_map(tab, "Gentle")
   expect whereabouts(tab).starts_with("Gentle wanderers no. ")
 }
 
@@ -260,7 +255,7 @@ test "results that an earlier release saved show on their own pairs" {
   expect tab.count(css(".taiaroa .stop:nth-child(3) .earned")) == 1
 }
 
-test "a match is saved under its own pair's number, and nothing is saved before it" {
+test "a match is saved under its own pair's number, and no result is saved before it" {
   tab = open_tab("/?pair=1")
   drop(tab, "Bow")
   tab.visit("/?pair=4")
