@@ -159,7 +159,12 @@ test "whatever is pressed, the page shows and keeps what the rules say" (steps: 
   expect tab.count(css(".midway .stop:nth-child(1) .earned")) == feathers[0]
   expect tab.count(css(".midway .stop:nth-child(2) .earned")) == feathers[1]
   expect tab.count(css(".stop .earned")) == feathers.sum()
+  games = if is_at_first(tab) { [model, other] } else { [other, model] }
+  expect tab.texts(css(".stop:has(.unfinished) b"))
+    == [1, 2].filter(it => games[it - 1].reopened().at > 0).map(it => "{it}")
 }
+
+fn marked_on_map(tab: BrowserTab) -> List<Text> { on_map(tab, ".stop:has(.unfinished) b") }
 
 test "a game comes back from a reload in silence, and Undo takes it back a lesson at a time" {
   tab = open_tab("/?pair=20")
@@ -173,6 +178,7 @@ test "a game comes back from a reload in silence, and Undo takes it back a lesso
   expect log(tab) == ["Add Moo before every Clack", "Add Whistle before every Clack"]
   expect row(tab, "upper") == "Moo Whistle Clack Flap Moo Whistle Clack Whistle Bow Whistle Whinny"
   expect row(tab, "lower") == "Moo Whistle Whistle Moo Flap Moo Whistle Clack Whistle Bow Flap"
+  expect marked_on_map(tab) == ["20"]
 
   tab.click("Undo")
   expect log(tab) == ["Add Moo before every Clack"]
@@ -180,6 +186,7 @@ test "a game comes back from a reload in silence, and Undo takes it back a lesso
   expect row(tab, "upper") == "Clack Flap Clack Whistle Bow Whistle Whinny"
   expect row(tab, "lower") == "Moo Whistle Whistle Moo Flap Clack Whistle Bow Flap"
   expect tab.is_disabled("Undo") and tab.stored_keys(:local).is_empty()
+  expect marked_on_map(tab).is_empty()
 }
 
 test "a game at sea comes back by Back, and once it's matched its pair opens fresh" {
@@ -265,10 +272,24 @@ test "a damaged game opens fresh, earns nothing, and costs no result and no othe
   expect row(tab, "lower") == "Moo Clack Moo Sway Bow"
   expect tally(tab) == "0 lessons · can be done in 2" and tab.is_disabled("Undo")
   expect tab.stored(:local, key) == damaged and on_map(tab, ".total") == ["3 of 60 feathers"]
+  expect marked_on_map(tab) == ["3"]
 
   drop(tab, "Clack")
   tab.visit("/?pair=3")
   expect log(tab) == ["Add Moo before every Bow"] and log(open_tab("/?pair=2")).size == 1
+}
+
+test "an open map's marks follow the moves in another tab, and leave out games at sea" {
+  (watcher, player) = (open_tab("/?pair=1"), open_tab("/?pair=gentle-2"))
+  marks = css(".stop:has(.unfinished) b")
+  watcher.click("All pairs")
+  add(player, "Moo", "Clack")
+  expect watcher.texts(marks).is_empty()
+  player.visit("/?pair=2")
+  add(player, "Moo", "Bow")
+  expect watcher.texts(marks) == ["2"] and watcher.is_visible("unfinished")
+  drop(player, "Bow")
+  expect watcher.texts(marks).is_empty()
 }
 
 test "the game goes on when the browser can't keep it, and the page says so" {

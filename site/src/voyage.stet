@@ -2,6 +2,7 @@
 // that they've left unfinished.
 import router
 import storage
+import ./colony
 import ./encounter { Encounter }
 import ./game
 import ./lesson { Lesson }
@@ -61,4 +62,8 @@ pub fn keep_game(encounter: Encounter) -> Bool {
 // wanderer takes a search to make.
 pub fn kept_lessons(place: Place, pair: Pair) -> List<Lesson> {
   unfinished.lessons_in(Storage.get(:local, unfinished.key_for(place)) else return [], pair)
+}
+
+pub fn unfinished_in_colony() -> List<colony.Number> {
+  colony.numbers.filter(it => not kept_lessons(:colony(it), colony.numbered(it).pair).is_empty())
 }

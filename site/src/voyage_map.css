@@ -15,6 +15,7 @@ h3 { margin: 14px 0 6px; font: italic 1.05rem var(--font-heading) }
 }
 
 .stop {
+  position: relative;
   display: grid;
   grid-template-columns: 1fr auto;
   align-items: center;
@@ -31,3 +32,16 @@ h3 { margin: 14px 0 6px; font: italic 1.05rem var(--font-heading) }
 .stop b { font: 1.25rem var(--font-heading) }
 .title { grid-column: 1 / -1; font-size: 0.8rem; white-space: nowrap }
 .matched { color: var(--gold) }
+
+/* It sits on the button's top edge, so that the buttons keep their size. */
+.unfinished {
+  position: absolute;
+  top: -6px;
+  right: 8px;
+  padding: 0 6px;
+  border-radius: 6px;
+  background: var(--gold);
+  color: var(--background);
+  font-size: 0.7rem;
+  line-height: 1.3;
+}

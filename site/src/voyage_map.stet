@@ -1,13 +1,19 @@
 // The dialog in which any pair can be chosen.
 import icons { Icon }
+import storage
 import widgets/dialog
 import ./colony
 import ./feathers { FeatherRow }
 import ./reunion { Shore }
+import ./unfinished
 import ./voyage
 import ./wanderers { Temper }
 
 pub view VoyageMap(on.close) {
+  // While the map is open, only another tab can make a move.
+  var marked = voyage.unfinished_in_colony()
+  live other_tabs = storage.watch(unfinished.key_prefix, on.outside_change: @marked = voyage.unfinished_in_colony())
+
   <dialog.Dialog class="wide-dialog" aria-label="The voyage" on.close={on.close()}>
     <header>
       <h2>"The voyage"</h2>
@@ -20,7 +26,7 @@ pub view VoyageMap(on.close) {
       <h3>{shore.label}</h3>
       <div class="stops {shore.name}">
         for number in colony.numbers if colony.numbered(number).shore == shore {
-          <Stop number={number} on.leave={on.close()}/>
+          <Stop number={number} is_unfinished={@marked.has(number)} on.leave={on.close()}/>
         }
       </div>
     }
@@ -31,7 +37,7 @@ pub view VoyageMap(on.close) {
   </dialog.Dialog>
 }
 
-view Stop(number: colony.Number, on.leave) {
+view Stop(number: colony.Number, is_unfinished: Bool, on.leave) {
   live is_here = voyage.here == :colony(number)
 
   <button
@@ -46,6 +52,7 @@ view Stop(number: colony.Number, on.leave) {
     <b>"{number}"</b>
     <FeatherRow earned={voyage.progress.feathers(number)}/>
     <span class="title">{colony.numbered(number).title()}</span>
+    if is_unfinished { <span class="unfinished">"unfinished"</span> }
   </button>
 }
 
