@@ -22,7 +22,12 @@ pub proof fn keys_differ(one: Place, other: Place) {
 // What to keep of a game, which is nothing if it hasn't begun or has ended in a match.
 pub fn text_for(game: Rehearsal) -> Text? {
   claim (result is none) == (game.lessons.is_empty() or game.duet.upper == game.duet.lower)
-  claim if result is some(text) { lessons_in(text, game.pair) == game.lessons }
+
+  // The text holds these very lessons, and they're such as `lessons_in` gives back.
+  claim if result is some(text) {
+    any kept: KeptGame { json.spells(text, kept) and kept.lessons == game.lessons }
+      and is_unfinished(game.lessons, game.pair)
+  }
 
   if game.lessons.is_empty() or game.duet.is_matched() { return none }
   json.encode(KeptGame { lessons: game.lessons })
@@ -44,7 +49,9 @@ pub fn lessons_in(text: Str, pair: Pair) -> List<Lesson> {
 
   kept = json.try_decode<KeptGame>(text) else return []
   var game = Rehearsal(pair)
-  for lesson in kept.lessons {
+  for at, lesson in kept.lessons {
+    invariant game.pair == pair and game.lessons == kept.lessons[..at]
+
     game.teach(lesson) catch _ { return [] }
   }
 

@@ -12,7 +12,8 @@ import ./wanderers { Temper }
 pub view VoyageMap(on.close) {
   // While the map is open, only another tab can make a move.
   var marked = voyage.unfinished_in_colony()
-  live other_tabs = storage.watch(unfinished.key_prefix, on.outside_change: @marked = voyage.unfinished_in_colony())
+  live other_tabs =
+    storage.watch(unfinished.key_prefix, on.outside_change: @marked = voyage.unfinished_in_colony())
 
   <dialog.Dialog class="wide-dialog" aria-label="The voyage" on.close={on.close()}>
     <header>
