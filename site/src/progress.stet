@@ -136,8 +136,8 @@ pub fn Progress.choices_at_sea(self, temper: Temper) -> List<wanderers.Number> {
     result.has(it) == (are_all_matched or @best_at(:sea(temper, it)) is none)
   }
 
+  // Every wanderer is in the list.
   prove every it: wanderers.Number { wanderers.numbers[it - 1] == it }
-  prove every it: wanderers.Number { wanderers.numbers.has(it) }
   waiting = wanderers.numbers.filter(number => @best_at(:sea(temper, number)) is none)
   if waiting.is_empty() { wanderers.numbers } else { waiting }
 }
