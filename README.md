@@ -10,7 +10,7 @@ that you can share. Undo and hints are free, and **How to play** lists the keys.
 synthesized in the page.
 
     stet run --watch    # serves it at http://127.0.0.1:8080
-    stet test --scripts # the scripts listen to the built page and crash it, in Chromium
+    stet test --scripts # the scripts listen to the built page, crash it and fill its storage, in Chromium
     stet prove
     stet release        # writes the site to site/dist, which works from any folder
 
@@ -62,6 +62,7 @@ The rest goes like this.
   pair. It earns nothing, and costs no result and no other game.
 - A crash may lose the latest lessons, but no result. If two tabs save within a tenth of a second, one of
   the saves may be lost.
+- If the browser won't keep a move, the game goes on, and a line under the log says so.
 - A pair that has been matched shows its best count beside the count of lessons.
 - The map marks each pair of the colony that has an unfinished game, and shows how many of each temper
   have been matched. A temper's button leads to one that hasn't, while any remains.
@@ -77,8 +78,9 @@ The rest goes like this.
 - A lesson is refused exactly when the birds already match, when it names a gesture that neither
   dances, or when it would make a dance longer than 40. The reason that the rules give is true, and a
   lesson that's refused changes nothing.
-- A game's rows are always its opening rows after exactly the lessons that are counted. Neither ever has
-  more than 40 gestures, a dropped gesture never comes back, and no new kind turns up.
+- A game's rows are always its opening rows after exactly the lessons that are counted, each of which the
+  rules accept. That holds for a game that comes back too. Neither row ever has more than 40 gestures, a
+  dropped gesture never comes back, and no new kind turns up.
 - A pair can't exist without a solution whose lessons the game accepts and that leaves the rows equal.
   That's because each solution is checked when its pair is made, which for the twenty is at build time.
 - When the solver gives an answer, no shorter one exists, however long it is. So no game can beat a
@@ -91,10 +93,17 @@ The rest goes like this.
 - Each pair has an address that leads back to it, and a game is always played with the dances of the
   pair that it's labeled as. `game.meet`, which turns to another pair, is only given one that was read
   from the address. That nothing else changes the pair, such as Undo, is only tested.
-- Crediting a game changes a result only if its rows match, and then only that of its own pair in the
-  colony, to the fewer of the old count and the new. Combining the two saved copies gives each pair the
-  better of its results. The page writes to storage only where it records a match and where it switches
-  the sound. What it writes there is only tested.
+- Crediting a game changes a result only if its rows match, and then only that of its own pair, in the
+  colony or at sea, to the fewer of the old count and the new. Combining the two saved copies gives each
+  pair the better of its results.
+- The text that's made of an unfinished game reads back as the same lessons, and none is made of a game
+  that's matched or hasn't begun. A text that can't be read, has a refused lesson or ends in a match gives
+  no lessons at all.
+- Keeping a game writes only to its own pair's key, which no other pair shares, and turning to a pair
+  writes nothing. The page writes to storage only where it records a match, keeps a game or switches the
+  sound. When it does so, and what it writes there, is only tested.
+- The wanderers that a temper's button chooses among are exactly those that haven't been matched, or all
+  200 once none remains. Going to one of them is only tested.
 - A result earns the feathers that are listed above. **Next pair** leads to the next pair of the colony
   that's still waiting, or at sea to the following number, and from 200 to 1.
 
@@ -121,15 +130,19 @@ give a wrong one.
 - That the keys, Undo, Redo and Start over do what the rules say. Random runs of them are compared with
   a plain model, and every shortcut is tried held down.
 - That each match is credited and saved, leaves the other results alone, and is read back on a later
-  visit. test/crash.mjs kills Chromium three seconds after a match, and finds the result again.
+  visit. test/crash.mjs kills Chromium three seconds after a match, in the colony and at sea, and finds
+  the result again.
+- That every move is kept, and that the game and its Undo steps come back, with several tabs too. The
+  plain model follows games through reloads and changes of pair. test/largest.mjs opens the built page
+  with 620 results and 620 long games.
 - The music: which notes are played and when, that only a matched duet is in tune throughout, and each
   voice's pitch and level.
 - The sound that comes out. test/sound.mjs presses the built page's buttons in Chromium, and measures
   what Web Audio renders: that each beat is heard, that unison is in tune and a clash isn't, that Stop and
   Sound quiet it, and that Sound brings it back. It renders offline, so no loudspeaker is tried, and
   nobody has judged it by ear.
-- Which gestures are the signature calls, and all that the page shows and says. One test plays the whole
-  voyage by its buttons.
+- Which gestures are the signature calls, and all that the page shows and says, such as the tips and the
+  map's marks and counts. One test plays the whole voyage by its buttons.
 
 ## The code
 
@@ -139,7 +152,7 @@ solver's lemmas are in site/src/proofs.
 | Part | Files |
 |-|-|
 | The rules | gesture, lesson, duet, pair, rehearsal, dead_end |
-| The puzzles | colony, wanderers, reunion, place, encounter, solver, hint, progress |
+| The puzzles | colony, wanderers, reunion, place, encounter, solver, hint, progress, unfinished |
 | The sound | music, synth, mixer, speaker |
 | The state | game, stage, voyage, keys |
 | The picture | scene, backdrop, albatross, pose |
