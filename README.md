@@ -39,6 +39,40 @@ SPEC.md leaves some things open, and they're settled like this.
 - Any move, even choosing a gesture, gives up a hint that's still being worked out.
 - A number always means the same puzzle, in the colony and at sea, since results are saved and
   addresses are shared by it. A new pair goes at the end.
+- Rows that are too long for the window go on to further lines, both breaking at the same beat.
+
+## Making a pair
+
+**Make a pair**, on the map, opens a draft of two rows with up to 12 gestures each. Three things must
+always hold.
+
+- A made pair's link always opens exactly its rows, and no link, however altered, opens a pair without a
+  solution that the rules accept.
+- The page says that a count can't be beaten only when it can't.
+- Making or playing a pair never changes another pair's result or kept game.
+
+The rest goes like this.
+
+- One place in the draft is marked. A gesture goes in before it, and Remove takes out the gesture that's
+  there, or the row's last if the mark is past the end.
+- A draft gets one verdict: a row is empty, the rows already match, a dead end, "can be done in N", or no
+  solution found. Until the search ends, the page says that it's looking.
+- The search goes up to 8 lessons. It gives up after a fixed amount of work, and not of time, so the same
+  rows get the same par on every device.
+- Where it finds nothing, you may teach the draft yourself, with no par, hints or feathers, and that game
+  isn't kept. Your latest match is the draft's solution until a row changes.
+- The draft and that solution are kept. Of two tabs' drafts, the one that was changed later is.
+- Only a draft with a solution has a link and **Play it**. The link holds the rows and the solution, in
+  digits.
+- A link is damaged if it can't be read, if its solution doesn't work, or if the maker wouldn't offer its
+  rows. It leads to the first pair of the colony that's waiting, or else to pair 1, and says so there.
+- A made pair opens once its rows have been searched. Par is what the search finds, whatever the link
+  holds, and otherwise the maker's count. Equaling or beating that earns three feathers.
+- A made pair is known by its two opening rows, in order. They give it its birds, its result and its kept
+  game. It's never a pair of the colony or the sea, and adds nothing to their totals.
+- It joins **Your pairs** at **Play it** or at its first lesson, and keeps its place in that list. The
+  list leads to the link with the fewest lessons of those that you've played it by.
+- **Next pair** leads from it to the first pair of the colony that's waiting.
 
 ## What's kept
 
