@@ -1,7 +1,7 @@
 // These need a real browser's layout.
 import test_tabs { BrowserTab, css, open_tab, wait }
 import ./colony
-import ./playing { Ear, drop, teach_all }
+import ./playing { Ear, add, drop, teach_all }
 import ./speaker { Speaker }
 
 with test_tabs, Speaker = Ear {}
@@ -21,7 +21,7 @@ test "the pair with the most gestures fits a phone, and a laptop without scrolli
   expect toolbar.y + toolbar.height <= 680.0
 }
 
-test "on a phone, a long dance scrolls to the beat that's being danced" {
+test "on a phone, the beat that's being danced is in view, however long the dance" {
   set_time_limit(120s)
   tab = open_tab("/")
   tab.set_reduced_motion(true)
@@ -38,6 +38,60 @@ test "on a phone, a long dance scrolls to the beat that's being danced" {
   expect tab.count(css(".whole")) == 1 and is_in_view(tab, ".lane-upper .sounding", 360.0)
 }
 
+// Every gesture is in the window and clear of the others, at the size that it had while the rows
+// scrolled or more, and each beat's lower gesture is straight under its upper one.
+fn expect_whole_rows(tab: BrowserTab, width: Int, sizes: (Int, Int)) {
+  expect not tab.overflows_horizontally(css("html, .frame"))
+  upper = tab.bounding_boxes(css(".lane-upper .beat:not(.together) > button"))
+  lower = tab.bounding_boxes(css(".lane-lower .beat:not(.together) > button"))
+  aside = tab.count(css(".lane-upper .together"))
+  expect (aside + upper.size, aside + lower.size) == sizes
+  boxes = upper + lower
+  for box in boxes {
+    expect box.x >= 0.0 and box.x + box.width <= F64(width) and box.width >= 33.4
+    expect boxes.count(other => other.overlaps(box)) == 1
+  }
+
+  for beat in 0..min(upper.size, lower.size) {
+    expect (lower[beat].x - upper[beat].x).abs() < 0.5
+    expect 0.0 < lower[beat].y - upper[beat].y <= 76.5
+  }
+}
+
+fn open_still(address: Str) -> BrowserTab {
+  tab = open_tab(address)
+  tab.set_reduced_motion(true)
+  tab.set_frame_rate(10)
+  tab
+}
+
+test "on a phone, Tove's last Whinny can be seen two lessons into the last pair" {
+  set_time_limit(120s)
+  tab = open_still("/?pair=20")
+  add(tab, "Moo", "Clack")
+  add(tab, "Whistle", "Clack")
+  wait(2s)
+  for width in [320, 390] {
+    tab.resize(width, 740)
+    expect_whole_rows(tab, width, (11, 11))
+  }
+}
+
+test "a dance of 40 is shown whole at any width, and a gesture on any line can be chosen" {
+  set_time_limit(120s)
+  tab = open_still("/?pair=1")
+  tab.press("s")
+  for _ in 0..16 { tab.press("shift+b") }
+  wait(10s)
+  for width in [1280, 640, 639, 390, 320] {
+    tab.resize(width, 740)
+    expect_whole_rows(tab, width, (40, 23))
+  }
+
+  tab.click(css(".lane-upper button", text: "Flap"))
+  expect tab.texts(css("li.chosen")) == ["Flap", "Flap"]
+}
+
 test "the help's examples fit a narrow phone" {
   set_time_limit(120s)
   tab = open_tab("/")
@@ -46,8 +100,7 @@ test "the help's examples fit a narrow phone" {
   expect not tab.overflows_horizontally(css(".examples"))
 }
 
-// Only the rows are meant to scroll.
-test "nothing else spills sideways on any screen, however narrow the window" {
+test "nothing spills sideways on any screen, however narrow the window" {
   set_time_limit(120s)
   tab = open_tab("/?pair=16")
   tab.set_reduced_motion(true)
@@ -58,7 +111,7 @@ test "nothing else spills sideways on any screen, however narrow the window" {
     for width in [320, 360, 640, 900] {
       tab.resize(width, 600)
       expect not tab.overflows_horizontally(
-        css("html, dialog, .examples, .stops, .picker, .ovation")
+        css("html, dialog, .examples, .stops, .picker, .ovation, .frame")
       )
     }
   }
