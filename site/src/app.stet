@@ -33,7 +33,7 @@ type Overlay = map | help
 var overlay: Overlay? = none
 
 view Page() {
-  <title>"{game.reunion.title()} · The Albatross Duet"</title>
+  <title>"{game.couple.title()} · The Albatross Duet"</title>
   <div class="page dark" on.keydown={keys.press(event)}>
     <Masthead/>
     <Scene/>
@@ -56,7 +56,7 @@ view Masthead() {
   <header class="masthead">
     <hgroup>
       <h1>"The Albatross Duet"</h1>
-      <p class="whereabouts">"{voyage.here.label()} · {game.reunion.shore.label}"</p>
+      <p class="whereabouts">"{voyage.here.label()} · {game.couple.shore.label}"</p>
     </hgroup>
     <button class="ghost" aria-label="How to play" on.click={@overlay = :help}>
       <Icon name={icons.circle_question_mark}/><span class="wide-only">"How to play"</span>

@@ -1,6 +1,6 @@
 // A game together with the place where it's being played, so that the two can't come apart.
 import ./lesson { Lesson }
-import ./pair { is_accepted }
+import ./pair { can_match, is_accepted }
 import ./place { Place }
 import ./rehearsal { Rehearsal }
 import ./reunion { Reunion }
@@ -12,14 +12,22 @@ pub type Encounter {
 }
   // The birds are those that live at this place, and the game is played with their dances.
   claim @reunion == @place.reunion()
-  claim @rehearsal.pair == @reunion.pair
+  claim @rehearsal.opening == @reunion.pair.opening
+  // Nobody can beat a true par, either with the lessons so far or with any that may follow.
+  claim if @reunion.pair.has_true_par() and @rehearsal.duet.upper == @rehearsal.duet.lower {
+    @rehearsal.lessons.size >= @reunion.pair.par()
+  }
+  claim if @reunion.pair.has_true_par() {
+    to_spare = @reunion.pair.par() - @rehearsal.lessons.size - 1
+    not can_match(@rehearsal.duet.upper, @rehearsal.duet.lower, to_spare)
+  }
   claim every method { @place == old @place }
 
 pub fn Encounter.new(place: Place) -> Encounter {
   claim result.place == place and result.rehearsal.lessons.is_empty()
 
   reunion = place.reunion()
-  Encounter { place, rehearsal: Rehearsal(reunion.pair), reunion }
+  Encounter { place, rehearsal: Rehearsal(reunion.pair.opening), reunion }
 }
 
 pub fn Encounter.teach(edit self, lesson: Lesson) {
@@ -37,5 +45,5 @@ pub fn Encounter.teach(edit self, lesson: Lesson) {
 pub fn Encounter.start_over(edit self) {
   claim @rehearsal.lessons.is_empty()
 
-  @rehearsal = Rehearsal(@reunion.pair)
+  @rehearsal = Rehearsal(@reunion.pair.opening)
 }

@@ -15,6 +15,7 @@ import ./words
 
 pub var encounter = Encounter(:colony(1))
 pub live reunion = @encounter.reunion
+pub live couple = @reunion.couple()
 pub live rehearsal = @encounter.rehearsal
 pub live duet = @rehearsal.duet
 pub live is_stuck = dead_end.find(@duet) is not none
@@ -38,7 +39,7 @@ pub var last_change: (Duet, Lesson)? = none
 
 // An answer to the player's last step, which is shown in place of the usual commentary.
 var remark: Text? = none
-pub live commentary = @remark else words.for_duet(@reunion, @duet)
+pub live commentary = @remark else words.for_duet(@couple, @duet)
 
 // The browser wouldn't keep the latest move.
 pub var is_unkept = false
@@ -49,7 +50,7 @@ pub fn meet(place: Place) {
 
   @encounter = Encounter(place)
   @history.clear()
-  for lesson in voyage.kept_lessons(place, @reunion.pair) {
+  for lesson in voyage.kept_lessons(place, @rehearsal.opening) {
     @history.change(edit @encounter, it => it.teach(lesson)) catch _ {
       panic("the rules accept every lesson that's read back")
     }
@@ -62,7 +63,7 @@ pub fn meet(place: Place) {
 
 pub fn choose(gesture: Gesture) {
   if @duet.is_matched() or not @duet.has(gesture) { return }
-  stage.play([music.solo(gesture, :upper, @reunion.key())])
+  stage.play([music.solo(gesture, :upper, @couple.key())])
   if gesture.is_call {
     @remark = "{gesture.label} is a signature call. It can be added, but never changed or dropped."
   } else {
@@ -117,9 +118,9 @@ pub action ask_for_hint() {
   skip if running
 
   // A browser that can't start a worker has to wait for the search instead.
-  asked_about = copy @rehearsal
-  answer =
-    await worker.run(() => hint.for_rehearsal(asked_about)) else hint.for_rehearsal(asked_about)
+  (pair, asked_about) = (copy @reunion.pair, copy @rehearsal)
+  answer = await worker.run(() => hint.for_rehearsal(pair, asked_about))
+    else hint.for_rehearsal(pair, asked_about)
   found = answer else return
   @remark = words.for_hint(found)
   if found is :teach(lesson, _) {
@@ -149,7 +150,7 @@ fn settle() {
 fn rehearse(set_aside: Int) {
   stage.perform(Performance {
     duet: @duet,
-    key: @reunion.key(),
+    key: @couple.key(),
     first: if @duet.is_matched() { 0 } else { set_aside },
     end: min(@duet.unison() + 1, @duet.beats()),
     set_aside,
@@ -161,7 +162,7 @@ pub fn toggle_listening() {
   if stage.is_performing { return stage.stop() }
   stage.perform(Performance {
     duet: @duet,
-    key: @reunion.key(),
+    key: @couple.key(),
     first: 0,
     end: @duet.beats(),
     set_aside: @duet.unison(),

@@ -14,7 +14,8 @@ pub type Hint = teach(lesson: Lesson, to_go: Int) | take_back(lessons: Int)
 
 // Suggests the next lesson of a solution. If it can't find one, it goes back to where it can, which
 // at worst is the start, since every pair comes with a solution. A matched duet gets no hint.
-pub fn for_rehearsal(rehearsal: Rehearsal) -> Hint? {
+pub fn for_rehearsal(pair: Pair, rehearsal: Rehearsal) -> Hint? {
+  require rehearsal.opening == pair.opening
   spec now = rehearsal.duet
   claim if result is none { now.upper == now.lower }
   claim if result is some(:teach(lesson, to_go)) { leads_on(lesson, now.upper, now.lower, to_go) }
@@ -22,21 +23,16 @@ pub fn for_rehearsal(rehearsal: Rehearsal) -> Hint? {
 
   // Going back as far as it says never leaves the player at a dead end.
   claim if result is some(:take_back(count)) {
-    has_way_on(rehearsal.pair, rehearsal.lessons[..rehearsal.lessons.size - count])
+    has_way_on(pair, rehearsal.lessons[..rehearsal.lessons.size - count])
   }
 
   taught = rehearsal.lessons
-  if way_on(rehearsal.pair, taught) is some(way) { return :teach(try way.first(), way.size) }
+  if way_on(pair, taught) is some(way) { return :teach(try way.first(), way.size) }
   for kept in reverse 1..taught.size {
-    if way_on(rehearsal.pair, taught[..kept]) is not none { return :take_back(taught.size - kept) }
+    if way_on(pair, taught[..kept]) is not none { return :take_back(taught.size - kept) }
   }
 
-  proof solution_leads_on(
-    rehearsal.pair.solution,
-    rehearsal.pair.opening.upper,
-    rehearsal.pair.opening.lower,
-    0,
-  )
+  proof solution_leads_on(pair.solution, pair.opening.upper, pair.opening.lower, 0)
 
   :take_back(taught.size)
 }

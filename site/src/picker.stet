@@ -6,7 +6,7 @@ import ./token { Token }
 import ./words
 
 // The buttons stay where they are for the whole game, even once their gesture has been dropped.
-live repertoire = game.reunion.pair.opening.repertoire()
+live repertoire = game.rehearsal.opening.repertoire()
 
 pub view Picker() {
   <section class="picker" aria-label="Teach a lesson">

@@ -1,8 +1,7 @@
 import ./lesson { add, drop }
 
 fn start() -> Rehearsal {
-  opening = Duet { upper: [:bow, :clack], lower: [:moo, :clack] }
-  Rehearsal(Pair.of(opening, [add(:moo, :bow), drop(:bow)]) else panic("it's solved that way"))
+  Rehearsal(Duet { upper: [:bow, :clack], lower: [:moo, :clack] })
 }
 
 test "the birds learn until they match, and then take no more lessons" {

@@ -18,14 +18,19 @@ pub data Reunion {
   pair: Pair,
 }
 
-pub fn Reunion.name_of(self, bird: Bird) -> Str {
+pub fn Reunion.couple(self) -> Couple { Couple { shore: @shore, names: @names } }
+
+// The two birds, apart from any puzzle.
+pub data Couple { shore: Shore, names: (Text, Text) }
+
+pub fn Couple.name_of(self, bird: Bird) -> Str {
   match bird {
     :upper => @names.0
     :lower => @names.1
   }
 }
 
-pub fn Reunion.title(self) -> Text { "{@names.0} & {@names.1}" }
+pub fn Couple.title(self) -> Text { "{@names.0} & {@names.1}" }
 
 // Each pair sings in a key of its own, given in semitones from C.
-pub fn Reunion.key(self) -> Int { @title().bytes.sum(byte => Int(byte)) % 7 - 1 }
+pub fn Couple.key(self) -> Int { @title().bytes.sum(byte => Int(byte)) % 7 - 1 }

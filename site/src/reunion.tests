@@ -2,5 +2,5 @@
 pub fn describe(reunion: Reunion) -> Text {
   (opening, par) = (reunion.pair.opening, reunion.pair.par())
   rows = [opening.upper, opening.lower].map(row => row.map(it => it.name).join(" "))
-  "{reunion.title()} on {reunion.shore.label}, par {par}: {rows.join(" / ")}"
+  "{reunion.couple().title()} on {reunion.shore.label}, par {par}: {rows.join(" / ")}"
 }

@@ -14,7 +14,7 @@ pub view Rows() {
   <section class="rows" aria-label="The two dances">
     <div class="names" aria-hidden="true">
       for bird in Bird.all {
-        <span class="name-{bird.name}">{game.reunion.name_of(bird)}</span>
+        <span class="name-{bird.name}">{game.couple.name_of(bird)}</span>
       }
     </div>
     <div class="frame">
@@ -45,7 +45,7 @@ view Row(bird: Bird, unison: Int) {
   <ol
     class="lane lane-{bird.name}"
     key={(game.rehearsal.lessons.size, game.duet.beats())}
-    aria-label="{game.reunion.name_of(bird)}'s dance"
+    aria-label="{game.couple.name_of(bird)}'s dance"
   >
     for i, tile in @drawn key i {
       if tile.fate == :dropped {

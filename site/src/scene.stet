@@ -11,14 +11,14 @@ pub view Scene() {
   // The sun glows brighter as more of the dance is in unison.
   live harmony = F64(game.duet.unison()) / F64(max(game.duet.beats(), 1))
 
-  <div class="scene {game.reunion.shore.name}" style.--harmony={@harmony}>
+  <div class="scene {game.couple.shore.name}" style.--harmony={@harmony}>
     <svg
       viewBox="-320 0 640 340"
       preserveAspectRatio="xMidYMax meet"
       role="img"
-      aria-label="{game.reunion.title()}, two albatrosses face to face on {game.reunion.shore.label}"
+      aria-label="{game.couple.title()}, two albatrosses face to face on {game.couple.shore.label}"
     >
-      <Backdrop shore={game.reunion.shore}/>
+      <Backdrop shore={game.couple.shore}/>
       if game.duet.is_matched() { <Flock/> }
       for bird in Bird.all { <Dancer bird={bird}/> }
     </svg>

@@ -1,9 +1,9 @@
 // How a half-played game is written down, and read back. Only its lessons are kept, so its rows
 // can't disagree with them.
 import json { Json }
-import ./duet { taught }
+import ./duet { Duet, taught }
 import ./lesson { Lesson }
-import ./pair { Pair, are_accepted }
+import ./pair { are_accepted }
 import ./place { Place }
 import ./rehearsal { Rehearsal }
 
@@ -26,7 +26,7 @@ pub fn text_for(game: Rehearsal) -> Text? {
   // The text holds these very lessons, and they're such as `lessons_in` gives back.
   claim if result is some(text) {
     any kept: KeptGame { json.spells(text, kept) and kept.lessons == game.lessons }
-      and is_unfinished(game.lessons, game.pair)
+      and is_unfinished(game.lessons, game.opening)
   }
 
   if game.lessons.is_empty() or game.duet.is_matched() { return none }
@@ -34,23 +34,23 @@ pub fn text_for(game: Rehearsal) -> Text? {
 }
 
 // The birds take each of the lessons in turn, and still don't match.
-spec fn is_unfinished(lessons: [Lesson], pair: Pair) -> Bool {
-  (upper, lower) = (pair.opening.upper, pair.opening.lower)
+spec fn is_unfinished(lessons: [Lesson], opening: Duet) -> Bool {
+  (upper, lower) = (opening.upper, opening.lower)
   are_accepted(lessons, upper, lower) and taught(lessons, upper) != taught(lessons, lower)
 }
 
-// The lessons of a kept game. There are none unless all of it is an unfinished game of this pair.
-pub fn lessons_in(text: Str, pair: Pair) -> List<Lesson> {
-  claim if json.try_decode<KeptGame>(text) is some(kept) and is_unfinished(kept.lessons, pair) {
+// The lessons of a kept game. There are none unless all of it is an unfinished game of these rows.
+pub fn lessons_in(text: Str, opening: Duet) -> List<Lesson> {
+  claim if json.try_decode<KeptGame>(text) is some(kept) and is_unfinished(kept.lessons, opening) {
     result == kept.lessons
   } else {
     result.is_empty()
   }
 
   kept = json.try_decode<KeptGame>(text) else return []
-  var game = Rehearsal(pair)
+  var game = Rehearsal(opening)
   for at, lesson in kept.lessons {
-    invariant game.pair == pair and game.lessons == kept.lessons[..at]
+    invariant game.opening == opening and game.lessons == kept.lessons[..at]
 
     game.teach(lesson) catch _ { return [] }
   }

@@ -1,7 +1,7 @@
 import ./colony
 import ./lesson { add, drop }
 
-const second = colony.reunions[1].pair
+const second = colony.reunions[1].pair.opening
 
 // Players' games are saved like this, so every later release has to read it.
 test "a game is kept as its lessons, under its pair's address" {

@@ -3,10 +3,10 @@
 import router
 import storage
 import ./colony
+import ./duet { Duet }
 import ./encounter { Encounter }
 import ./game
 import ./lesson { Lesson }
-import ./pair { Pair }
 import ./place { Place }
 import ./progress { Progress }
 import ./unfinished
@@ -58,12 +58,14 @@ pub fn keep_game(encounter: Encounter) -> Bool {
   Storage.set(:local, unfinished.key_for(encounter.place), unfinished.text_for(encounter.rehearsal))
 }
 
-// The lessons of the game that's kept for a place. It's given the pair that lives there, since a
+// The lessons of the game that's kept for a place. It's given that pair's opening rows, since a
 // wanderer takes a search to make.
-pub fn kept_lessons(place: Place, pair: Pair) -> List<Lesson> {
-  unfinished.lessons_in(Storage.get(:local, unfinished.key_for(place)) else return [], pair)
+pub fn kept_lessons(place: Place, opening: Duet) -> List<Lesson> {
+  unfinished.lessons_in(Storage.get(:local, unfinished.key_for(place)) else return [], opening)
 }
 
 pub fn unfinished_in_colony() -> List<colony.Number> {
-  colony.numbers.filter(it => not kept_lessons(:colony(it), colony.numbered(it).pair).is_empty())
+  colony.numbers.filter(
+    it => not kept_lessons(:colony(it), colony.numbered(it).pair.opening).is_empty()
+  )
 }

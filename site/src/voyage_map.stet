@@ -52,7 +52,7 @@ view Stop(number: colony.Number, is_unfinished: Bool, on.leave) {
   >
     <b>"{number}"</b>
     <FeatherRow earned={voyage.progress.feathers(number)}/>
-    <span class="title">{colony.numbered(number).title()}</span>
+    <span class="title">{colony.numbered(number).couple().title()}</span>
     if is_unfinished { <span class="unfinished">"unfinished"</span> }
   </button>
 }

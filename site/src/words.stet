@@ -4,7 +4,7 @@ import ./duet { Bird, Duet }
 import ./hint { Hint }
 import ./lesson { Lesson }
 import ./pair { Refusal, longest_dance }
-import ./reunion { Reunion }
+import ./reunion { Couple }
 
 pub fn for_lesson(lesson: Lesson) -> Text {
   match lesson.change {
@@ -13,27 +13,27 @@ pub fn for_lesson(lesson: Lesson) -> Text {
   }
 }
 
-pub fn for_duet(reunion: Reunion, duet: Duet) -> Text {
+pub fn for_duet(couple: Couple, duet: Duet) -> Text {
   beats = duet.unison().with_noun("beat", "beats")
-  if duet.is_matched() { return "{reunion.title()} dance all {beats} together." }
-  if dead_end.find(duet) is some(reason) { return for_dead_end(reunion, reason) }
+  if duet.is_matched() { return "{couple.title()} dance all {beats} together." }
+  if dead_end.find(duet) is some(reason) { return for_dead_end(couple, reason) }
 
-  clash = "{at_clash(reunion, duet, :upper)} while {at_clash(reunion, duet, :lower)}."
+  clash = "{at_clash(couple, duet, :upper)} while {at_clash(couple, duet, :lower)}."
   if duet.unison() == 0 { "From the start, {clash}" } else { "After {beats} together, {clash}" }
 }
 
-fn at_clash(reunion: Reunion, duet: Duet, bird: Bird) -> Text {
-  "{reunion.name_of(bird)} {duet.row(bird).get(duet.unison())?.verb else "stands still"}"
+fn at_clash(couple: Couple, duet: Duet, bird: Bird) -> Text {
+  "{couple.name_of(bird)} {duet.row(bird).get(duet.unison())?.verb else "stands still"}"
 }
 
-fn for_dead_end(reunion: Reunion, reason: DeadEnd) -> Text {
+fn for_dead_end(couple: Couple, reason: DeadEnd) -> Text {
   match reason {
     :calls_meet(upper, lower) =>
       "A dead end: {upper.label} meets {lower.label}, and neither call can change."
     :calls_meet_last(upper, lower) =>
       "A dead end: counting back from the finish, {upper.label} meets {lower.label}."
     :outcalled(bird, call) =>
-      "A dead end: {reunion.name_of(bird)} {call.verb} more often, and no lesson can even that out."
+      "A dead end: {couple.name_of(bird)} {call.verb} more often, and no lesson can even that out."
   }
 }
 

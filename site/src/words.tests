@@ -1,6 +1,6 @@
 import ./colony
 
-const kai_and_nalu = colony.reunions[0]
+const kai_and_nalu = colony.reunions[0].couple()
 
 test "the first clash is described from both sides" {
   expect for_duet(kai_and_nalu, Duet { upper: [:bow, :moo], lower: [:clack, :moo] })
