@@ -15,6 +15,8 @@ pub data Reunion {
   tip: Text? = none,
   // A sentence to follow the tip, which is only sure to be true of the opening rows.
   opening_tip: Text? = none,
+  // Par is only what the pair's maker took, so it may be beaten.
+  is_makers_par: Bool = false,
   pair: Pair,
 }
 

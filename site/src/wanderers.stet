@@ -23,7 +23,7 @@ pub const numbers: List<Number> = List.filled_by(last_number, index => Number(in
 // A draft that takes the solver longer than this is thrown away, so that a pair is quick to make.
 const effort = 1500
 
-const names: List<Text> = [
+pub const names: List<Text> = [
   "Ash", "Bruma", "Coral", "Drift", "Ebb", "Fathom", "Gale", "Haar", "Isla", "Jetty", "Kelp", "Lee",
   "Mistral", "Neap", "Oriel", "Pearl", "Quill", "Reef", "Skerry", "Tern", "Vela", "Zephyr",
 ]
