@@ -32,6 +32,7 @@ main {
 .narration { display: grid; align-content: center; min-height: 3rem; text-align: center }
 .narration p { margin: 0 }
 .commentary { font: 1.15rem/1.35 var(--font-heading) }
+.commentary.opening { margin-block: 3rem; text-align: center }
 .commentary.stuck { color: #ffb0bb }
 .tip { color: var(--muted-foreground); font-size: 0.9rem; line-height: 1.35 }
 

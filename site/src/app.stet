@@ -20,8 +20,8 @@ const config = site.Config { base: "./" }
 with Speaker = WebAudio {}
 
 // A new pair is met only by reading that pair from the address.
-claim before game.meet(asked_for) {
-  any router.query(name) returned code { name == "pair" and place.parse(code else "") == asked_for }
+claim before game.meet(met, _) {
+  any router.query(name) returned code { place.named_by(name, code else "") == met.place }
 }
 
 // Only recording a match, keeping a game and switching the sound write to storage. What they write
@@ -38,13 +38,9 @@ view Page() {
     <Masthead/>
     <Scene/>
     <main>
-      <Rows/>
-      <Commentary/>
-      if game.duet.is_matched() { <Ovation on.open_map={@overlay = :map}/> } else { <Picker/> }
-      <Toolbar/>
-      <LessonLog/>
-      if game.is_unkept {
-        <p class="unkept" role="status">"This browser couldn't keep your latest move."</p>
+      match voyage.screen {
+        :game => <Game/>
+        :opening => <p class="commentary opening" role="status">"Working out this pair's par…"</p>
       }
     </main>
     if @overlay == :map { <VoyageMap on.close={@overlay = none}/> }
@@ -52,11 +48,33 @@ view Page() {
   </div>
 }
 
+view Game() {
+  if game.follows_damaged_link {
+    <p class="alert warning" role="alert">
+      "That link is damaged, so here's a pair from the colony instead."
+    </p>
+  }
+  <Rows/>
+  <Commentary/>
+  if game.encounter is some(encounter) and encounter.standing() is some(standing) {
+    <Ovation standing={standing} par={encounter.reunion.pair.par()} on.open_map={@overlay = :map}/>
+  } else {
+    <Picker/>
+  }
+  <Toolbar/>
+  <LessonLog/>
+  if game.is_unkept {
+    <p class="unkept" role="status">"This browser couldn't keep your latest move."</p>
+  }
+}
+
 view Masthead() {
+  live whereabouts = voyage.addressed?.label() else ""
+
   <header class="masthead">
     <hgroup>
       <h1>"The Albatross Duet"</h1>
-      <p class="whereabouts">"{voyage.here.label()} · {game.couple.shore.label}"</p>
+      <p class="whereabouts">"{@whereabouts} · {game.couple.shore.label}"</p>
     </hgroup>
     <button class="ghost" aria-label="How to play" on.click={@overlay = :help}>
       <Icon name={icons.circle_question_mark}/><span class="wide-only">"How to play"</span>
@@ -80,10 +98,10 @@ view Commentary() {
     <p class="commentary" class.stuck={game.is_stuck} role="status">{game.commentary}</p>
     if game.is_stuck {
       <p class="tip">"No lessons can match them from here. Undo, or start over."</p>
-    } else if game.reunion.tip is some(tip) and not game.duet.is_matched() {
+    } else if game.encounter?.reunion.tip is some(tip) and not game.duet.is_matched() {
       <p class="tip">
         {tip}
-        if game.rehearsal.lessons.is_empty() and game.reunion.opening_tip is some(more) {
+        if game.rehearsal.lessons.is_empty() and game.encounter?.reunion.opening_tip is some(more) {
           " {more}"
         }
       </p>

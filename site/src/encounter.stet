@@ -1,5 +1,6 @@
 // A game together with the place where it's being played, so that the two can't come apart.
 import ./lesson { Lesson }
+import ./made
 import ./pair { can_match, is_accepted }
 import ./place { Place }
 import ./rehearsal { Rehearsal }
@@ -46,4 +47,28 @@ pub fn Encounter.start_over(edit self) {
   claim @rehearsal.lessons.is_empty()
 
   @rehearsal = Rehearsal(@reunion.pair.opening)
+}
+
+// How a match compares with par.
+pub type Standing = over_par | fewest | level_with_maker | beat_maker
+
+pub fn Encounter.standing(self) -> Standing? {
+  spec count = @rehearsal.lessons.size
+  spec rows = @rehearsal.opening
+  claim (result is none) == (@rehearsal.duet.upper != @rehearsal.duet.lower)
+  claim if result is not none { (result == :over_par) == (count > @reunion.pair.par()) }
+  claim if result is not none and @place is :made(it) {
+    (result == :beat_maker) == (made.search(rows) is none and count < it.pair.solution.size)
+  }
+
+  // A count is called the fewest only if it is. The colony's pars are left to a test.
+  claim if result == :fewest and (@place is not :colony(_) or @reunion.pair.has_true_par()) {
+    not can_match(rows.upper, rows.lower, count - 1)
+  }
+
+  if not @rehearsal.duet.is_matched() { return none }
+  to_spare = @reunion.pair.par() - @rehearsal.lessons.size
+  if to_spare < 0 { return :over_par }
+  if not @reunion.is_makers_par { return :fewest }
+  if to_spare == 0 { :level_with_maker } else { :beat_maker }
 }

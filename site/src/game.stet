@@ -8,19 +8,21 @@ import ./gesture { Gesture }
 import ./hint
 import ./lesson { Change, Lesson }
 import ./music
-import ./place { Place }
+import ./play { Play }
+import ./rehearsal { Rehearsal }
+import ./reunion { Couple }
 import ./stage { Performance }
 import ./voyage
 import ./words
 
-pub var encounter = Encounter(:colony(1))
-pub live reunion = @encounter.reunion
-pub live couple = @reunion.couple()
-pub live rehearsal = @encounter.rehearsal
+var current = Play.encounter(Encounter(:colony(1)))
+pub live encounter: Encounter? = if @current is :encounter(it) { it } else { none }
+pub live couple = @current.couple()
+pub live rehearsal = @current.rehearsal()
 pub live duet = @rehearsal.duet
 pub live is_stuck = dead_end.find(@duet) is not none
 
-var history = undo.History<Encounter>.new()
+var history = undo.History<Play>.new()
 pub live can_undo = @history.can_undo()
 pub live can_redo = @history.can_redo()
 
@@ -44,18 +46,33 @@ pub live commentary = @remark else words.for_duet(@couple, @duet)
 // The browser wouldn't keep the latest move.
 pub var is_unkept = false
 
+// The player was led to this pair by a damaged link, and hasn't moved since.
+pub var follows_damaged_link = false
+
 // A game that was kept is taught again in silence, so that Undo has each of its steps.
-pub fn meet(place: Place) {
+pub fn meet(met: Encounter, after_damaged_link: Bool) {
   claim never uses Storage.set
 
-  @encounter = Encounter(place)
-  @history.clear()
-  for lesson in voyage.kept_lessons(place, @rehearsal.opening) {
-    @history.change(edit @encounter, it => it.teach(lesson)) catch _ {
+  begin(:encounter(met))
+  for lesson in voyage.kept_lessons(met.place, met.rehearsal.opening) {
+    @history.change(edit @current, it => it.teach(lesson)) catch _ {
       panic("the rules accept every lesson that's read back")
     }
   }
 
+  @follows_damaged_link = after_damaged_link
+}
+
+// Leaves the pair that was being played, and puts these rows on the stage.
+pub fn try_out(dancers: Couple, rows: Duet) {
+  claim never uses Storage.set
+
+  begin(:trial(dancers, Rehearsal(rows)))
+}
+
+fn begin(take fresh: Play) {
+  @current = fresh
+  @history.clear()
   @is_unkept = false
   @target = none
   settle()
@@ -84,32 +101,32 @@ pub fn lesson_with(change: Change) -> Lesson? {
 pub fn consider(change: Change?) { @considered_change = change }
 
 pub fn teach(lesson: Lesson) {
-  before = copy @encounter
-  @encounter.teach(lesson) catch refusal {
+  before = copy @current
+  @current.teach(lesson) catch refusal {
     @remark = words.for_refusal(refusal)
     return
   }
 
   finish_move()
-  earlier = before.rehearsal.duet
+  earlier = before.rehearsal().duet
   @last_change = (earlier, lesson)
   rehearse(lesson.apply(earlier.upper[..earlier.unison()]).size)
   @history.record(before)
-  if @duet.is_matched() { voyage.record_match(@encounter) }
+  if @duet.is_matched() and @encounter is some(encounter) { voyage.record_match(encounter) }
 }
 
 pub fn take_back() {
-  if @history.undo(edit @encounter) { finish_move() }
+  if @history.undo(edit @current) { finish_move() }
 }
 
 pub fn teach_again() {
-  if @history.redo(edit @encounter) { finish_move() }
+  if @history.redo(edit @current) { finish_move() }
 }
 
 // This is a step like any other, so it can be undone.
 pub fn start_over() {
   if @rehearsal.lessons.is_empty() { return }
-  @history.change(edit @encounter, it => it.start_over())
+  @history.change(edit @current, it => it.start_over())
   @target = none
   finish_move()
 }
@@ -117,8 +134,10 @@ pub fn start_over() {
 pub action ask_for_hint() {
   skip if running
 
+  pair = copy (@encounter else return).reunion.pair
+  asked_about = copy @rehearsal
+
   // A browser that can't start a worker has to wait for the search instead.
-  (pair, asked_about) = (copy @reunion.pair, copy @rehearsal)
   answer = await worker.run(() => hint.for_rehearsal(pair, asked_about))
     else hint.for_rehearsal(pair, asked_about)
   found = answer else return
@@ -131,7 +150,7 @@ pub action ask_for_hint() {
 
 fn finish_move() {
   settle()
-  @is_unkept = not voyage.keep_game(@encounter)
+  if @encounter is some(encounter) { @is_unkept = not voyage.keep_game(encounter) }
 }
 
 // Clears away whatever was about the duet as it used to be.
@@ -142,6 +161,7 @@ fn settle() {
   @remark = none
   @considered_change = none
   @last_change = none
+  @follows_damaged_link = false
   if @target is some(chosen) and (@duet.is_matched() or not @duet.has(chosen)) { @target = none }
 }
 

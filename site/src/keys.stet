@@ -3,6 +3,7 @@ import widgets/shortcuts { Command, Keys }
 import ./game
 import ./gesture { Gesture }
 import ./lesson { Change }
+import ./voyage
 
 pub type Step = choose(Gesture) | teach(Change) | listen | undo | redo | hint
 
@@ -42,6 +43,8 @@ fn command(id: Step, label: Str, keys: Str) -> Command<Step> {
 var listener = shortcuts.Listener()
 
 pub fn press(key: KeyEvent) {
+  if voyage.screen == :opening { return }
+
   // The listener hears a held key's repeats too, so that the browser doesn't act on them.
   step = @listener.press(key, @commands) else return
   if key.repeat and step is not :undo | :redo { return }

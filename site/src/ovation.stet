@@ -1,28 +1,39 @@
 // What takes the picker's place once the birds match.
 import icons { Icon }
+import ./encounter { Standing }
 import ./feathers { FeatherRow }
 import ./game
 import ./progress { feathers_for }
 import ./voyage
 
-pub view Ovation(on.open_map) {
+pub view Ovation(standing: Standing, par: Size, on.open_map) {
   live lessons = game.rehearsal.lessons.size
-  live par = game.reunion.pair.par()
   live count = @lessons.with_noun("lesson", "lessons")
 
   <section class="ovation" aria-label="Result" tabindex="-1" autofocus>
-    <div class="prize"><FeatherRow earned={feathers_for(@lessons, @par)}/></div>
+    <div class="prize"><FeatherRow earned={feathers_for(@lessons, par)}/></div>
     <div class="verdict">
-      if @lessons <= @par {
-        <h2>"Perfect unison"</h2>
-        <p>"{@count}, and it can't be done in fewer."</p>
-      } else {
-        <h2>"In unison"</h2>
-        <p>"{@count}. There's a way to do it in {@par}."</p>
+      match standing {
+        :over_par => {
+          <h2>"In unison"</h2>
+          <p>"{@count}. There's a way to do it in {par}."</p>
+        }
+        :fewest => {
+          <h2>"Perfect unison"</h2>
+          <p>"{@count}, and it can't be done in fewer."</p>
+        }
+        :level_with_maker => {
+          <h2>"In unison"</h2>
+          <p>"{@count}, just as its maker took."</p>
+        }
+        :beat_maker => {
+          <h2>"You beat the maker"</h2>
+          <p>"{@count}, where its maker took {par}."</p>
+        }
       }
     </div>
     <div class="onward">
-      if @lessons > @par {
+      if standing != :fewest {
         <button on.click={game.start_over()}>"Try for fewer"</button>
       }
       if voyage.next is some(next) {

@@ -1,19 +1,34 @@
 // Which pair is meant, and how that's written in the page's address.
 import ./colony
+import ./link { Link }
+import ./made
 import ./reunion { Reunion }
 import ./wanderers { Temper }
 
-pub type Place = colony(colony.Number) | sea(Temper, wanderers.Number)
+pub type Place = colony(colony.Number) | sea(Temper, wanderers.Number) | made(Link)
 
-// Such as "7", or "lively-42".
+// Such as "7", "lively-42" or "343-75475-333-753".
 pub fn Place.code(self) -> Text {
   match self {
     :colony(number) => "{number}"
     :sea(temper, number) => "{temper.name}-{number}"
+    :made(it) => it.code()
   }
 }
 
+// The name under which the address has the code. A made pair has one of its own, so that a link
+// that's cut short is known to be damaged, and isn't taken for some pair's number.
+pub fn Place.parameter(self) -> Str {
+  if self is :made(_) { "made" } else { "pair" }
+}
+
+pub fn named_by(parameter: Str, code: Str) -> Place? {
+  place = try parse(code)
+  if place.parameter() == parameter { place } else { none }
+}
+
 pub fn parse(code: Str) -> Place? {
+  if link.parse(code) is some(it) { return :made(it) }
   (first, second) = code.cut('-')
   if second is some(number) {
     :sea(try Temper.from_name(first), try wanderers.Number.of(try number.to_int()))
@@ -23,15 +38,31 @@ pub fn parse(code: Str) -> Place? {
 }
 
 // Each place has an address that leads back to it, and so no two share one.
-pub proof fn code_reads_back(place: Place) { claim parse(place.code()) == place }
+pub proof fn code_reads_back(place: Place) {
+  claim parse(place.code()) == place and named_by(place.parameter(), place.code()) == place
 
+  if place is :made(it) { link.code_reads_back(it) }
+}
+
+// Links with the same rows lead to the same pair.
+pub fn Place.is_same_pair(self, other: Place) -> Bool {
+  if self is :made(mine) and other is :made(theirs) {
+    mine.pair.opening == theirs.pair.opening
+  } else {
+    self == other
+  }
+}
+
+// For a made pair this takes a search, and so up to a few seconds.
 pub fn Place.reunion(self) -> Reunion {
   claim if self is :colony(number) { result == colony.reunions[number - 1] }
   claim if self is :sea(temper, number) { result == wanderers.meet(temper, number) }
+  claim if self is :made(it) { result == made.meet(it) }
 
   match self {
     :colony(number) => colony.numbered(number)
     :sea(temper, number) => wanderers.meet(temper, number)
+    :made(it) => made.meet(it)
   }
 }
 
@@ -39,5 +70,6 @@ pub fn Place.label(self) -> Text {
   match self {
     :colony(number) => "Pair {number} of {colony.size}"
     :sea(temper, number) => "{temper.label} wanderers no. {number}"
+    :made(_) => "A made pair"
   }
 }

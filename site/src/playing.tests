@@ -1,5 +1,5 @@
 // Steps and questions that the page tests share.
-import test_tabs { BrowserTab, css, role }
+import test_tabs { BrowserTab, css, open_tab, wait }
 import ./gesture { Gesture }
 import ./lesson { Lesson }
 import ./music { Note }
@@ -67,4 +67,20 @@ pub fn hold(tab: BrowserTab, chord: Str, repeats: Int) {
   for key in keys { tab.key_down(key) }
   for _ in 0..repeats { tab.key_repeat(keys[keys.size - 1]) }
   for key in reverse keys { tab.key_up(key) }
+}
+
+// Opens a made pair's link, and waits for its search.
+pub fn open_link(code: Str, browser: Str = "tab") -> BrowserTab {
+  tab = open_tab("/?made={code}", browser: browser)
+  wait(1s)
+  tab
+}
+
+// Takes each hint until the birds match.
+pub fn follow_hints(tab: BrowserTab) {
+  while tab.is_enabled("Hint") {
+    tab.click("Hint")
+    wait(50ms)
+    tab.click(css(".suggested"))
+  }
 }

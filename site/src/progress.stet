@@ -23,13 +23,14 @@ pub Progress is Json
 
 // A pair of the colony is saved under its own number, and gentle-2 under 1002. The wanderers have
 // no field of their own, since a tab that still has an earlier release would drop it at its next
-// save.
-fn saved_number(place: Place) -> Int {
+// save. A made pair has no number, and its result isn't kept here.
+fn saved_number(place: Place) -> Int? {
   match place {
     :colony(number) => number
     :sea(:gentle, number) => 1000 + number
     :sea(:lively, number) => 2000 + number
     :sea(:wild, number) => 3000 + number
+    :made(_) => none
   }
 }
 
@@ -42,7 +43,7 @@ pub fn Progress.new() -> Progress {
 pub fn Progress.best_at(self, place: Place) -> Int? {
   claim if place is :colony(number) { result == @best.get(number) }
 
-  @best.get(saved_number(place))
+  @best.get(try saved_number(place))
 }
 
 // This is the only way for another module to make a result.
@@ -50,7 +51,7 @@ pub fn Progress.credit(edit self, encounter: Encounter) {
   spec game = encounter.rehearsal
   claim every place: Place {
     earlier = (old self).best_at(place)
-    if encounter.place == place and game.duet.upper == game.duet.lower {
+    if encounter.place == place and place is not :made(_) and game.duet.upper == game.duet.lower {
       @best_at(place) == min(game.lessons.size, earlier else game.lessons.size)
     } else {
       @best_at(place) == earlier
@@ -60,16 +61,15 @@ pub fn Progress.credit(edit self, encounter: Encounter) {
   // A result is never made up: that many lessons did match the pair that has that number.
   claim every number: Int {
     if @best.get(number) != (old @best).get(number) {
-      number == saved_number(encounter.place)
+      saved_number(encounter.place) == number
         and @best.get(number) == game.lessons.size
         and taught(game.lessons, encounter.place.reunion().pair.opening.upper)
           == taught(game.lessons, encounter.place.reunion().pair.opening.lower)
     }
   }
 
-  if encounter.rehearsal.duet.is_matched() {
-    @record(saved_number(encounter.place), encounter.rehearsal.lessons.size)
-  }
+  number = saved_number(encounter.place) else return
+  if encounter.rehearsal.duet.is_matched() { @record(number, encounter.rehearsal.lessons.size) }
 }
 
 // Each pair's better result, of those in two copies.
@@ -166,10 +166,12 @@ pub fn Progress.next_after(self, here: Place) -> Place? {
     :sea(temper, number) => result is some(:sea(next_temper, next))
       and next_temper == temper
       and next == if number == wanderers.last_number { 1 } else { number + 1 }
+    :made(_) => result == @unmatched_after(0).map(it => Place.colony(it))
   }
 
   match here {
     :colony(number) => Place.colony(try @unmatched_after(number))
     :sea(temper, number) => Place.sea(temper, number % wanderers.last_number + 1)
+    :made(_) => Place.colony(try @unmatched_after(0))
   }
 }

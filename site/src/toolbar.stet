@@ -41,7 +41,8 @@ pub view Toolbar() {
       on.click={game.ask_for_hint()}
     />
     <p class="tally">
-      <b>{@taught.with_noun("lesson", "lessons")}</b>" · can be done in {game.reunion.pair.par()}"
+      <b>{@taught.with_noun("lesson", "lessons")}</b>
+      if game.encounter is some(encounter) { " · can be done in {encounter.reunion.pair.par()}" }
       if voyage.best is some(best) { " · your best is {best}" }
     </p>
   </div>

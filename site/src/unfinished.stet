@@ -3,6 +3,7 @@
 import json { Json }
 import ./duet { Duet, taught }
 import ./lesson { Lesson }
+import ./link
 import ./pair { are_accepted }
 import ./place { Place }
 import ./rehearsal { Rehearsal }
@@ -13,10 +14,13 @@ KeptGame is Json { is_saved = true }
 pub const key_prefix = "albatross-duet.game."
 
 // Each game has a key of its own, so that neither saving it nor damage to it can touch another.
-pub fn key_for(place: Place) -> Text { "{key_prefix}{place.code()}" }
+pub fn key_for(place: Place) -> Text {
+  if place is :made(it) { return "{key_prefix}made-{link.rows_code(it.pair.opening)}" }
+  "{key_prefix}{place.code()}"
+}
 
 pub proof fn keys_differ(one: Place, other: Place) {
-  claim if key_for(one) == key_for(other) { one == other }
+  claim (key_for(one) == key_for(other)) == one.is_same_pair(other)
 }
 
 // What to keep of a game, which is nothing if it hasn't begun or has ended in a match.

@@ -2,11 +2,13 @@
 // that they've left unfinished.
 import router
 import storage
+import worker
 import ./colony
 import ./duet { Duet }
 import ./encounter { Encounter }
 import ./game
 import ./lesson { Lesson }
+import ./made
 import ./place { Place }
 import ./progress { Progress }
 import ./unfinished
@@ -18,26 +20,53 @@ live saved = storage.slot("albatross-duet.progress", Progress())
 live spare = storage.slot("albatross-duet.spare", Progress(), area: :unsent, shows_notice: false)
 pub live progress = @saved.value.combined_with(@spare.value)
 
-pub live here = game.encounter.place
-pub live best = @progress.best_at(@here)
-pub live next = @progress.next_after(@here)
+pub live here = game.encounter?.place
+pub live best = if @here is some(it) { @progress.best_at(it) } else { none }
+pub live next = if @here is some(it) { @progress.next_after(it) } else { none }
+
+live parameter = if router.query("made") is none { "pair" } else { "made" }
+pub live addressed = place.named_by(@parameter, router.query(@parameter) else "")
+
+// A made pair is `opening` while its rows are searched for its par.
+pub type Screen = game | opening
+pub live screen: Screen = if @here is none { :opening } else { :game }
 
 // Whenever the page has settled, the game on screen is the one that the address names.
-tested claim place.parse(router.query("pair") else "") == @here
+tested claim match @screen {
+  :game => @addressed == @here
+  :opening => @addressed is some(:made(it)) and it.pair.opening == game.duet
+}
+
+// The address before this one was a damaged link.
+var was_link_damaged = false
 
 // An address that names no pair leads to the first one that's still waiting.
 task follow_address {
-  restart on router.query("pair")
+  restart on router.query("pair"), router.query("made")
 
-  if place.parse(router.query("pair") else "") is some(asked_for) {
-    game.meet(asked_for)
-  } else {
-    router.replace("?pair={@progress.unmatched_after(0) else 1}")
+  after_damaged_link = replace(edit @was_link_damaged, false)
+  name = copy @parameter
+  asked_for = place.named_by(name, router.query(name) else "") else {
+    @was_link_damaged = name == "made"
+    return router.replace("?pair={@progress.unmatched_after(0) else 1}")
   }
+
+  var searched: Encounter? = none
+  if asked_for is :made(it) {
+    game.try_out(made.couple_for(it.pair.opening), it.pair.opening)
+    searched = await worker.run(() => Encounter(asked_for))
+  }
+
+  // A browser that can't start a worker has to wait for a made pair's search instead.
+  game.meet(searched else Encounter(asked_for), after_damaged_link)
+}
+
+pub fn address_of(destination: Place) -> Href {
+  if destination is :made(_) { "?made={destination.code()}" } else { "?pair={destination.code()}" }
 }
 
 pub fn visit(destination: Place) {
-  if destination != @here { router.push("?pair={destination.code()}") }
+  if @addressed != destination { router.push(address_of(destination)) }
 }
 
 pub fn put_to_sea(temper: Temper) {

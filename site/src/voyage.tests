@@ -1,6 +1,9 @@
-import test_tabs { BrowserTab, css, open_blank_tab, open_tab, role }
+import test_tabs { BrowserTab, css, open_blank_tab, open_tab, role, wait }
 import ./colony
-import ./playing { Ear, add, drop, go_by_map, on_map, row, tally, teach_all }
+import ./playing {
+  Ear, add, drop, follow_hints, go_by_map, log, on_map, open_link, row, tally, teach_all,
+}
+import ./samples
 import ./speaker { Speaker }
 
 with test_tabs, Speaker = Ear {}
@@ -301,4 +304,86 @@ test "each of the sea's buttons leads to its own temper, and not always to one p
   }
 
   expect met.size > 1
+}
+
+const damage_notice = "That link is damaged, so here's a pair from the colony instead."
+
+test "a link opens its rows in a browser with nothing saved, and saves nothing" {
+  tab = open_link(samples.short_code)
+  expect row(tab, "upper") == "Sway Flap Sway"
+  expect row(tab, "lower") == "Whistle Moo Flap Whistle Moo"
+  expect tally(tab) == "0 lessons · can be done in 3"
+    and whereabouts(tab).starts_with("A made pair")
+  expect tab.texts(css(".names span")).size == 2 and not tab.is_visible(damage_notice)
+  expect tab.stored_keys(:local).is_empty() and tab.stored_keys(:unsent).is_empty()
+}
+
+test "from a made pair, Next pair leads to the first that's waiting in the colony" {
+  drop(open_tab("/?pair=1"), "Sway")
+  tab = open_link(samples.short_code)
+  teach_all(tab, samples.short_way)
+  expect feathers_on_map(tab) == "3 of 60 feathers"
+  tab.click("Next pair")
+  expect tab.address() == "/?pair=2"
+}
+
+test "a damaged link says so until the next move, at the first pair that's waiting" {
+  drop(open_tab("/?pair=1"), "Sway")
+  tab = open_link(each("", "3", "wild-3", "%", "343-75475-333-75", "15566-56561-1-1"))
+  expect tab.address() == "/?pair=2" and tab.is_visible(damage_notice)
+  drop(tab, "Clack")
+  expect not tab.is_visible(damage_notice)
+  go_by_map(tab, "Kai & Nalu")
+  expect not tab.is_visible(damage_notice)
+}
+
+test "while a link is opening, the keys teach neither it nor the pair that was left" {
+  tab = open_tab("/?made={samples.short_code}")
+  expect tab.is_visible("Working out this pair's par…")
+  for key in ["s", "shift+d"] { tab.press(key) }
+  wait(1s)
+  expect log(tab).is_empty()
+  expect tab.stored_keys(:local).is_empty() and tab.stored_keys(:unsent).is_empty()
+}
+
+test "a link that's left while it's opening doesn't take over from the next pair" {
+  tab = open_tab("/?made={samples.short_code}")
+  go_by_map(tab, "Lani & Koa")
+  wait(1s)
+  expect whereabouts(tab) == "Pair 2 of 20 · Midway"
+    and tally(tab) == "0 lessons · can be done in 2"
+}
+
+// Each of a code's beginnings, and the code with each character replaced by each of `others`.
+fn alterations(code: Str, others: [Str]) -> List<Text> {
+  var altered = List<Text>()
+  for at in 0..code.size {
+    altered.push(code.first_bytes(at))
+    for other in others {
+      altered.push("{code.first_bytes(at)}{other}{code[at + 1..]}")
+    }
+  }
+
+  altered.filter(it => it != code)
+}
+
+// The page is tried with a few of those that are refused, since it treats them all alike.
+test "a link that's cut short or changed is either damaged, or a pair that the hints match" {
+  set_time_limit(120s)
+  code = each(samples.short_code, samples.long_code)
+  tab = open_blank_tab()
+  tab.set_frame_rate(1)
+  for index, altered in alterations(code, ["1", "2", "3", "4", "5", "6", "7", "8", "-", "x"]) {
+    is_refused = place.named_by("made", altered) is none
+    if is_refused and index % 20 != 0 { continue }
+    tab.visit("/?made={altered}")
+    wait(50ms)
+    expect tab.is_visible(damage_notice) == is_refused
+    if is_refused {
+      expect tab.address() == "/?pair=1"
+    } else {
+      follow_hints(tab)
+      expect tab.count(css(".ovation .earned")) == 3
+    }
+  }
 }

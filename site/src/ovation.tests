@@ -1,0 +1,37 @@
+import test_tabs { BrowserTab, css }
+import ./lesson { drop }
+import ./playing { Ear, follow_hints, log, open_link, tally, teach_all }
+import ./samples { link_to }
+import ./speaker { Speaker }
+
+with test_tabs, Speaker = Ear {}
+
+fn verdict(tab: BrowserTab) -> List<Text> { tab.texts(css(".verdict > *")) }
+
+fn feathers(tab: BrowserTab) -> Int { tab.count(css(".ovation .earned")) }
+
+test "a link with a roundabout solution has the true par, and hints that reach it" {
+  roundabout = [drop(:flap)] + samples.short_way
+  tab = open_link(link_to(samples.short_rows, roundabout).code())
+  expect tally(tab) == "0 lessons · can be done in 3"
+  teach_all(tab, roundabout)
+  expect verdict(tab) == ["In unison", "4 lessons. There's a way to do it in 3."]
+  expect feathers(tab) == 2
+  tab.click("Try for fewer")
+  follow_hints(tab)
+  expect verdict(tab) == ["Perfect unison", "3 lessons, and it can't be done in fewer."]
+  expect feathers(tab) == 3
+}
+
+test "a maker's count can be equaled or beaten, and neither is called the fewest" {
+  set_time_limit(120s)
+  tab = open_link(samples.long_code)
+  expect tally(tab) == "0 lessons · can be done in 11"
+  follow_hints(tab)
+  expect log(tab).size == 11 and feathers(tab) == 3
+  expect verdict(tab) == ["In unison", "11 lessons, just as its maker took."]
+  tab.click("Try for fewer")
+  teach_all(tab, samples.way_in_ten)
+  expect verdict(tab) == ["You beat the maker", "10 lessons, where its maker took 11."]
+  expect feathers(tab) == 3
+}
