@@ -14,6 +14,7 @@ import ./stage
 import ./toolbar { LessonLog, Toolbar }
 import ./voyage
 import ./voyage_map { VoyageMap }
+import ./your_pairs
 
 const config = site.Config { base: "./" }
 
@@ -24,9 +25,14 @@ claim before game.meet(met, _) {
   any router.query(name) returned code { place.named_by(name, code else "") == met.place }
 }
 
-// Only recording a match, keeping a game and switching the sound write to storage. What they write
-// is only tested.
-claim never uses Storage.set except [voyage.record_match, voyage.keep_game, stage.toggle_sound]
+// Only recording a match or a made pair, keeping a game and switching the sound write to storage.
+// What they write is only tested.
+claim never uses Storage.set except [
+  voyage.record_match,
+  your_pairs.record,
+  voyage.keep_game,
+  stage.toggle_sound,
+]
 
 type Overlay = map | help
 

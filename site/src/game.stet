@@ -14,6 +14,7 @@ import ./reunion { Couple }
 import ./stage { Performance }
 import ./voyage
 import ./words
+import ./your_pairs
 
 var current = Play.encounter(Encounter(:colony(1)))
 pub live encounter: Encounter? = if @current is :encounter(it) { it } else { none }
@@ -112,7 +113,17 @@ pub fn teach(lesson: Lesson) {
   @last_change = (earlier, lesson)
   rehearse(lesson.apply(earlier.upper[..earlier.unison()]).size)
   @history.record(before)
-  if @duet.is_matched() and @encounter is some(encounter) { voyage.record_match(encounter) }
+  if @encounter is some(encounter) { record_lesson(encounter) }
+}
+
+// A made pair joins "Your pairs" with any lesson, while the others have only their matches
+// recorded.
+fn record_lesson(met: Encounter) {
+  if met.place is :made(link) {
+    if not your_pairs.record(link, met.rehearsal) { @is_unkept = true }
+  } else if @duet.is_matched() {
+    voyage.record_match(met)
+  }
 }
 
 pub fn take_back() {

@@ -84,3 +84,20 @@ pub fn follow_hints(tab: BrowserTab) {
     tab.click(css(".suggested"))
   }
 }
+
+// Each of "Your pairs" on the open map, such as "Clack Bow / Bow, your best is 1, unfinished".
+pub fn listed_pairs(tab: BrowserTab) -> List<Text> {
+  List.filled_by(tab.count(css(".your-pairs .stop")), index => {
+    stop = ".your-pairs .stop:nth-child({index + 1})"
+    notes = tab.texts(css("{stop} .best, {stop} .unfinished")).filter(it => not it.is_empty())
+    rows = [3, 4].map(child => tab.texts(css("{stop} > :nth-child({child}) .token")).join(" "))
+    ([rows.join(" / ")] + notes).join(", ")
+  })
+}
+
+pub fn pairs_on_map(tab: BrowserTab) -> List<Text> {
+  tab.click("All pairs")
+  found = listed_pairs(tab)
+  tab.click("Close")
+  found
+}

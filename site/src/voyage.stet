@@ -13,6 +13,7 @@ import ./place { Place }
 import ./progress { Progress }
 import ./unfinished
 import ./wanderers { Temper }
+import ./your_pairs
 
 // Each result is saved twice. A browser that's killed can lose the latest writes to `saved`, and
 // `spare` outlasts that, but it lacks the results from before there was one.
@@ -21,7 +22,12 @@ live spare = storage.slot("albatross-duet.spare", Progress(), area: :unsent, sho
 pub live progress = @saved.value.combined_with(@spare.value)
 
 pub live here = game.encounter?.place
-pub live best = if @here is some(it) { @progress.best_at(it) } else { none }
+
+pub live best = match @here {
+  some(:made(_)) | none => your_pairs.best_here
+  some(it) => @progress.best_at(it)
+}
+
 pub live next = if @here is some(it) { @progress.next_after(it) } else { none }
 
 live parameter = if router.query("made") is none { "pair" } else { "made" }

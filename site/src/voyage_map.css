@@ -33,6 +33,14 @@ h3 { margin: 14px 0 6px; font: italic 1.05rem var(--font-heading) }
 .title { grid-column: 1 / -1; font-size: 0.8rem; white-space: nowrap }
 .matched { color: var(--gold) }
 
+.none-yet { margin: 0; color: var(--muted-foreground); font-size: 0.9rem }
+.your-pairs { grid-template-columns: repeat(auto-fill, minmax(min(18rem, 100%), 1fr)) }
+.your-pairs .stop { container-type: inline-size }
+.best { color: var(--gold); font-size: 0.8rem }
+
+/* Twelve gestures just fill the button. */
+.small-row { --token-size: calc(100cqw / 12 - 2px); grid-column: 1 / -1; display: flex; gap: 2px }
+
 /* It sits on the button's top edge, so that the buttons keep their size. */
 .unfinished {
   position: absolute;

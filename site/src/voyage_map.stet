@@ -3,11 +3,16 @@ import icons { Icon }
 import storage
 import widgets/dialog
 import ./colony
+import ./duet { Bird }
+import ./entry { Entry }
 import ./feathers { FeatherRow }
+import ./made
 import ./reunion { Shore }
+import ./token { Token }
 import ./unfinished
 import ./voyage
 import ./wanderers { Temper }
+import ./your_pairs
 
 pub view VoyageMap(on.close) {
   // While the map is open, only another tab can make a move.
@@ -35,6 +40,7 @@ pub view VoyageMap(on.close) {
     <div class="stops open-sea">
       for temper in Temper.all { <Wanderers temper={temper} on.leave={on.close()}/> }
     </div>
+    <YourPairs on.leave={on.close()}/>
   </dialog.Dialog>
 }
 
@@ -74,5 +80,61 @@ view Wanderers(temper: Temper, on.leave) {
       </span>
       " matched"
     </span>
+  </button>
+}
+
+// Each of the player's pairs, and whether it has an unfinished game.
+fn listing() -> List<(Entry, Bool)> {
+  var listed = List<(Entry, Bool)>()
+  for it in your_pairs.newest_first() {
+    listed.push((it, not voyage.kept_lessons(:made(it.link), it.rows()).is_empty()))
+  }
+
+  listed
+}
+
+view YourPairs(on.leave) {
+  var listed = listing()
+  live other_pairs = storage.watch(entry.key_prefix, on.outside_change: @listed = listing())
+  live other_games = storage.watch(unfinished.key_prefix, on.outside_change: @listed = listing())
+
+  <h3>"Your pairs"</h3>
+  if @listed.is_empty() {
+    <p class="none-yet">"A pair that you or a friend has made is listed here once you play it."</p>
+  }
+  <div class="stops your-pairs">
+    for (it, is_unfinished) in @listed key it.rows() {
+      <MadeStop kept={it} is_unfinished={is_unfinished} on.leave={on.leave()}/>
+    }
+  </div>
+}
+
+view MadeStop(kept: Entry, is_unfinished: Bool, on.leave) {
+  live couple = made.couple_for(kept.rows())
+  live is_here = voyage.addressed is some(it) and it.is_same_pair(:made(kept.link))
+
+  <button
+    class="plain stop {@couple.shore.name}"
+    aria-current={@is_here}
+    autofocus={@is_here}
+    on.click={
+      if not @is_here { voyage.visit(:made(kept.link)) }
+      on.leave()
+    }
+  >
+    <b>{@couple.title()}</b>
+    <span class="best">
+      if kept.best is some(best) { "your best is {best}" }
+    </span>
+    for bird in Bird.all {
+      <span
+        class="small-row"
+        role="img"
+        aria-label="{@couple.name_of(bird)}: {kept.rows().row(bird).map(it => it.label).join(" ")}"
+      >
+        for i, gesture in kept.rows().row(bird) key i { <Token gesture={gesture}/> }
+      </span>
+    }
+    if is_unfinished { <span class="unfinished">"unfinished"</span> }
   </button>
 }
