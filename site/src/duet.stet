@@ -4,6 +4,8 @@ import ./lesson { Lesson, rewritten }
 
 pub type Bird = upper | lower
 
+pub fn Bird.partner(self) -> Bird { if self == :upper { :lower } else { :upper } }
+
 // Each row is a bird's whole dance. The part that's set aside is still in both, so a lesson reaches
 // it too.
 pub data Duet { upper: List<Gesture>, lower: List<Gesture> }
@@ -12,6 +14,13 @@ pub fn Duet.row(self, bird: Bird) -> [Gesture] {
   match bird {
     :upper => @upper
     :lower => @lower
+  }
+}
+
+pub fn Duet.with_row(self, bird: Bird, take row: List<Gesture>) -> Duet {
+  match bird {
+    :upper => Duet { upper: row, lower: @lower }
+    :lower => Duet { upper: @upper, lower: row }
   }
 }
 

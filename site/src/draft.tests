@@ -1,0 +1,54 @@
+import ./samples { hopeless_rows, link_to, long_rows, short_rows, short_way, way_in_eleven }
+
+fn draft_of(rows: Duet) -> Draft { Draft { rows, own: none } }
+
+fn verdict_on(rows: Duet) -> Verdict { draft_of(rows).verdict(search(rows)) }
+
+fn game_of(rows: Duet, lessons: [Lesson]) -> Rehearsal {
+  var game = Rehearsal(rows)
+  for lesson in lessons {
+    game.teach(lesson) catch _ { panic("a lesson was refused") }
+  }
+
+  game
+}
+
+test "each kind of draft gets its own verdict" {
+  expect verdict_on(no_rows) == :empty_row
+  expect verdict_on(Duet { upper: [:moo, :bow], lower: [] }) == :empty_row
+  expect verdict_on(Duet { upper: [:moo, :bow], lower: [:moo, :bow] }) == :matched
+  expect verdict_on(Duet { upper: [:moo, :bow], lower: [:whinny, :bow] })
+    == :dead_end(:calls_meet(:moo, :whinny))
+  expect verdict_on(short_rows) == :solved(link_to(short_rows, short_way))
+  expect verdict_on(hopeless_rows) == :not_found
+}
+
+test "a search of other rows counts for nothing" {
+  expect draft_of(hopeless_rows).verdict(search(short_rows)) == :searching
+  expect draft_of(short_rows).verdict(search(hopeless_rows)) == :searching
+}
+
+test "only a match of the draft's own rows is its solution, until a row changes" {
+  var draft = draft_of(long_rows)
+  draft.learn_from(game_of(long_rows, way_in_eleven[..10]))
+  draft.learn_from(game_of(short_rows, short_way))
+  expect draft.own is none
+  draft.learn_from(game_of(long_rows, way_in_eleven))
+  draft.set_rows(long_rows)
+  expect draft.verdict(none) == :solved(link_to(long_rows, way_in_eleven))
+  expect read_from(draft.text()) == draft
+
+  draft.put(:lower, 9, :moo)
+  draft.remove(:lower, 9)
+  expect draft == draft_of(long_rows)
+}
+
+// Players' drafts are saved like this, so every later release has to read it.
+test "a kept draft is read back, without a solution that doesn't work" {
+  text = `{"upper":["clack","bow"],"lower":["bow"],"lessons":[{"target":"clack","change":"drop"}]}`
+  rows = Duet { upper: [:clack, :bow], lower: [:bow] }
+  expect read_from(text) == Draft { rows, own: link_to(rows, [lesson.drop(:clack)]) }
+  expect read_from(text.replace(`"target":"clack"`, `"target":"bow"`)) == draft_of(rows)
+  expect read_from(text.replace(`["bow"]`, "[" + `"bow",`.repeat(12) + `"bow"]`)) is none
+  expect read_from("squawk") is none
+}
