@@ -1,9 +1,11 @@
 import icons { Icon }
 import router
 import site
+import ./editor { Editor }
 import ./game
 import ./help { Help }
 import ./keys
+import ./maker
 import ./ovation { Ovation }
 import ./picker { Picker }
 import ./place
@@ -25,12 +27,13 @@ claim before game.meet(met, _) {
   any router.query(name) returned code { place.named_by(name, code else "") == met.place }
 }
 
-// Only recording a match or a made pair, keeping a game and switching the sound write to storage.
-// What they write is only tested.
+// Only recording a match or a made pair, keeping a game or the draft and switching the sound write
+// to storage. What they write is only tested.
 claim never uses Storage.set except [
   voyage.record_match,
   your_pairs.record,
   voyage.keep_game,
+  maker.keep_draft,
   stage.toggle_sound,
 ]
 
@@ -39,13 +42,16 @@ type Overlay = map | help
 var overlay: Overlay? = none
 
 view Page() {
-  <title>"{game.couple.title()} · The Albatross Duet"</title>
+  live title = if voyage.addressed is none { "Make a pair" } else { game.couple.title() }
+
+  <title>"{@title} · The Albatross Duet"</title>
   <div class="page dark" on.keydown={keys.press(event)}>
     <Masthead/>
     <Scene/>
     <main>
       match voyage.screen {
         :game => <Game/>
+        :draft => <Editor/>
         :opening => <p class="commentary opening" role="status">"Working out this pair's par…"</p>
       }
     </main>
@@ -75,12 +81,16 @@ view Game() {
 }
 
 view Masthead() {
-  live whereabouts = voyage.addressed?.label() else ""
+  live whereabouts = if voyage.addressed is some(it) {
+    "{it.label()} · {game.couple.shore.label}"
+  } else {
+    "Make a pair"
+  }
 
   <header class="masthead">
     <hgroup>
       <h1>"The Albatross Duet"</h1>
-      <p class="whereabouts">"{@whereabouts} · {game.couple.shore.label}"</p>
+      <p class="whereabouts">{@whereabouts}</p>
     </hgroup>
     <button class="ghost" aria-label="How to play" on.click={@overlay = :help}>
       <Icon name={icons.circle_question_mark}/><span class="wide-only">"How to play"</span>

@@ -4,7 +4,9 @@ import ./lesson { Lesson, rewritten }
 
 pub type Bird = upper | lower
 
-pub fn Bird.partner(self) -> Bird { if self == :upper { :lower } else { :upper } }
+pub fn Bird.partner(self) -> Bird {
+  if self == :upper { :lower } else { :upper }
+}
 
 // Each row is a bird's whole dance. The part that's set aside is still in both, so a lesson reaches
 // it too.

@@ -43,7 +43,7 @@ fn command(id: Step, label: Str, keys: Str) -> Command<Step> {
 var listener = shortcuts.Listener()
 
 pub fn press(key: KeyEvent) {
-  if voyage.screen == :opening { return }
+  if voyage.screen != :game { return }
 
   // The listener hears a held key's repeats too, so that the browser doesn't act on them.
   step = @listener.press(key, @commands) else return

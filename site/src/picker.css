@@ -5,6 +5,9 @@
   gap: 12px;
 }
 
+.palette fieldset { grid-column: 1 / -1 }
+.palette .drop { font-size: calc(var(--token-size) * 0.21) }
+
 fieldset {
   display: block;
   min-width: 0;

@@ -1,5 +1,6 @@
 // Which pair is meant, and how that's written in the page's address.
 import ./colony
+import ./duet { Duet }
 import ./link { Link }
 import ./made
 import ./reunion { Reunion }
@@ -63,6 +64,22 @@ pub fn Place.reunion(self) -> Reunion {
     :colony(number) => colony.numbered(number)
     :sea(temper, number) => wanderers.meet(temper, number)
     :made(it) => made.meet(it)
+  }
+}
+
+// A made pair's rows take no search.
+pub fn Place.opening(self) -> Duet {
+  claim result == @reunion().pair.opening
+
+  if self is :made(it) { it.pair.opening } else { @reunion().pair.opening }
+}
+
+// What the pair is called in the middle of a sentence.
+pub fn Place.mention(self) -> Text {
+  match self {
+    :colony(number) => "pair {number}"
+    :sea(temper, number) => "{temper.name} no. {number}"
+    :made(it) => made.couple_for(it.pair.opening).title()
   }
 }
 

@@ -1,5 +1,6 @@
 // Steps and questions that the page tests share.
 import test_tabs { BrowserTab, css, open_tab, wait }
+import ./duet { Bird, Duet }
 import ./gesture { Gesture }
 import ./lesson { Lesson }
 import ./music { Note }
@@ -100,4 +101,32 @@ pub fn pairs_on_map(tab: BrowserTab) -> List<Text> {
   found = listed_pairs(tab)
   tab.click("Close")
   found
+}
+
+// The draft as it's drawn, such as "Clack Bow / Bow".
+pub fn draft_rows(tab: BrowserTab) -> Text {
+  Bird.all.map(bird => tab.texts(css(".places-{bird.name} .token")).join(" ")).join(" / ")
+}
+
+pub fn open_maker(tab: BrowserTab) {
+  tab.click("All pairs")
+  tab.click("Make a pair")
+}
+
+// Puts these gestures at the end of the draft's rows, and waits for the verdict.
+pub fn put_in(tab: BrowserTab, rows: Duet) {
+  for bird in Bird.all {
+    tab.click("End of the {bird.name} row")
+    for gesture in rows.row(bird) { tab.click("Put in {gesture.label}") }
+  }
+
+  wait(1s)
+}
+
+// A new tab, in which these rows have been put in the draft.
+pub fn make(rows: Duet) -> BrowserTab {
+  tab = open_tab("/")
+  open_maker(tab)
+  put_in(tab, rows)
+  tab
 }

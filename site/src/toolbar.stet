@@ -1,6 +1,8 @@
 // The row of buttons under the picker, and the record of the lessons so far.
 import icons { Icon }
+import ./draft
 import ./game
+import ./maker
 import ./stage
 import ./voyage
 import ./words
@@ -9,17 +11,7 @@ live taught = game.rehearsal.lessons.size
 
 pub view Toolbar() {
   <div class="toolbar">
-    <button
-      class="listen"
-      class.primary={not game.duet.is_matched()}
-      on.click={game.toggle_listening()}
-    >
-      if stage.is_performing {
-        <Icon name={icons.square}/>"Stop"
-      } else {
-        <Icon name={icons.play}/>"Listen"
-      }
-    </button>
+    <Listen is_primary={not game.duet.is_matched()}/>
     <Tool name="Undo" icon={icons.undo_2} disabled={not game.can_undo} on.click={game.take_back()}/>
     <Tool
       name="Redo"
@@ -46,6 +38,32 @@ pub view Toolbar() {
       if voyage.best is some(best) { " · your best is {best}" }
     </p>
   </div>
+}
+
+pub view DraftToolbar() {
+  live is_blank = maker.rows == draft.no_rows
+
+  <div class="toolbar">
+    <Listen is_primary={false} disabled={@is_blank}/>
+    if voyage.origin is some(origin) {
+      <button class="ghost" on.click={maker.start_from(origin.opening())}>
+        <Icon name={icons.download}/>"Copy in {origin.mention()}"
+      </button>
+    }
+    <button class="ghost" disabled={@is_blank} on.click={maker.start_from(draft.no_rows)}>
+      <Icon name={icons.eraser}/>"Clear"
+    </button>
+  </div>
+}
+
+view Listen(is_primary: Bool, ...button) {
+  <button class="listen" class.primary={is_primary} on.click={game.toggle_listening()} ...>
+    if stage.is_performing {
+      <Icon name={icons.square}/>"Stop"
+    } else {
+      <Icon name={icons.play}/>"Listen"
+    }
+  </button>
 }
 
 // On a phone there's only room for the icon.

@@ -9,6 +9,7 @@ import ./encounter { Encounter }
 import ./game
 import ./lesson { Lesson }
 import ./made
+import ./maker
 import ./place { Place }
 import ./progress { Progress }
 import ./unfinished
@@ -30,17 +31,34 @@ pub live best = match @here {
 
 pub live next = if @here is some(it) { @progress.next_after(it) } else { none }
 
+// The maker's address has the code of the pair that it was opened from.
+live is_making = router.query("draft") is not none
+pub live origin = place.parse(router.query("draft") else "")
+
 live parameter = if router.query("made") is none { "pair" } else { "made" }
-pub live addressed = place.named_by(@parameter, router.query(@parameter) else "")
+
+pub live addressed = if @is_making {
+  none
+} else {
+  place.named_by(@parameter, router.query(@parameter) else "")
+}
 
 // A made pair is `opening` while its rows are searched for its par.
-pub type Screen = game | opening
-pub live screen: Screen = if @here is none { :opening } else { :game }
+pub type Screen = game | opening | draft
+
+pub live screen: Screen = if @here is not none {
+  :game
+} else if @is_making {
+  :draft
+} else {
+  :opening
+}
 
 // Whenever the page has settled, the game on screen is the one that the address names.
 tested claim match @screen {
   :game => @addressed == @here
   :opening => @addressed is some(:made(it)) and it.pair.opening == game.duet
+  :draft => game.duet == maker.rows
 }
 
 // The address before this one was a damaged link.
@@ -48,9 +66,10 @@ var was_link_damaged = false
 
 // An address that names no pair leads to the first one that's still waiting.
 task follow_address {
-  restart on router.query("pair"), router.query("made")
+  restart on router.query("pair"), router.query("made"), @is_making
 
   after_damaged_link = replace(edit @was_link_damaged, false)
+  if @is_making { return maker.open() }
   name = copy @parameter
   asked_for = place.named_by(name, router.query(name) else "") else {
     @was_link_damaged = name == "made"
@@ -73,6 +92,10 @@ pub fn address_of(destination: Place) -> Href {
 
 pub fn visit(destination: Place) {
   if @addressed != destination { router.push(address_of(destination)) }
+}
+
+pub fn visit_maker() {
+  if @addressed is some(it) { router.push("?draft={it.code()}") }
 }
 
 pub fn put_to_sea(temper: Temper) {

@@ -33,6 +33,8 @@ h3 { margin: 14px 0 6px; font: italic 1.05rem var(--font-heading) }
 .title { grid-column: 1 / -1; font-size: 0.8rem; white-space: nowrap }
 .matched { color: var(--gold) }
 
+.heading { display: flex; align-items: center; justify-content: space-between; margin: 16px 0 10px }
+.heading h3 { margin: 0 }
 .none-yet { margin: 0; color: var(--muted-foreground); font-size: 0.9rem }
 .your-pairs { grid-template-columns: repeat(auto-fill, minmax(min(18rem, 100%), 1fr)) }
 .your-pairs .stop { container-type: inline-size }

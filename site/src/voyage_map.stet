@@ -98,7 +98,17 @@ view YourPairs(on.leave) {
   live other_pairs = storage.watch(entry.key_prefix, on.outside_change: @listed = listing())
   live other_games = storage.watch(unfinished.key_prefix, on.outside_change: @listed = listing())
 
-  <h3>"Your pairs"</h3>
+  <div class="heading">
+    <h3>"Your pairs"</h3>
+    <button
+      on.click={
+        voyage.visit_maker()
+        on.leave()
+      }
+    >
+      <Icon name={icons.plus}/>"Make a pair"
+    </button>
+  </div>
   if @listed.is_empty() {
     <p class="none-yet">"A pair that you or a friend has made is listed here once you play it."</p>
   }

@@ -1,5 +1,6 @@
 // The sentences in which the page describes a game.
 import ./dead_end { DeadEnd }
+import ./draft { Verdict }
 import ./duet { Bird, Duet }
 import ./hint { Hint }
 import ./lesson { Lesson }
@@ -34,6 +35,17 @@ fn for_dead_end(couple: Couple, reason: DeadEnd) -> Text {
       "A dead end: counting back from the finish, {upper.label} meets {lower.label}."
     :outcalled(bird, call) =>
       "A dead end: {couple.name_of(bird)} {call.verb} more often, and no lesson can even that out."
+  }
+}
+
+pub fn for_verdict(couple: Couple, verdict: Verdict) -> Text {
+  match verdict {
+    :empty_row => "A row is empty. Each bird needs at least one gesture."
+    :matched => "The rows already match, so there's nothing to teach."
+    :dead_end(reason) => for_dead_end(couple, reason)
+    :searching => "Looking for a solution…"
+    :solved(link) => "It can be done in {link.pair.par()}."
+    :not_found => "No solution found. There may still be one."
   }
 }
 

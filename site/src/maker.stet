@@ -1,0 +1,104 @@
+// The state of the draft that's being made, and everything that its maker can do to it.
+import worker
+import ./draft { Draft, Finding }
+import ./duet { Bird, Duet }
+import ./game
+import ./gesture { Gesture }
+import ./link { longest_row }
+import ./music
+import ./reunion { Couple }
+import ./stage
+import ./voyage
+
+// A made pair's birds depend on its rows, so these stand in while the rows are changing.
+pub const stand_ins = Couple { shore: :midway, names: ("Upper", "Lower") }
+
+const storage_key = "albatross-duet.draft"
+
+var current = Draft()
+pub live rows = @current.rows
+
+// The browser wouldn't keep the latest change.
+pub var is_unkept = false
+
+// The marked place is one of a row's gestures, or the empty place after them if there is one.
+pub var marked_bird = Bird.upper
+pub var marked_beat: Size = 0
+pub live is_full = @current.is_full(@marked_bird)
+
+// The gesture at the mark, which a new one would go before.
+pub live marked_gesture = @rows.row(@marked_bird).get(@marked_beat)
+
+// The gesture that Remove would take out.
+pub live removable = if @marked_gesture is none {
+  @rows.row(@marked_bird).last()
+} else {
+  @marked_gesture
+}
+
+var finding: Finding? = none
+pub live verdict = @current.verdict(@finding)
+
+task search {
+  run while voyage.screen == :draft and @verdict == :searching
+  restart on @rows
+
+  searched = copy @rows
+  if await worker.run(() => draft.search(searched)) is some(found) {
+    @finding = found
+  } else {
+    // A browser that can't start a worker has to wait for the search, so that's left for a pause.
+    await sleep(1s)
+    @finding = draft.search(searched)
+  }
+}
+
+pub fn open() {
+  claim never uses Storage.set
+
+  if not @is_unkept {
+    @current = draft.read_from(Storage.get(:local, storage_key) else "") else Draft()
+  }
+
+  mark(:upper, longest_row)
+  game.try_out(stand_ins, @rows)
+}
+
+// Marks the nearest place to this beat that the row has.
+pub fn mark(bird: Bird, beat: Int) {
+  @marked_bird = bird
+  @marked_beat = beat.clamp(0, min(@rows.row(bird).size, longest_row - 1))
+}
+
+pub fn put(gesture: Gesture) {
+  if @is_full { return }
+  @current.put(@marked_bird, @marked_beat, gesture)
+  finish_change(@marked_bird, @marked_beat + 1)
+  stage.play([music.solo(gesture, @marked_bird, stand_ins.key())])
+}
+
+pub fn remove() {
+  if @removable is none { return }
+  @current.remove(
+    @marked_bird,
+    if @marked_gesture is none { @marked_beat - 1 } else { @marked_beat },
+  )
+  finish_change(@marked_bird, @marked_beat)
+}
+
+pub fn start_from(given: Duet) {
+  @current.set_rows(given)
+  finish_change(:upper, longest_row)
+}
+
+fn finish_change(bird: Bird, beat: Int) {
+  mark(bird, beat)
+  game.try_out(stand_ins, @rows)
+  keep_draft()
+}
+
+pub fn keep_draft() {
+  claim before Storage.set(_, key, _) { key == storage_key }
+
+  @is_unkept = not Storage.set(:local, storage_key, @current.text())
+}

@@ -1,0 +1,124 @@
+import test_tabs { BrowserTab, css, open_tab, wait }
+import ./playing { Ear, commentary, draft_rows, drop, make, open_maker, put_in }
+import ./samples { hopeless_rows, short_rows }
+import ./speaker { Speaker }
+
+with test_tabs, Speaker = Ear {}
+
+const empty_row = "A row is empty. Each bird needs at least one gesture."
+const looking = "Looking for a solution…"
+const not_found = "No solution found. There may still be one."
+
+test "the draft is empty at first, and opening it saves nothing" {
+  tab = open_tab("/")
+  open_maker(tab)
+  expect draft_rows(tab) == " / " and commentary(tab) == empty_row
+  expect tab.is_disabled("Listen") and tab.is_disabled("Clear") and tab.is_disabled("Remove")
+  expect tab.stored_keys(:local).is_empty() and tab.title() == "Make a pair · The Albatross Duet"
+}
+
+test "a draft and its verdict come back from a reload" {
+  tab = make(short_rows)
+  expect commentary(tab) == "It can be done in 3."
+  tab.reload()
+  wait(1s)
+  expect draft_rows(tab) == "Sway Flap Sway / Whistle Moo Flap Whistle Moo"
+  expect commentary(tab) == "It can be done in 3."
+}
+
+test "the verdict follows each change" {
+  tab = make(Duet { upper: [:moo, :bow], lower: [] })
+  expect commentary(tab) == empty_row
+  put_in(tab, Duet { upper: [], lower: [:moo, :bow] })
+  expect commentary(tab) == "The rows already match, so there's nothing to teach."
+  tab.click("Moo, beat 1 of the lower row")
+  tab.click("Remove Moo")
+  tab.click("Put in Whinny")
+  expect draft_rows(tab) == "Moo Bow / Whinny Bow"
+  expect commentary(tab) == "A dead end: Moo meets Whinny, and neither call can change."
+
+  tab.tap("Whinny, beat 1 of the lower row")
+  tab.tap("Remove Whinny")
+  tab.tap("Moo, beat 1 of the upper row")
+  tab.tap("Remove Moo")
+  tab.tap("Put in Clack")
+  wait(1s)
+  expect draft_rows(tab) == "Clack Bow / Bow" and commentary(tab) == "It can be done in 1."
+}
+
+test "a row of twelve takes no thirteenth, and the other row still takes more" {
+  tab = make(Duet { upper: List.filled(12, :bow), lower: [] })
+  tab.click("Bow, beat 3 of the upper row")
+  expect tab.is_disabled("Put in Moo") and tab.is_visible("The upper row is full, with 12 gestures")
+  tab.click("End of the lower row")
+  tab.click("Put in Moo")
+  expect tab.count(css(".places-upper .token")) == 12 and draft_rows(tab).ends_with("Bow / Moo")
+}
+
+test "a verdict goes as soon as its rows do, and a search that's overtaken never shows" {
+  tab = make(short_rows)
+  tab.click("Put in Bow")
+  expect commentary(tab) == looking
+  wait(5ms)
+  tab.click("Put in Clack")
+  expect commentary(tab) == looking
+  always(() => commentary(tab) != "It can be done in 4.", () => wait(1s))
+  expect commentary(tab) == "It can be done in 5."
+}
+
+test "the rows of the pair that I came from are copied in as they open, even after a reload" {
+  tab = open_tab("/?pair=2")
+  drop(tab, "Clack")
+  open_maker(tab)
+  tab.reload()
+  tab.click("Copy in pair 2")
+  wait(1s)
+  expect draft_rows(tab) == "Bow Clack Bow Sway Moo / Moo Clack Moo Sway Bow"
+  expect commentary(tab) == "It can be done in 2."
+  tab.click("Clear")
+  expect draft_rows(tab) == " / "
+  tab.back()
+  expect playing.log(tab) == ["Drop every Clack"]
+}
+
+test "a wanderer's rows can be copied in, and so can a made pair's" {
+  tab = open_tab("/?pair=gentle-2")
+  open_maker(tab)
+  tab.click("Copy in gentle no. 2")
+  expect draft_rows(tab) == "Clack Flap Flap Clack / Moo Whinny Flap Flap Moo Whinny"
+  tab.visit("/?made=21-1-2-2")
+  open_maker(tab)
+  tab.click(css("button", showing: "Copy in"))
+  expect draft_rows(tab) == "Clack Bow / Bow"
+}
+
+test "Listen plays the draft, until it's changed" {
+  tab = make(Duet { upper: [:moo, :bow], lower: [:clack] })
+  tab.click("Listen")
+  notes = (Speaker.play.calls.last() else panic("nothing was played")).args.notes
+  expect notes.map(note => note.voice) == [:bird(:moo), :bird(:clack), :bird(:bow)]
+  wait(300ms)
+  expect tab.texts(css(".sounding .token")) == ["Moo", "Clack"]
+  tab.click("Remove Clack")
+  expect tab.is_visible("Listen") and tab.count(css(".sounding")) == 0
+}
+
+test "tabs leave each other's draft alone, and the one that was changed later is kept" {
+  first = make(Duet { upper: [:bow], lower: [] })
+  second = make(Duet { upper: [:moo], lower: [] })
+  expect draft_rows(first) == "Bow / " and draft_rows(second) == "Bow Moo / "
+  first.click("Put in Flap")
+  second.reload()
+  expect draft_rows(second) == "Bow / Flap"
+}
+
+test "a draft that the browser can't keep lasts as long as the page, which says so" {
+  tab = make(hopeless_rows)
+  expect commentary(tab) == not_found
+  tab.set_storage_full(true)
+  tab.click("Put in Sway")
+  tab.back()
+  tab.forward()
+  expect draft_rows(tab).ends_with("Bow Sway")
+  expect tab.is_visible("This browser couldn't keep your draft.")
+}
