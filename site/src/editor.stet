@@ -3,6 +3,7 @@ import ./duet { Bird }
 import ./link { longest_row }
 import ./maker
 import ./picker { Palette }
+import ./share { Share }
 import ./stage
 import ./token { Token }
 import ./toolbar { DraftToolbar }
@@ -27,6 +28,7 @@ pub view Editor() {
   </div>
   <Palette/>
   <DraftToolbar/>
+  if maker.verdict is :solved(solved) { <Share solved={solved}/> }
   if maker.is_unkept {
     <p class="unkept" role="status">"This browser couldn't keep your draft."</p>
   }

@@ -4,11 +4,13 @@ import ./draft { Draft, Finding }
 import ./duet { Bird, Duet }
 import ./game
 import ./gesture { Gesture }
-import ./link { longest_row }
+import ./link { Link, longest_row }
 import ./music
+import ./rehearsal { Rehearsal }
 import ./reunion { Couple }
 import ./stage
 import ./voyage
+import ./your_pairs
 
 // A made pair's birds depend on its rows, so these stand in while the rows are changing.
 pub const stand_ins = Couple { shore: :midway, names: ("Upper", "Lower") }
@@ -101,4 +103,10 @@ pub fn keep_draft() {
   claim before Storage.set(_, key, _) { key == storage_key }
 
   @is_unkept = not Storage.set(:local, storage_key, @current.text())
+}
+
+// If the browser won't list the pair, the game says so at its first lesson.
+pub fn play(solved: Link) {
+  _ = your_pairs.record(solved, Rehearsal(solved.pair.opening))
+  voyage.visit(:made(solved))
 }

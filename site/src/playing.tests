@@ -130,3 +130,10 @@ pub fn make(rows: Duet) -> BrowserTab {
   put_in(tab, rows)
   tab
 }
+
+// The code in the link that the maker shows, if it shows one.
+pub fn shown_code(tab: BrowserTab) -> Text? {
+  links = tab.texts(css(".address"))
+  expect tab.is_visible("Play it") == not links.is_empty()
+  copy (try links.first()).cut_text("/?made=").1
+}
