@@ -25,6 +25,7 @@ pub view Editor() {
     <p class="commentary" class.stuck={maker.verdict is :dead_end(_)} role="status">
       {words.for_verdict(maker.stand_ins, maker.verdict)}
     </p>
+    <p class="tip">"Press any place in either row to work there."</p>
   </div>
   <Palette/>
   <DraftToolbar/>

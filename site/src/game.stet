@@ -21,6 +21,9 @@ pub live encounter: Encounter? = if @current is :encounter(it) { it } else { non
 pub live couple = @current.couple()
 pub live rehearsal = @current.rehearsal()
 pub live duet = @rehearsal.duet
+
+// A draft's rows may be alike before any lesson, which is nothing to celebrate.
+pub live is_won = @duet.is_matched() and not @rehearsal.lessons.is_empty()
 pub live is_stuck = dead_end.find(@duet) is not none
 
 var history = undo.History<Play>.new()

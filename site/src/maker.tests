@@ -1,5 +1,5 @@
-import test_tabs { BrowserTab, css, open_tab, wait }
-import ./playing { Ear, commentary, draft_rows, drop, make, open_maker, put_in }
+import test_tabs { BrowserTab, css, open_blank_tab, open_tab, wait }
+import ./playing { Ear, commentary, draft_rows, drop, hold, letter, make, open_maker, put_in }
 import ./samples { hopeless_rows, short_rows }
 import ./speaker { Speaker }
 
@@ -13,6 +13,7 @@ test "the draft is empty at first, and opening it saves nothing" {
   tab = open_tab("/")
   open_maker(tab)
   expect draft_rows(tab) == " / " and commentary(tab) == empty_row
+  expect tab.count(css(".flock")) == 0
   expect tab.is_disabled("Listen") and tab.is_disabled("Clear") and tab.is_disabled("Remove")
   expect tab.stored_keys(:local).is_empty() and tab.title() == "Make a pair · The Albatross Duet"
 }
@@ -49,7 +50,7 @@ test "the verdict follows each change" {
 test "a row of twelve takes no thirteenth, and the other row still takes more" {
   tab = make(Duet { upper: List.filled(12, :bow), lower: [] })
   tab.click("Bow, beat 3 of the upper row")
-  expect tab.is_disabled("Put in Moo") and tab.is_visible("The upper row is full, with 12 gestures")
+  expect tab.is_disabled("Put in Moo") and tab.is_visible("The upper row is full at 12")
   tab.click("End of the lower row")
   tab.click("Put in Moo")
   expect tab.count(css(".places-upper .token")) == 12 and draft_rows(tab).ends_with("Bow / Moo")
@@ -121,4 +122,75 @@ test "a draft that the browser can't keep lasts as long as the page, which says 
   tab.forward()
   expect draft_rows(tab).ends_with("Bow Sway")
   expect tab.is_visible("This browser couldn't keep your draft.")
+}
+
+test "a draft can be made with the keyboard alone, and the focus follows the mark" {
+  tab = open_tab("/?draft=1")
+  for key in ["b", "m", "left", "left", "c", "down", "n", "b", "w", "backspace"] { tab.press(key) }
+  expect draft_rows(tab) == "Clack Bow Moo / Whinny Bow"
+  expect tab.is_focused("End of the lower row")
+  for key in ["up", "delete", "down", "left", "left", "delete"] { tab.press(key) }
+  wait(1s)
+  expect draft_rows(tab) == "Clack Bow / Bow" and commentary(tab) == "It can be done in 1."
+  expect tab.is_focused("Bow, beat 1 of the lower row")
+}
+
+test "a key that's held changes the draft once" {
+  tab = make(Duet { upper: [], lower: [:moo, :moo, :moo] })
+  hold(tab, "backspace", 3)
+  hold(tab, "b", 3)
+  expect draft_rows(tab) == " / Moo Moo Bow"
+}
+
+test "the game's keys do nothing to the pair that was left for the maker" {
+  tab = open_tab("/?pair=2")
+  drop(tab, "Clack")
+  tab.press("b")
+  kept = tab.stored(:local, "albatross-duet.game.2")
+  open_maker(tab)
+  for key in ["shift+m", "shift+d", "ctrl+z", "h"] { tab.press(key) }
+  expect tab.stored_keys(:local).size == 1 and tab.stored(:local, "albatross-duet.game.2") == kept
+}
+
+type Edit = put(Gesture) | remove | press_on(is_upper: Bool, beat: u8) | left | right | reload
+type Edits = List<Edit> where it.size <= 12
+
+// The upper row starts out nearly full.
+test "whatever is pressed, the draft is what a plain model says" (edits: Edits) {
+  set_time_limit(120s)
+  tab = open_blank_tab()
+  moos = List.filled(11, `"moo"`).join(",")
+  tab.store(:local, storage_key, `{"upper":[` + moos + `],"lower":["whinny"],"lessons":[]}`)
+  tab.visit("/?draft=1")
+  var model: List<List<Text>> = [List.filled(11, "Moo"), ["Whinny"]], row = 0, at = 11
+  for step in edits {
+    match step {
+      :put(gesture) => {
+        tab.press(letter(gesture))
+        if model[row].size < 12 {
+          model[row].insert(at, gesture.label)
+          at += 1
+        }
+      }
+      :remove => {
+        tab.press("backspace")
+        if not model[row].is_empty() { _ = model[row].remove(min(at, model[row].size - 1)) }
+      }
+      :press_on(is_upper, beat) => {
+        (row, at) = (if is_upper { 0 } else { 1 }, Int(beat) % 12)
+        tab.click(css(".places-{Bird.all[row].name} li:nth-child({at + 1}) button"))
+      }
+      :left | :right => {
+        tab.press(if step == :left { "left" } else { "right" })
+        at += if step == :left { -1 } else { 1 }
+      }
+      :reload => {
+        tab.reload()
+        (row, at) = (0, 12)
+      }
+    }
+
+    at = at.clamp(0, min(model[row].size, 11))
+    expect draft_rows(tab) == model.map(it => it.join(" ")).join(" / ")
+  }
 }

@@ -85,11 +85,11 @@ pub view Palette() {
     <fieldset class="next">
       <legend>
         if maker.is_full {
-          "The {maker.marked_bird.name} row is full, with {longest_row} gestures"
+          "The {maker.marked_bird.name} row is full at {longest_row}"
         } else if maker.marked_gesture is some(marked) {
-          "Put a gesture before the marked {marked.label}"
+          "Put one before the marked {marked.label}"
         } else {
-          "Put a gesture at the end of the {maker.marked_bird.name} row"
+          "Put a gesture in the {maker.marked_bird.name} row"
         }
       </legend>
       for gesture in Gesture.all {

@@ -19,7 +19,7 @@ pub view Scene() {
       aria-label="{game.couple.title()}, two albatrosses face to face on {game.couple.shore.label}"
     >
       <Backdrop shore={game.couple.shore}/>
-      if game.duet.is_matched() { <Flock/> }
+      if game.is_won { <Flock/> }
       for bird in Bird.all { <Dancer bird={bird}/> }
     </svg>
     for bird in Bird.all { <Caption bird={bird}/> }
@@ -29,7 +29,7 @@ pub view Scene() {
 // Matched birds stand close, with their bills together, whenever they aren't dancing.
 view Dancer(bird: Bird) {
   live motion = stage.motion_of(bird)
-  live is_close = game.duet.is_matched() and not stage.is_performing
+  live is_close = game.is_won and not stage.is_performing
   live stance = if @motion is some((gesture, phase)) {
     pose.during(gesture, phase)
   } else {

@@ -101,6 +101,7 @@ view YourPairs(on.leave) {
   <div class="heading">
     <h3>"Your pairs"</h3>
     <button
+      class="primary"
       on.click={
         voyage.visit_maker()
         on.leave()
