@@ -6,7 +6,7 @@ import ./game
 import ./help { Help }
 import ./keys
 import ./maker
-import ./ovation { Ovation }
+import ./ovation { Ovation, TrialOvation }
 import ./picker { Picker }
 import ./place
 import ./rows { Rows }
@@ -50,9 +50,12 @@ view Page() {
     <Scene/>
     <main>
       match voyage.screen {
-        :game => <Game/>
+        :game | :trial => <Game/>
         :draft => <Editor/>
         :opening => <p class="commentary opening" role="status">"Working out this pair's par…"</p>
+      }
+      if voyage.addressed is none and maker.is_unkept {
+        <p class="unkept" role="status">"This browser couldn't keep your draft."</p>
       }
     </main>
     if @overlay == :map { <VoyageMap on.close={@overlay = none}/> }
@@ -70,6 +73,8 @@ view Game() {
   <Commentary/>
   if game.encounter is some(encounter) and encounter.standing() is some(standing) {
     <Ovation standing={standing} par={encounter.reunion.pair.par()} on.open_map={@overlay = :map}/>
+  } else if game.is_won and maker.verdict is :solved(solved) {
+    <TrialOvation solved={solved}/>
   } else {
     <Picker/>
   }

@@ -30,9 +30,6 @@ pub view Editor() {
   <Palette/>
   <DraftToolbar/>
   if maker.verdict is :solved(solved) { <Share solved={solved}/> }
-  if maker.is_unkept {
-    <p class="unkept" role="status">"This browser couldn't keep your draft."</p>
-  }
 }
 
 // All twelve places are drawn, so that nothing moves as a row grows. Any empty one marks its end.

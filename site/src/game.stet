@@ -7,6 +7,7 @@ import ./encounter { Encounter }
 import ./gesture { Gesture }
 import ./hint
 import ./lesson { Change, Lesson }
+import ./maker
 import ./music
 import ./play { Play }
 import ./rehearsal { Rehearsal }
@@ -164,7 +165,11 @@ pub action ask_for_hint() {
 
 fn finish_move() {
   settle()
-  if @encounter is some(encounter) { @is_unkept = not voyage.keep_game(encounter) }
+  if @encounter is some(encounter) {
+    @is_unkept = not voyage.keep_game(encounter)
+  } else if @is_won {
+    maker.learn_from(@rehearsal)
+  }
 }
 
 // Clears away whatever was about the duet as it used to be.

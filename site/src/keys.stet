@@ -63,7 +63,7 @@ var listener = shortcuts.Listener()
 
 pub fn press(key: KeyEvent) {
   match voyage.screen {
-    :game => press_in_game(key)
+    :game | :trial => press_in_game(key)
     :draft => press_in_draft(key)
     :opening => {}
   }

@@ -41,6 +41,10 @@ pub live removable = if @marked_gesture is none {
 var finding: Finding? = none
 pub live verdict = @current.verdict(@finding)
 
+// The maker may teach rows that the search found nothing for, and try again to take fewer lessons.
+pub live can_teach = @verdict == :not_found or @current.own is not none
+pub var is_teaching = false
+
 task search {
   run while voyage.screen == :draft and @verdict == :searching
   restart on @rows
@@ -63,7 +67,18 @@ pub fn open() {
   }
 
   mark(:upper, longest_row)
+  set_teaching(false)
+}
+
+// Either way, the birds go back to the draft's own rows.
+pub fn set_teaching(is_on: Bool) {
+  @is_teaching = is_on
   game.try_out(stand_ins, @rows)
+}
+
+pub fn learn_from(matched: Rehearsal) {
+  @current.learn_from(matched)
+  keep_draft()
 }
 
 // Marks the nearest place to this beat that the row has.

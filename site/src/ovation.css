@@ -17,6 +17,7 @@
 .verdict { flex: 1 1 16rem }
 h2 { margin: 0; font: 500 1.7rem var(--font-heading) }
 p { margin: 2px 0 0; color: var(--muted-foreground) }
+.offer { --panel: var(--background); flex-basis: 100% }
 .onward { display: flex; gap: 8px }
 
 @keyframes appear {

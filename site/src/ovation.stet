@@ -3,7 +3,9 @@ import icons { Icon }
 import ./encounter { Standing }
 import ./feathers { FeatherRow }
 import ./game
+import ./link { Link }
 import ./progress { feathers_for }
+import ./share { Share }
 import ./voyage
 
 pub view Ovation(standing: Standing, par: Size, on.open_map) {
@@ -44,5 +46,18 @@ pub view Ovation(standing: Standing, par: Size, on.open_map) {
         <button class="primary" on.click={on.open_map()}>"See your voyage"</button>
       }
     </div>
+  </section>
+}
+
+// A draft that its maker has matched earns no feathers, but it now has a link.
+pub view TrialOvation(solved: Link) {
+  <section class="ovation" aria-label="Result" tabindex="-1" autofocus>
+    <div class="verdict">
+      <h2>"In unison"</h2>
+      <p>
+        "Those lessons are now your draft's solution, so it can be done in {solved.pair.par()}."
+      </p>
+    </div>
+    <div class="offer"><Share solved={solved}/></div>
   </section>
 }

@@ -1,6 +1,6 @@
 import test_tabs { BrowserTab, css }
 import ./lesson { drop }
-import ./playing { Ear, follow_hints, log, open_link, tally, teach_all }
+import ./playing { Ear, commentary, follow_hints, log, open_link, tally, teach_all }
 import ./samples { link_to }
 import ./speaker { Speaker }
 
@@ -33,5 +33,12 @@ test "a maker's count can be equaled or beaten, and neither is called the fewest
   tab.click("Try for fewer")
   teach_all(tab, samples.way_in_ten)
   expect verdict(tab) == ["You beat the maker", "10 lessons, where its maker took 11."]
+  expect feathers(tab) == 3
+}
+
+test "a pair can be matched by dropping every gesture that it has" {
+  tab = open_link("1-2-12-12")
+  teach_all(tab, [drop(:bow), drop(:clack)])
+  expect commentary(tab).ends_with("have no gestures left, and stand still together.")
   expect feathers(tab) == 3
 }

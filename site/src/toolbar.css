@@ -7,6 +7,7 @@
 
 .listen { min-width: 6.5rem }
 .tally { margin: 0 4px 0 auto; color: var(--muted-foreground) }
+.teach { margin-left: auto }
 .tally b { color: var(--foreground) }
 
 .log {

@@ -1,6 +1,7 @@
 // The row of buttons under the picker, and the record of the lessons so far.
 import icons { Icon }
 import ./draft
+import ./editor { mark_id }
 import ./game
 import ./maker
 import ./stage
@@ -25,13 +26,25 @@ pub view Toolbar() {
       disabled={@taught == 0}
       on.click={game.start_over()}
     />
-    <Tool
-      name="Hint"
-      icon={icons.lightbulb}
-      disabled={game.duet.is_matched()}
-      aria-busy={game.ask_for_hint.running}
-      on.click={game.ask_for_hint()}
-    />
+    if game.encounter is none {
+      <button
+        class="ghost"
+        on.click={
+          maker.set_teaching(false)
+          Window.focus(mark_id)
+        }
+      >
+        <Icon name={icons.pencil}/>"Back to the draft"
+      </button>
+    } else {
+      <Tool
+        name="Hint"
+        icon={icons.lightbulb}
+        disabled={game.duet.is_matched()}
+        aria-busy={game.ask_for_hint.running}
+        on.click={game.ask_for_hint()}
+      />
+    }
     <p class="tally">
       <b>{@taught.with_noun("lesson", "lessons")}</b>
       if game.encounter is some(encounter) { " · can be done in {encounter.reunion.pair.par()}" }
@@ -53,6 +66,18 @@ pub view DraftToolbar() {
     <button class="ghost" disabled={@is_blank} on.click={maker.start_from(draft.no_rows)}>
       <Icon name={icons.eraser}/>"Clear"
     </button>
+    if maker.can_teach {
+      <button
+        class="teach"
+        class.primary={maker.verdict == :not_found}
+        on.click={
+          maker.set_teaching(true)
+          Window.focus("targets")
+        }
+      >
+        "Teach it myself"
+      </button>
+    }
   </div>
 }
 

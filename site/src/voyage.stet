@@ -43,15 +43,18 @@ pub live addressed = if @is_making {
   place.named_by(@parameter, router.query(@parameter) else "")
 }
 
-// A made pair is `opening` while its rows are searched for its par.
-pub type Screen = game | opening | draft
+// A made pair is `opening` while its rows are searched for its par. In a `trial`, the maker teaches
+// the draft.
+pub type Screen = game | opening | draft | trial
 
 pub live screen: Screen = if @here is not none {
   :game
-} else if @is_making {
-  :draft
-} else {
+} else if not @is_making {
   :opening
+} else if maker.is_teaching {
+  :trial
+} else {
+  :draft
 }
 
 // Whenever the page has settled, the game on screen is the one that the address names.
@@ -59,6 +62,7 @@ tested claim match @screen {
   :game => @addressed == @here
   :opening => @addressed is some(:made(it)) and it.pair.opening == game.duet
   :draft => game.duet == maker.rows
+  :trial => game.rehearsal.opening == maker.rows and maker.can_teach
 }
 
 // The address before this one was a damaged link.
@@ -95,7 +99,7 @@ pub fn visit(destination: Place) {
 }
 
 pub fn visit_maker() {
-  if @addressed is some(it) { router.push("?draft={it.code()}") }
+  if @addressed is some(it) { router.push("?draft={it.code()}") } else { maker.set_teaching(false) }
 }
 
 pub fn put_to_sea(temper: Temper) {

@@ -16,6 +16,10 @@ pub fn for_lesson(lesson: Lesson) -> Text {
 
 pub fn for_duet(couple: Couple, duet: Duet) -> Text {
   beats = duet.unison().with_noun("beat", "beats")
+  if duet.beats() == 0 {
+    return "{couple.title()} have no gestures left, and stand still together."
+  }
+
   if duet.is_matched() { return "{couple.title()} dance all {beats} together." }
   if dead_end.find(duet) is some(reason) { return for_dead_end(couple, reason) }
 
