@@ -255,6 +255,11 @@ test "nothing that a person can click or type breaks the page" {
   open_tab(each("/", "/?pair=9", "/?pair=gentle-3")).run_random_steps(80)
 }
 
+test "nor does anything break the maker, or a made pair" {
+  set_time_limit(120s)
+  open_tab(each("/?draft=3", "/?made=343-75475-333-753")).run_random_steps(80)
+}
+
 test "the rows are named, the sun glows with the unison, and the flock waits for the match" {
   tab = open_tab("/")
   expect tab.texts(css(".names span")) == ["Kai", "Nalu"]
@@ -270,6 +275,14 @@ test "the help's examples show each kind of lesson, before and after" {
   expect tab.texts(css("figure:first-child .token")).join(" ")
     == "Bow Moo Bow Clack Bow Moo Clack Bow"
   expect tab.texts(css("figure:last-child .token")).join(" ") == "Bow Moo Bow Moo"
+}
+
+test "the help explains the maker, and lists its keys" {
+  tab = open_tab("/")
+  tab.click("How to play")
+  expect tab.is_visible("Making a pair") and tab.has_text(css("dialog"), "up to 8 lessons")
+  tab.click("Keys in the maker")
+  expect tab.is_visible("Put in Whinny") and tab.is_visible("Lower row")
 }
 
 test "the signature calls, and only they, are drawn as medals" {

@@ -11,6 +11,7 @@ figure {
 
 figcaption { margin: 0 0 8px; color: var(--gold); font: italic 1rem var(--font-heading) }
 figure div { display: flex; flex-wrap: wrap; align-items: center; gap: 3px }
+h3 { margin: 14px 0 6px; font: italic 1.05rem var(--font-heading) }
 li { margin-block: 6px }
 .keys { display: block; columns: 12rem; column-gap: 32px }
 .keys :global(div) { break-inside: avoid }

@@ -5,6 +5,8 @@ import widgets/shortcuts
 import ./gesture { Gesture }
 import ./keys
 import ./lesson { Lesson, add, drop }
+import ./link
+import ./made
 import ./token { Token }
 import ./words
 
@@ -41,9 +43,25 @@ pub view Help(on.close) {
         "The fewest possible lessons earn three feathers, and up to two more lessons earn two. Undo and hints are free."
       </li>
     </ul>
+    <h3>"Making a pair"</h3>
+    <ul>
+      <li>
+        "Choose Make a pair, under All pairs. Press a place in either row, and put a gesture there or remove one. A row takes up to {link.longest_row}."
+      </li>
+      <li>
+        "After each change, the page looks for a solution of up to {made.deepest_search} lessons. If it finds none, you can teach the draft yourself, and your match becomes its solution until you change a row."
+      </li>
+      <li>
+        "A draft with a solution has a link to send to a friend. Where the solution is your own, your friend may beat it. The made pairs that you play are listed under Your pairs."
+      </li>
+    </ul>
     <details>
       <summary>"Keys"</summary>
       <shortcuts.Sheet class="keys" commands={keys.commands}/>
+    </details>
+    <details>
+      <summary>"Keys in the maker"</summary>
+      <shortcuts.Sheet class="keys" commands={keys.draft_commands}/>
     </details>
   </dialog.Dialog>
 }

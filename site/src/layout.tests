@@ -1,7 +1,9 @@
 // These need a real browser's layout.
-import test_tabs { BrowserTab, css, open_tab, wait }
+import test_tabs { BrowserTab, BoundingBox, css, open_tab, wait }
 import ./colony
-import ./playing { Ear, add, drop, teach_all }
+import ./duet { Duet }
+import ./gesture { Gesture }
+import ./playing { Ear, add, drop, put_in, teach_all }
 import ./speaker { Speaker }
 
 with test_tabs, Speaker = Ear {}
@@ -38,14 +40,18 @@ test "on a phone, the beat that's being danced is in view, however long the danc
   expect tab.count(css(".whole")) == 1 and is_in_view(tab, ".lane-upper .sounding", 360.0)
 }
 
-// Every gesture is in the window and clear of the others, at the size that it had while the rows
-// scrolled or more, and each beat's lower gesture is straight under its upper one.
 fn expect_whole_rows(tab: BrowserTab, width: Int, sizes: (Int, Int)) {
   expect not tab.overflows_horizontally(css("html, .frame"))
   upper = tab.bounding_boxes(css(".lane-upper .beat:not(.together) > button"))
   lower = tab.bounding_boxes(css(".lane-lower .beat:not(.together) > button"))
   aside = tab.count(css(".lane-upper .together"))
   expect (aside + upper.size, aside + lower.size) == sizes
+  expect_lined_up(upper, lower, width)
+}
+
+// Every gesture is in the window and clear of the others, at the size that it had while the rows
+// scrolled or more, and each beat's lower gesture is straight under its upper one.
+fn expect_lined_up(upper: [BoundingBox], lower: [BoundingBox], width: Int) {
   boxes = upper + lower
   for box in boxes {
     expect box.x >= 0.0 and box.x + box.width <= F64(width) and box.width >= 33.4
@@ -90,6 +96,28 @@ test "a dance of 40 is shown whole at any width, and a gesture on any line can b
 
   tab.click(css(".lane-upper button", text: "Flap"))
   expect tab.texts(css("li.chosen")) == ["Flap", "Flap"]
+}
+
+test "a draft with two rows of 12 is shown whole, and it fits with its link and on the map" {
+  set_time_limit(120s)
+  tab = open_still("/?draft=1")
+  tab.resize(320, 740)
+  calls = List.filled(11, Gesture.moo)
+  put_in(tab, Duet { upper: calls + [:bow], lower: [:bow] + calls })
+  for width in [320, 390, 640, 1280] {
+    tab.resize(width, 740)
+    upper = tab.bounding_boxes(css(".places-upper .token"))
+    lower = tab.bounding_boxes(css(".places-lower .token"))
+    expect upper.size == 12 and lower.size == 12
+    expect_lined_up(upper, lower, width)
+    expect not tab.overflows_horizontally(css("html, .draft, .share, .address"))
+  }
+
+  tab.resize(320, 740)
+  tab.click("Play it")
+  tab.click("All pairs")
+  expect tab.count(css(".small-row .token")) == 24
+  expect not tab.overflows_horizontally(css("dialog, .stops, .small-row"))
 }
 
 test "the help's examples fit a narrow phone" {

@@ -7,7 +7,7 @@ import ./reunion { Couple, Reunion, Shore }
 import ./solver
 import ./wanderers
 
-const deepest_search = 8
+pub const deepest_search = 8
 
 // How many duets the search may look at. The hardest of the game's own pairs, the nineteenth, takes
 // 38,000. It isn't a limit on time, so that a pair has the same par on every device.
