@@ -14,6 +14,15 @@ pub type Encounter {
   // The birds are those that live at this place, and the game is played with their dances.
   claim @reunion == @place.reunion()
   claim @rehearsal.opening == @reunion.pair.opening
+  // A made pair has its link's rows. Its par is the search's, or failing that its maker's.
+  claim if @place is :made(it) {
+    found = made.search(it.pair.opening)
+    @reunion.pair.opening == it.pair.opening
+      and @reunion.pair == (found else it.pair)
+      and @reunion.is_makers_par == (found is none)
+  }
+  // Any other par is the fewest. For the colony, that's left to a test.
+  claim @place is :colony(_) or @reunion.is_makers_par or @reunion.pair.has_true_par()
   // Nobody can beat a true par, either with the lessons so far or with any that may follow.
   claim if @reunion.pair.has_true_par() and @rehearsal.duet.upper == @rehearsal.duet.lower {
     @rehearsal.lessons.size >= @reunion.pair.par()

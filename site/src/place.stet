@@ -69,8 +69,6 @@ pub fn Place.reunion(self) -> Reunion {
 
 // A made pair's rows take no search.
 pub fn Place.opening(self) -> Duet {
-  claim result == @reunion().pair.opening
-
   if self is :made(it) { it.pair.opening } else { @reunion().pair.opening }
 }
 

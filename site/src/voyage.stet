@@ -87,7 +87,8 @@ task follow_address {
   }
 
   // A browser that can't start a worker has to wait for a made pair's search instead.
-  game.meet(searched else Encounter(asked_for), after_damaged_link)
+  met = if searched is some(it) and it.place == asked_for { it } else { Encounter(asked_for) }
+  game.meet(met, after_damaged_link)
 }
 
 pub fn address_of(destination: Place) -> Href {
