@@ -9,9 +9,10 @@ import ./wanderers
 
 pub const deepest_search = 8
 
-// How many duets the search may look at. The hardest of the game's own pairs, the nineteenth, takes
-// 38,000. It isn't a limit on time, so that a pair has the same par on every device.
-const effort = 100_000
+// How many duets the search may look at, which takes a second or so on a laptop. The hardest of the
+// game's own pairs, the nineteenth, needs 38,000. It isn't a limit on time, so that a pair has the
+// same par on every device.
+const effort = 400_000
 
 // These rows with their shortest solution, if the search finds one. It can take a few seconds.
 pub fn search(rows: Duet) -> Pair? {

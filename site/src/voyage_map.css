@@ -40,8 +40,16 @@ h3 { margin: 14px 0 6px; font: italic 1.05rem var(--font-heading) }
 .your-pairs .stop { container-type: inline-size }
 .best { color: var(--gold); font-size: 0.8rem }
 
-/* Twelve gestures just fill the button. */
-.small-row { --token-size: calc(100cqw / 12 - 2px); grid-column: 1 / -1; display: flex; gap: 2px }
+/* Twelve gestures just fill the button. A long list's rows are only laid out as they come into view. */
+.small-row {
+  --token-size: calc(100cqw / 12 - 2px);
+  grid-column: 1 / -1;
+  display: flex;
+  gap: 2px;
+  height: var(--token-size);
+  content-visibility: auto;
+  overflow-clip-margin: 6px;
+}
 
 /* It sits on the button's top edge, so that the buttons keep their size. */
 .unfinished {
