@@ -24,6 +24,12 @@ async function matchAtSea() {
   await new Promise((resolve) => setTimeout(resolve, 3000));
 }
 
+async function matchMadePair() {
+  await press("Choose Clack");
+  await press("Drop every Clack");
+  await new Promise((resolve) => setTimeout(resolve, 3000));
+}
+
 // What a crash took comes back a moment after the page opens.
 async function readFeathers() {
   await press("All pairs");
@@ -51,4 +57,10 @@ test("so does a result at sea", async () => {
   await inPage("?pair=gentle-2", matchAtSea);
   await site.crash();
   assert.equal(await inPage("?pair=gentle-2", readBest), "your best is 3");
+});
+
+test("and a made pair's", async () => {
+  await inPage("?made=21-1-2-2", matchMadePair);
+  await site.crash();
+  assert.equal(await inPage("?made=21-1-2-2", readBest), "your best is 1");
 });

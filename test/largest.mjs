@@ -1,6 +1,7 @@
 #!/usr/bin/env node
 // Opens the built page with about as much as it can ever keep: a result for all 620 pairs, and a
-// game for each that has gone on until the birds would take no more lessons.
+// game for each that has gone on until the birds would take no more lessons. Then it tries the
+// maker with a hard search, a very long link, and a map with hundreds of made pairs.
 import assert from "node:assert/strict";
 import { after, test } from "node:test";
 import { openSite } from "./support/chromium.mjs";
@@ -89,4 +90,80 @@ test("the longest games come back, and the map counts everything", async (contex
     warnings: [],
   });
   context.diagnostic(`${longest.lessons.length} lessons, an Undo and the map in ${milliseconds} ms`);
+});
+
+const gestures = ["bow", "clack", "sway", "flap", "moo", "whinny", "whistle"];
+const digits = (row) => row.map((it) => gestures.indexOf(it) + 1).join("");
+const rowOf = (code) => [...code].map((digit) => gestures[digit - 1]);
+
+// These were among the slowest to search, of some hundreds of random rows of twelve.
+const hardRows = ["254612271541", "366526574234"].map(rowOf);
+
+// Changes the draft while it's being searched, and counts the turns that the page gets meanwhile.
+async function editDuringSearch([upper, lower]) {
+  const pause = (ms) => new Promise((resolve) => setTimeout(resolve, ms));
+  const verdict = () => document.querySelector(".commentary").textContent;
+  const label = (it) => `Put in ${it[0].toUpperCase()}${it.slice(1)}`;
+  for (const gesture of upper) await press(label(gesture));
+  await press("End of the lower row");
+  for (const gesture of lower.slice(0, -1)) await press(label(gesture));
+  await pause(100);
+  await press(label(lower.at(-1)));
+
+  const start = performance.now();
+  let turns = 0;
+  do {
+    await pause(10);
+    turns++;
+  } while (verdict().startsWith("Looking"));
+  return { verdict: verdict(), turns, took: performance.now() - start };
+}
+
+test("a hard search ends, and doesn't hold up the page", async (context) => {
+  const { verdict, turns, took } = await inPage("?draft=1", editDuringSearch, hardRows);
+  assert.equal(verdict, "No solution found. There may still be one.");
+  assert.ok(turns > 3, `the page had only ${turns} turns in ${took} ms`);
+  context.diagnostic(`searched for ${Math.round(took)} ms, in which the page had ${turns} turns`);
+});
+
+// Plays one pair, and stores others beside it. Each has its number written in Bows and Clacks.
+async function fillYourPairs(count) {
+  await press("Choose Clack");
+  await press("Drop every Clack");
+  const prefix = Object.keys(localStorage).find((it) => it.endsWith(".made.21-1")).slice(0, -4);
+  for (let number = 1; number < count; number++) {
+    const row = [...number.toString(2).padStart(11, "0")].map((bit) => Number(bit) + 1).join("");
+    const rows = `${row}3-121212121214`;
+    const kept = { code: `${rows}-1234-1234`, joined_ms: number, best: 9 };
+    localStorage.setItem(prefix + rows, JSON.stringify(kept));
+  }
+}
+
+async function readMadePair() {
+  await press("Hint");
+  const opened = Math.round(performance.now());
+  await press("All pairs");
+  await new Promise((resolve) => requestAnimationFrame(() => setTimeout(resolve)));
+  return {
+    tally: document.querySelector(".tally").textContent,
+    listed: document.querySelectorAll(".your-pairs .stop").length,
+    opened,
+    map: Math.round(performance.now()) - opened,
+  };
+}
+
+test("a very long link opens with its true par, and the map lists 500 pairs", async (context) => {
+  const rows = ["1115", "2345"].map(rowOf);
+  const detour = drawOut(rows).lessons.filter((it) => it.change.add !== "moo");
+  const dropped = detour.filter((it) => it.change === "drop").map((it) => it.target);
+  const left = gestures.slice(0, 4).filter((it) => !dropped.includes(it));
+  const lessons = [...detour, ...left.map((target) => ({ target, change: "drop" }))];
+  const targets = lessons.map((it) => it.target);
+  const changes = lessons.map((it) => it.change.add ?? it.target);
+  const link = `?made=${[...rows, targets, changes].map(digits).join("-")}`;
+
+  await inPage("?made=21-1-2-2", fillYourPairs, 500);
+  const { opened, map, ...shown } = await inPage(link, readMadePair);
+  assert.deepEqual(shown, { tally: "0 lessons · can be done in 4", listed: 500 });
+  context.diagnostic(`a link of ${lessons.length} lessons in ${opened} ms, and the map in ${map} ms`);
 });
