@@ -6,8 +6,8 @@ until their rows of gestures are the same, in as few lessons as you can.
 Press **Listen** to hear them clash. Choose a gesture, and then either add another before every use
 of it, or drop it. Where the rows begin alike, the birds dance that part together and the rows zip
 up. There are twenty pairs on four shores, and six hundred more on the open sea, each with an address
-that you can share. Undo and hints are free, and **How to play** lists the keys. Every sound is
-synthesized in the page.
+that you can share. You can also make a pair of your own, and send its link to a friend. Undo and hints
+are free, and **How to play** lists the keys. Every sound is synthesized in the page.
 
     stet run --watch    # serves it at http://127.0.0.1:8080
     stet test --scripts # the scripts listen to the built page, crash it and fill its storage, in Chromium
@@ -31,8 +31,8 @@ SPEC.md leaves some things open, and they're settled like this.
 - A lesson reaches the part that's set aside too.
 - A gesture can't be added before itself, and one that has been dropped can't be added back.
 - A lesson is refused if it would make a dance longer than 40 gestures.
-- Par, the fewest lessons possible, earns three feathers. Up to two more lessons earn two, and any
-  other match earns one.
+- Par earns three feathers. Up to two more lessons earn two, and any other match earns one. Par is the
+  fewest lessons possible, except in some made pairs (see below).
 - Switching the sound on during a dance takes it up again from the beat that it has reached.
 - The first pair's tip says that one drop will do it only while no lesson has been taught.
 - A key that's held acts once. Only the keys for Undo and Redo repeat.
@@ -58,7 +58,8 @@ The rest goes like this.
 - A draft gets one verdict: a row is empty, the rows already match, a dead end, "can be done in N", or no
   solution found. Until the search ends, the page says that it's looking.
 - The search goes up to 8 lessons. It gives up after a fixed amount of work, and not of time, so the same
-  rows get the same par on every device.
+  rows get the same par on every device. It runs in a worker. A browser that can't start one searches
+  once editing has paused for a second, and is held up until that's done.
 - Where it finds nothing, you may teach the draft yourself, with no par, hints or feathers, and that game
   isn't kept. Your latest match is the draft's solution until a row changes.
 - The draft and that solution are kept. Of two tabs' drafts, the one that was changed later is.
@@ -76,8 +77,8 @@ The rest goes like this.
 
 ## What's kept
 
-The browser keeps each pair's best result and its unfinished game, in the colony and at sea, and whether
-the sound is on. Two things must always hold.
+The browser keeps each pair's best result and its unfinished game, in the colony, at sea and for made
+pairs. It also keeps the draft, and whether the sound is on. Two things must always hold.
 
 - A game that comes back is that pair's opening rows after exactly the lessons in its log, each of which
   the rules accept.
@@ -98,8 +99,8 @@ The rest goes like this.
   the saves may be lost.
 - If the browser won't keep a move, the game goes on, and a line under the log says so.
 - A pair that has been matched shows its best count beside the count of lessons.
-- The map marks each pair of the colony that has an unfinished game, and shows how many of each temper
-  have been matched. A temper's button leads to one that hasn't, while any remains.
+- The map marks each pair of the colony, and each made pair, that has an unfinished game. It shows how
+  many of each temper have been matched. A temper's button leads to one that hasn't, while any remains.
 - Only the colony's 60 feathers count toward the total.
 
 ## What's proved
@@ -133,13 +134,27 @@ The rest goes like this.
 - The text that's made of an unfinished game reads back as the same lessons, and none is made of a game
   that's matched or hasn't begun. A text that can't be read, has a refused lesson or ends in a match gives
   no lessons at all.
-- Keeping a game writes only to its own pair's key, which no other pair shares, and turning to a pair
-  writes nothing. The page writes to storage only where it records a match, keeps a game or switches the
-  sound. When it does so, and what it writes there, is only tested.
+- Keeping a game writes only to its own pair's key, which only links with the same rows share, and turning
+  to a pair or opening the maker writes nothing. Recording a made pair writes only to the key of its rows,
+  and keeping the draft only to the draft's. The page writes to storage nowhere else, except where it
+  records a match or switches the sound. When it does so, and what it writes there, is only tested.
+- The code in a made pair's link reads back as exactly its rows and its solution, and the game has those
+  rows. No code gives a pair unless the rules accept its solution, and its rows differ and have 1 to 12
+  gestures each. Putting that code in the link that's shown is only tested.
+- A made pair's par is what the search finds, which is then the fewest and at most 8, and otherwise its
+  link's count. A match is judged the fewest only if no shorter one exists, given the colony's pars, and
+  to have beaten the maker exactly when the search found nothing and it's under the link's count. The
+  sentence that's shown for each is only tested.
+- A made pair's result changes only when its own rows are matched, to the fewer of the old count and the
+  new. Crediting its game changes no result in the colony or at sea.
+- A draft's rows never have more than 12 gestures. Putting one in or removing one changes just that
+  place, and forgets the maker's solution, which only ever comes from matching those very rows.
+- A verdict is true of the draft's present rows, whichever rows were last searched.
 - The wanderers that a temper's button chooses among are exactly those that haven't been matched, or all
   200 once none remains. Going to one of them is only tested.
 - A result earns the feathers that are listed above. **Next pair** leads to the next pair of the colony
-  that's still waiting, or at sea to the following number, and from 200 to 1.
+  that's still waiting, from a made pair to the first that is, or at sea to the following number, and
+  from 200 to 1.
 
 The proofs are about calls that return. They don't say that the solver finds an answer, or that making
 a wanderer ends. They stop at the values that the views are given, and those about the page rely on
@@ -156,7 +171,13 @@ give a wrong one.
 - That all six hundred wanderers can be made, and that they and the twenty are the puzzles that they've
   always been. A change to the solver's order or shortcuts can alter the wanderers, and fails that test.
   Two of them, gentle-62 and gentle-166, have the same rows.
-- That the solver finds an answer where a plain search does.
+- That the solver finds an answer where a plain search does, and that the maker's search finds the par
+  of all 620 pairs.
+- That the maker's keys and buttons change the right place, which is compared with a plain model, and
+  that the draft and Your pairs are kept and come back. test/largest.mjs checks that a search leaves the
+  page free, and opens a link of over 100 lessons and a map of 500 made pairs. Searching without a worker
+  isn't tested.
+- That both rows are shown whole and lined up, in Chromium, at several widths from 320 pixels up.
 - That following the hints ends in a match, after any first lesson with any of the twenty pairs. A hint
   searches only so far, so it may tell you to go back from a duet that could still be matched.
 - That the page keeps up with its address, through Back and Undo too. That's checked after every step of
@@ -164,8 +185,8 @@ give a wrong one.
 - That the keys, Undo, Redo and Start over do what the rules say. Random runs of them are compared with
   a plain model, and every shortcut is tried held down.
 - That each match is credited and saved, leaves the other results alone, and is read back on a later
-  visit. test/crash.mjs kills Chromium three seconds after a match, in the colony and at sea, and finds
-  the result again.
+  visit. test/crash.mjs kills Chromium three seconds after a match, in the colony, at sea and in a made
+  pair, and finds the result again.
 - That every move is kept, and that the game and its Undo steps come back, with several tabs too. The
   plain model follows games through reloads and changes of pair. test/largest.mjs opens the built page
   with 620 results and 620 long games.
@@ -187,11 +208,14 @@ solver's lemmas are in site/src/proofs.
 |-|-|
 | The rules | gesture, lesson, duet, pair, rehearsal, dead_end |
 | The puzzles | colony, wanderers, reunion, place, encounter, solver, hint, progress, unfinished |
+| Made pairs | link, made, draft, entry |
 | The sound | music, synth, mixer, speaker |
-| The state | game, stage, voyage, keys |
+| The state | game, play, stage, voyage, maker, your_pairs, keys |
 | The picture | scene, backdrop, albatross, pose |
-| The controls | app, rows, tiles, token, picker, toolbar, ovation, feathers, voyage_map, help, words |
+| The controls | app, rows, tiles, token, picker, toolbar, ovation, feathers, voyage_map, editor, share, help, words |
 
 The page uses Stet's look, icons, dialog, shortcuts and extra/undo. It leaves toasts, since each
 message belongs beside the rows until the next move, and tooltips, since the rows preview a lesson
-themselves. The map has no tabs or data table, since it's one grid of buttons with nothing to sort.
+themselves. The map has no tabs or data table, since it's one grid of buttons with nothing to sort. The
+maker leaves extra/sortable, since it puts gestures in and takes them out but never reorders them, and
+widgets/list_keys, since its arrows move in two rows and are listed with the other shortcuts.
