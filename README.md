@@ -148,7 +148,7 @@ The rest goes like this.
 - A made pair's result changes only when its own rows are matched, to the fewer of the old count and the
   new. Crediting its game changes no result in the colony or at sea.
 - A draft's rows never have more than 12 gestures. Putting one in or removing one changes just that
-  place, and forgets the maker's solution, which only ever comes from matching those very rows.
+  place, and forgets the maker's solution. While there is one, it solves those very rows.
 - A verdict is true of the draft's present rows, whichever rows were last searched.
 - The wanderers that a temper's button chooses among are exactly those that haven't been matched, or all
   200 once none remains. Going to one of them is only tested.

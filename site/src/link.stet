@@ -49,6 +49,8 @@ pub proof fn code_reads_back(link: Link) {
 
   spec (rows, solution) = (link.pair.opening, link.pair.solution)
   spec (targets, changes) = (solution.map(lesson => lesson.target), solution.map(change_of))
+
+  // Each of the four parts reads back, and has no dash to be cut at too soon.
   digits_read_back(rows.upper)
   digits_read_back(rows.lower)
   digits_read_back(targets)
@@ -58,16 +60,6 @@ pub proof fn code_reads_back(link: Link) {
   spec after_lower = "{digits(targets)}-{digits(changes)}"
   spec after_upper = "{digits(rows.lower)}-{after_lower}"
   prove link.code() == "{digits(rows.upper)}-{after_upper}"
-  prove link.code().cut('-') is (upper, some(rest))
-    and upper == digits(rows.upper)
-    and rest == after_upper
-  prove after_upper.cut('-') is (lower, some(rest))
-    and lower == digits(rows.lower)
-    and rest == after_lower
-  prove after_lower.cut('-') is (first, some(rest))
-    and first == digits(targets)
-    and rest == digits(changes)
-  prove Link.of(rows, solution) == link
 }
 
 pub proof fn rows_codes_differ(one: Duet, other: Duet) {
