@@ -41,6 +41,27 @@ SPEC.md leaves some things open, and they're settled like this.
   addresses are shared by it. A new pair goes at the end.
 - Rows that are too long for the window go on to further lines, both breaking at the same beat.
 
+## Striking a lesson
+
+Each lesson in the log has a button that strikes it out. Two things must always hold.
+
+- A strike never adds a lesson, or changes the order of those that stay.
+- Undo after a strike gives back exactly the rows and the log from before it.
+
+The rest goes like this.
+
+- A strike takes out that one lesson, and the rows become what the others make of the opening rows. It's
+  one move for Undo and Redo, in any game, and a match that it leaves counts like any other.
+- A strike is refused if the rules would then refuse a later lesson, because a dance would pass 40
+  gestures on the way or the birds would match before it. Nothing changes, and a line under the lesson
+  says why, until the next move. The ticket doesn't cover this, and the alternative was to take out more
+  lessons than the one that was asked for. The last lesson can always be struck.
+- A strike is silent, as Undo is, unless it leaves a match. Then the birds dance.
+- After a strike, the focus is on the result if there's a match. Otherwise it's on the button of the lesson
+  that moved up, or of the last one, or on the gestures to choose from once the log is empty.
+- A hint to go back says to undo only where Undo would take back those very lessons. Where a strike is in
+  the way, it says to strike them out.
+
 ## Making a pair
 
 **Make a pair**, on the map, opens a draft of two rows with up to 12 gestures each. Three things must
@@ -87,10 +108,10 @@ pairs. It also keeps the draft, and whether the sound is on. Two things must alw
 The rest goes like this.
 
 - However you come back to a pair, it has the same rows, count and log, in silence. Undo takes those
-  lessons back one at a time. What could have been redone isn't kept.
-- What's kept follows each lesson, Undo, Redo and Start over, and merely opening a pair changes nothing.
-  A matched game isn't kept, so that pair next opens fresh. Undoing a match makes the game unfinished
-  again, and leaves its result.
+  lessons back one at a time. What could have been redone isn't kept, and nor is a struck lesson.
+- What's kept follows each lesson, strike, Undo, Redo and Start over, and merely opening a pair changes
+  nothing. A matched game isn't kept, so that pair next opens fresh. Undoing a match, or striking a lesson
+  that it needed, makes the game unfinished again, and leaves its result.
 - A move in one tab never changes the rows in another. Where two tabs play the same pair, the game with
   the later move is kept. Games on different pairs never displace each other.
 - A kept game that can't be read, has a lesson that the rules refuse, or ends in a match opens as a fresh
