@@ -9,7 +9,7 @@ import ./hint
 import ./lesson { Change, Lesson }
 import ./maker
 import ./music
-import ./play { Play }
+import ./play { Obstacle, Play }
 import ./rehearsal { Rehearsal }
 import ./reunion { Couple }
 import ./stage { Performance }
@@ -47,6 +47,9 @@ pub var last_change: (Duet, Lesson)? = none
 // An answer to the player's last step, which is shown in place of the usual commentary.
 var remark: Text? = none
 pub live commentary = @remark else words.for_duet(@couple, @duet)
+
+// The index of the lesson that the player has just tried to strike in vain, and the reason.
+pub var refused_strike: (Size, Obstacle)? = none
 
 // The browser wouldn't keep the latest move.
 pub var is_unkept = false
@@ -117,12 +120,23 @@ pub fn teach(lesson: Lesson) {
   @last_change = (earlier, lesson)
   rehearse(lesson.apply(earlier.upper[..earlier.unison()]).size)
   @history.record(before)
-  if @encounter is some(encounter) { record_lesson(encounter) }
+  if @encounter is some(encounter) { record_move(encounter) }
 }
 
-// A made pair joins "Your pairs" with any lesson, while the others have only their matches
+pub fn strike(at: Size) {
+  @history.change(edit @current, it => it.strike(at)) catch obstacle {
+    @refused_strike = (at, obstacle)
+    return
+  }
+
+  finish_move()
+  if @is_won { rehearse(0) }
+  if @encounter is some(encounter) { record_move(encounter) }
+}
+
+// A made pair joins "Your pairs" with any lesson or strike, while the others have only their matches
 // recorded.
-fn record_lesson(met: Encounter) {
+fn record_move(met: Encounter) {
   if met.place is :made(link) {
     if not your_pairs.record(link, met.rehearsal) { @is_unkept = true }
   } else if @duet.is_matched() {
@@ -178,6 +192,7 @@ fn settle() {
   ask_for_hint.stop()
   @suggested = none
   @remark = none
+  @refused_strike = none
   @considered_change = none
   @last_change = none
   @follows_damaged_link = false

@@ -35,6 +35,11 @@ pub fn tally(tab: BrowserTab) -> Text { tab.texts(css(".tally")).join(" ") }
 
 pub fn log(tab: BrowserTab) -> List<Text> { tab.texts(css(".log li")) }
 
+// The button for the lesson that has this number in the log.
+pub fn strike_button(number: Int) -> Text { css(".log li:nth-child({number}) button") }
+
+pub fn strike(tab: BrowserTab, number: Int) { tab.click(strike_button(number)) }
+
 pub fn go_by_map(tab: BrowserTab, showing: Str) {
   tab.click("All pairs")
   tab.click(css(".stop", showing: showing))

@@ -101,7 +101,21 @@ view Tool(name: Str, icon: icons.Drawing, ...button) {
 pub view LessonLog() {
   if @taught > 0 {
     <ol class="log" aria-label="Lessons so far">
-      for i, lesson in game.rehearsal.lessons key i { <li>{words.for_lesson(lesson)}</li> }
+      for i, lesson in game.rehearsal.lessons key i {
+        <li>
+          {words.for_lesson(lesson)}
+          <button
+            class="ghost icon"
+            aria-label="Strike out lesson {i + 1}, {words.for_lesson(lesson)}"
+            on.click={game.strike(i)}
+          >
+            <Icon name={icons.x}/>
+          </button>
+          if game.refused_strike is some((at, obstacle)) and at == i {
+            <p role="alert">{words.for_obstacle(obstacle)}</p>
+          }
+        </li>
+      }
     </ol>
   }
 }

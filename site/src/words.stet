@@ -5,6 +5,7 @@ import ./duet { Bird, Duet }
 import ./hint { Hint }
 import ./lesson { Lesson }
 import ./pair { Refusal, longest_dance }
+import ./play { Obstacle }
 import ./reunion { Couple }
 
 pub fn for_lesson(lesson: Lesson) -> Text {
@@ -59,6 +60,17 @@ pub fn for_refusal(refusal: Refusal) -> Text {
     :not_danced => "That gesture isn't in the dance."
     :too_long => "That's too much to remember. A dance can have {longest_dance} gestures at most."
   }
+}
+
+pub fn for_obstacle(obstacle: Obstacle) -> Text {
+  later = "lesson {obstacle.later + 1}"
+  reason = match obstacle.refusal {
+    :already_matched => "the birds would match before {later}. First strike out the lessons from there on"
+    :not_danced => "{later} would name a gesture that isn't in the dance"
+    :too_long => "{later} would make a dance longer than {longest_dance} gestures"
+  }
+
+  "This can't be struck out. Without it, {reason}."
 }
 
 pub fn for_hint(hint: Hint) -> Text {
