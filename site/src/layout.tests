@@ -1,9 +1,10 @@
 // These need a real browser's layout.
-import test_tabs { BrowserTab, BoundingBox, css, open_tab, wait }
+import test_tabs { BrowserTab, BoundingBox, css, open_blank_tab, open_tab, wait }
 import ./colony
 import ./duet { Duet }
 import ./gesture { Gesture }
-import ./playing { Ear, add, drop, put_in, teach_all }
+import ./playing { Ear, add, drop, put_in, strike_button, tally, teach_all }
+import ./samples
 import ./speaker { Speaker }
 
 with test_tabs, Speaker = Ear {}
@@ -143,4 +144,57 @@ test "nothing spills sideways on any screen, however narrow the window" {
       )
     }
   }
+}
+
+fn open_phone(address: Str) -> BrowserTab {
+  tab = open_blank_tab()
+  tab.add_touch_screen()
+  tab.set_reduced_motion(true)
+  tab.set_frame_rate(10)
+  tab.resize(320, 568)
+  tab.visit(address)
+  tab
+}
+
+test "a match can be bettered by touch on a narrow phone" {
+  set_time_limit(120s)
+  tab = open_phone("/?pair=2")
+  for button in [
+    "Choose Clack",
+    "Drop every Clack",
+    "Choose Bow",
+    "Add Moo before every Bow",
+    "Drop every Bow",
+    "Strike out lesson 1, Drop every Clack",
+  ] {
+    tab.tap(button)
+    wait(1s)
+  }
+
+  expect tab.count(css(".ovation .earned")) == 3
+  tab.tap("Undo")
+  expect tally(tab) == "3 lessons · can be done in 2 · your best is 2"
+  tab.tap("Redo")
+  expect tally(tab) == "2 lessons · can be done in 2 · your best is 2"
+}
+
+test "eleven lessons fit any width, each on one line with a button that a finger can hit" {
+  set_time_limit(120s)
+  tab = open_phone("/?draft=1")
+  put_in(tab, samples.long_rows)
+  tab.click("Teach it myself")
+  teach_all(tab, samples.way_in_eleven)
+  for width in [1280, 640, 390, 320] {
+    tab.resize(width, 568)
+    expect not tab.overflows_horizontally(css("html, .log, .log li"))
+    buttons = tab.bounding_boxes(css(".log button"))
+    expect buttons.size == 11 and tab.bounding_boxes(css(".log li")).all(it => it.height < 41.0)
+    for box in buttons {
+      expect box.x >= 0.0 and box.x + box.width <= F64(width) and min(box.width, box.height) >= 40.0
+      expect buttons.count(other => other.overlaps(box)) == 1
+    }
+  }
+
+  tab.tap(strike_button(11))
+  expect tally(tab) == "10 lessons"
 }

@@ -8,11 +8,13 @@ import ./progress { feathers_for }
 import ./share { Share }
 import ./voyage
 
+pub const result_id = "result"
+
 pub view Ovation(standing: Standing, par: Size, on.open_map) {
   live lessons = game.rehearsal.lessons.size
   live count = @lessons.with_noun("lesson", "lessons")
 
-  <section class="ovation" aria-label="Result" tabindex="-1" autofocus>
+  <section id={result_id} class="ovation" aria-label="Result" tabindex="-1" autofocus>
     <div class="prize"><FeatherRow earned={feathers_for(@lessons, par)}/></div>
     <div class="verdict">
       match standing {
@@ -51,7 +53,7 @@ pub view Ovation(standing: Standing, par: Size, on.open_map) {
 
 // A draft that its maker has matched earns no feathers, but it now has a link.
 pub view TrialOvation(solved: Link) {
-  <section class="ovation" aria-label="Result" tabindex="-1" autofocus>
+  <section id={result_id} class="ovation" aria-label="Result" tabindex="-1" autofocus>
     <div class="verdict">
       <h2>"In unison"</h2>
       <p>

@@ -21,6 +21,7 @@
   color: var(--muted-foreground);
   font-size: 0.85rem;
   list-style-position: inside;
+  outline: none;
 }
 
 /* Each lesson has a strip of its own, so that it's plain which one a button belongs to. */

@@ -4,6 +4,7 @@ import ./draft
 import ./editor { mark_id }
 import ./game
 import ./maker
+import ./ovation { result_id }
 import ./stage
 import ./voyage
 import ./words
@@ -99,15 +100,33 @@ view Tool(name: Str, icon: icons.Drawing, ...button) {
 }
 
 pub view LessonLog() {
+  // Each strike gives the log new buttons. A screen reader then names the one that gets the focus,
+  // and a double click doesn't strike the lesson that has moved up too.
+  var strikes = 0
+
+  fn strike(at: Size) {
+    game.strike(at)
+    if game.refused_strike is not none { return }
+    @strikes += 1
+    if game.is_won {
+      Window.focus(result_id)
+    } else if @taught == 0 {
+      Window.focus("targets")
+    } else {
+      Window.focus("strike-{min(at, @taught - 1)}")
+    }
+  }
+
   if @taught > 0 {
-    <ol class="log" aria-label="Lessons so far">
-      for i, lesson in game.rehearsal.lessons key i {
+    <ol class="log" aria-label="Lessons so far" tabindex="-1">
+      for i, lesson in game.rehearsal.lessons key (@strikes, i) {
         <li>
           {words.for_lesson(lesson)}
           <button
+            id="strike-{i}"
             class="ghost icon"
             aria-label="Strike out lesson {i + 1}, {words.for_lesson(lesson)}"
-            on.click={game.strike(i)}
+            on.click={strike(i)}
           >
             <Icon name={icons.x}/>
           </button>

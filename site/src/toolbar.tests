@@ -2,8 +2,8 @@
 import test_tabs { BrowserTab, css, open_tab, role, wait }
 import ./lesson
 import ./playing {
-  Ear, add, commentary, drop, log, make, on_map, open_link, pairs_on_map, row, shown_code, strike,
-  tally, teach_all,
+  Ear, add, commentary, drop, hold, log, make, on_map, open_link, pairs_on_map, row, shown_code,
+  strike, strike_button, tally, teach_all,
 }
 import ./samples { long_rows, short_code, short_way, way_in_eleven }
 import ./speaker { Speaker }
@@ -96,6 +96,7 @@ test "a strike that betters a draft's match shortens its solution and its link" 
   expect tab.is_visible("Those lessons are now your draft's solution, so it can be done in 11.")
   strike(tab, 1)
   expect tab.is_visible("Those lessons are now your draft's solution, so it can be done in 10.")
+  expect tab.is_focused(css(".ovation"))
   friend = open_link(shown_code(tab) else panic("it has a link"), browser: "friend")
   expect tally(friend) == "0 lessons · can be done in 10" and pairs_on_map(tab).is_empty()
 
@@ -165,4 +166,58 @@ test "a strike that would leave a lesson after the match says so, and earns noth
   strike(tab, 4)
   strike(tab, 2)
   expect tally(tab) == "2 lessons · can be done in 2 · your best is 2"
+}
+
+fn tab_to(tab: BrowserTab, target: Str) {
+  for _ in 0..20 {
+    if not tab.is_focused(target) { tab.press("tab") }
+  }
+
+  expect tab.is_focused(target)
+}
+
+test "a match can be bettered with the keyboard alone, which carries on from the result" {
+  tab = open_tab("/?pair=2")
+  for key in ["c", "shift+d", "b", "shift+m", "shift+d"] { tab.press(key) }
+  tab_to(tab, "Strike out lesson 1, Drop every Clack")
+  tab.press(each("enter", "space"))
+  expect feathers(tab) == 3 and tab.is_focused(css(".ovation"))
+  tab.press("ctrl+z")
+  expect log(tab) == roundabout
+  tab.press("ctrl+shift+z")
+  expect tally(tab) == "2 lessons · can be done in 2 · your best is 2"
+  tab.press("tab")
+  expect tab.is_focused("Next pair")
+}
+
+test "without a match, the keyboard carries on from the log, and then from the gestures" {
+  tab = open_tab("/?pair=2")
+  for key in ["b", "shift+m", "shift+c", "shift+s"] { tab.press(key) }
+  tab.press_in(strike_button(2), "enter")
+  expect tab.is_focused("Strike out lesson 2, Add Sway before every Bow")
+  tab.press("enter")
+  expect tab.is_focused("Strike out lesson 1, Add Moo before every Bow")
+  tab.press("enter")
+  expect log(tab).is_empty() and tab.is_focused(css("#targets"))
+}
+
+test "the focus follows a match as strikes make and unmake it, and stays on one that's refused" {
+  tab = open_tab("/?pair=2")
+  for key in ["b", "shift+m", "shift+m", "shift+d", "s", "shift+d"] { tab.press(key) }
+  tab.press_in(strike_button(1), "enter")
+  expect log(tab).size == 4 and tab.is_focused(strike_button(1))
+  tab.press_in(strike_button(4), "enter")
+  tab.press_in(strike_button(1), "enter")
+  expect tab.is_focused(css(".ovation"))
+  tab.press_in(strike_button(1), "enter")
+  expect tab.is_focused("Strike out lesson 1, Drop every Bow")
+}
+
+test "a double click or a held key strikes one lesson" {
+  tab = open_tab("/?pair=2")
+  for key in ["b", "shift+m", "shift+c", "shift+s"] { tab.press(key) }
+  way = each("double click", "enter", "space")
+  tab.focus(strike_button(1))
+  if way == "double click" { tab.double_click(strike_button(1)) } else { hold(tab, way, 9) }
+  expect log(tab) == ["Add Clack before every Bow", "Add Sway before every Bow"]
 }
