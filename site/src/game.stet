@@ -170,11 +170,19 @@ pub action ask_for_hint() {
   answer = await worker.run(() => hint.for_rehearsal(pair, asked_about))
     else hint.for_rehearsal(pair, asked_about)
   found = answer else return
-  @remark = words.for_hint(found)
+  @remark = words.for_hint(found, found is :take_back(count) and undo_takes_back(count))
   if found is :teach(lesson, _) {
     @target = lesson.target
     @suggested = lesson
   }
+}
+
+// Whether this many Undos would take back just that many lessons. One that meets a strike would bring
+// a lesson back instead.
+fn undo_takes_back(count: Int) -> Bool {
+  var steps = copy @history, play = copy @current
+  for _ in 0..count { steps.undo(edit play) }
+  play.rehearsal().lessons == @rehearsal.lessons[..@rehearsal.lessons.size - count]
 }
 
 fn finish_move() {

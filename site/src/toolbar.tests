@@ -221,3 +221,35 @@ test "a double click or a held key strikes one lesson" {
   if way == "double click" { tab.double_click(strike_button(1)) } else { hold(tab, way, 9) }
   expect log(tab) == ["Add Clack before every Bow", "Add Sway before every Bow"]
 }
+
+fn hint(tab: BrowserTab) -> Text {
+  tab.click("Hint")
+  wait(1s)
+  commentary(tab)
+}
+
+test "a hint to go back doesn't say to undo where that would bring a struck lesson back" {
+  tab = open_tab("/?pair=2")
+  for gesture in ["Clack", "Bow", "Sway"] { drop(tab, gesture) }
+  strike(tab, 3)
+  expect hint(tab) == "Hint: no way on turned up from here. Strike out the last lesson."
+  drop(tab, "Sway")
+  expect hint(tab) == "Hint: no way on turned up from here. Strike out the last 2 lessons."
+  strike(tab, 3)
+  strike(tab, 2)
+  expect hint(tab) == "Hint: Add Moo before every Bow. That leaves 1 more."
+}
+
+test "a hint still says to undo the lessons since a strike, or those of a game that has come back" {
+  tab = open_tab("/?pair=2")
+  drop(tab, "Clack")
+  drop(tab, "Sway")
+  strike(tab, 2)
+  drop(tab, "Bow")
+  expect hint(tab) == "Hint: no way on turned up from here. Undo 1 lesson."
+  strike(tab, 1)
+  tab.reload()
+  expect hint(tab) == "Hint: no way on turned up from here. Undo 1 lesson."
+  tab.click("Undo")
+  expect hint(tab) == "Hint: Add Moo before every Bow. That leaves 1 more."
+}

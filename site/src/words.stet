@@ -73,11 +73,20 @@ pub fn for_obstacle(obstacle: Obstacle) -> Text {
   "This can't be struck out. Without it, {reason}."
 }
 
-pub fn for_hint(hint: Hint) -> Text {
+pub fn for_hint(hint: Hint, goes_back_by_undo: Bool) -> Text {
   match hint {
     :teach(lesson, 1) => "Hint: {for_lesson(lesson)}. That will do it."
     :teach(lesson, to_go) => "Hint: {for_lesson(lesson)}. That leaves {to_go - 1} more."
-    :take_back(lessons) =>
-      "Hint: no way on turned up from here. Undo {lessons.with_noun("lesson", "lessons")}."
+    :take_back(lessons) => {
+      way_back = if goes_back_by_undo {
+        "Undo {lessons.with_noun("lesson", "lessons")}"
+      } else if lessons == 1 {
+        "Strike out the last lesson"
+      } else {
+        "Strike out the last {lessons} lessons"
+      }
+
+      "Hint: no way on turned up from here. {way_back}."
+    }
   }
 }
