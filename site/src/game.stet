@@ -134,8 +134,8 @@ pub fn strike(at: Size) {
   if @encounter is some(encounter) { record_move(encounter) }
 }
 
-// A made pair joins "Your pairs" with any lesson or strike, while the others have only their matches
-// recorded.
+// A made pair joins "Your pairs" with any lesson or strike, while the others have only their
+// matches recorded.
 fn record_move(met: Encounter) {
   if met.place is :made(link) {
     if not your_pairs.record(link, met.rehearsal) { @is_unkept = true }
@@ -177,8 +177,8 @@ pub action ask_for_hint() {
   }
 }
 
-// Whether this many Undos would take back just that many lessons. One that meets a strike would bring
-// a lesson back instead.
+// Whether this many Undos would take back just that many lessons. One that meets a strike would
+// bring a lesson back instead.
 fn undo_takes_back(count: Int) -> Bool {
   var steps = copy @history, play = copy @current
   for _ in 0..count { steps.undo(edit play) }

@@ -6,10 +6,32 @@ import ./speaker { Speaker }
 
 with test_tabs, Speaker = Ear {}
 
-// `earlier` has the rows from before each of the lessons that led here.
-data Position { upper: List<Text>, lower: List<Text>, earlier: List<(List<Text>, List<Text>)> = [] }
+// A lesson puts `phrase` in the place of every `chosen`. It has the rows from before it too.
+data Taught { chosen: Text, phrase: List<Text>, upper: List<Text>, lower: List<Text> }
+
+// `earlier` has the lessons that led here.
+data Position { upper: List<Text>, lower: List<Text>, earlier: List<Taught> = [] }
 
 fn Position.lessons(self) -> Int { @earlier.size }
+
+fn Position.log(self) -> List<Text> {
+  @earlier.map(it => {
+    if it.phrase.first() is some(added) {
+      "Add {added} before every {it.chosen}"
+    } else {
+      "Drop every {it.chosen}"
+    }
+  })
+}
+
+// There's none if the birds already match, or a dance would be too long.
+fn Position.after(self, chosen: Text, phrase: List<Text>) -> Position? {
+  upper = @upper.flat_map(it => if it == chosen { copy phrase } else { [it] })
+  lower = @lower.flat_map(it => if it == chosen { copy phrase } else { [it] })
+  if @upper == @lower or upper.size > 40 or lower.size > 40 { return none }
+  taught = Taught { chosen, phrase, upper: @upper, lower: @lower }
+  Position { upper, lower, earlier: @earlier + [taught] }
+}
 
 // `positions` are those that Undo and Redo move through, and `at` is the one on screen.
 data Model { positions: List<Position>, at: Int = 0, chosen: Text? = none }
@@ -24,8 +46,8 @@ fn Model.of(upper: Str, lower: Str) -> Model {
 fn Model.reopened(self) -> Model {
   if @is_matched() { return Model { positions: [@positions[0]] } }
   var positions = List<Position>()
-  for count, (upper, lower) in @now().earlier {
-    positions.push(Position { upper, lower, earlier: @now().earlier[..count] })
+  for count, it in @now().earlier {
+    positions.push(Position { upper: it.upper, lower: it.lower, earlier: @now().earlier[..count] })
   }
 
   Model { positions: positions + [@now()], at: positions.size }
@@ -43,12 +65,18 @@ fn Model.choose(edit self, name: Text) {
   if @can_use(name) and name is "Bow" | "Clack" | "Sway" | "Flap" { @chosen = name }
 }
 
-// Puts `phrase` in the place of every `chosen`.
 fn Model.teach(edit self, chosen: Text, phrase: List<Text>) {
-  upper = @now().upper.flat_map(it => if it == chosen { copy phrase } else { [it] })
-  lower = @now().lower.flat_map(it => if it == chosen { copy phrase } else { [it] })
-  if upper.size > 40 or lower.size > 40 { return }
-  @advance(Position { upper, lower, earlier: @now().earlier + [(@now().upper, @now().lower)] })
+  @advance(@now().after(chosen, phrase) else return)
+}
+
+// The rows become what they'd be if lesson `number` had never been taught.
+fn Model.strike(edit self, number: Int) {
+  var next = copy @positions[0]
+  for index, it in @now().earlier {
+    if index + 1 != number { next = next.after(it.chosen, it.phrase) else return }
+  }
+
+  @advance(next)
 }
 
 fn Model.advance(edit self, take next: Position) {
@@ -66,6 +94,7 @@ type Step =
   | choose(Gesture)
   | add(Gesture)
   | drop
+  | strike(which: u8)
   | undo
   | redo
   | start_over
@@ -90,6 +119,11 @@ fn play(tab: BrowserTab, edit model: Model, edit other: Model, step: Step) {
     :drop => {
       tab.press("shift+d")
       model.teach(copy model.chosen else return, [])
+    }
+    :strike(which) => if model.now().lessons() > 0 {
+      number = Int(which) % model.now().lessons() + 1
+      playing.strike(tab, number)
+      model.strike(number)
     }
     :undo => {
       tab.press("ctrl+z")
@@ -139,7 +173,7 @@ test "whatever is pressed, the page shows and keeps what the rules say" (steps: 
     play(tab, edit model, edit other, step)
     now = model.now()
     expect row(tab, "upper") == now.upper.join(" ") and row(tab, "lower") == now.lower.join(" ")
-    expect tally(tab).starts_with("{now.lessons()} lesson")
+    expect tally(tab).starts_with("{now.lessons()} lesson") and log(tab) == now.log()
     expect tab.texts(css("li.chosen")) == (now.upper + now.lower).filter(it => model.chosen == it)
     expect tab.is_enabled("Undo") == (model.at > 0)
     expect tab.is_enabled("Redo") == (model.at + 1 < model.positions.size)
@@ -162,6 +196,34 @@ test "whatever is pressed, the page shows and keeps what the rules say" (steps: 
   games = if is_at_first(tab) { [model, other] } else { [other, model] }
   expect tab.texts(css(".stop:has(.unfinished) b"))
     == [1, 2].filter(it => games[it - 1].reopened().at > 0).map(it => "{it}")
+}
+
+type Lessons = List<(Gesture, Gesture)> where it.size <= 6
+
+// The steps above seldom make a long log. Here, a gesture that's added before itself is a drop.
+test "any lesson of any log is struck as the model says, and Undo brings it back" (
+  lessons: Lessons,
+) {
+  set_time_limit(120s)
+  tab = open_tab("/?pair=2")
+  var model = Model.of("Bow Clack Bow Sway Moo", "Moo Clack Moo Sway Bow"), other = copy model
+  for (target, added) in lessons {
+    play(tab, edit model, edit other, :choose(target))
+    play(tab, edit model, edit other, if added == target { :drop } else { :add(added) })
+  }
+
+  play(tab, edit model, edit other, :solve)
+  before = (row(tab, "upper"), row(tab, "lower"), log(tab))
+  for number in 1..=model.now().lessons() {
+    var struck = copy model
+    struck.strike(number)
+    playing.strike(tab, number)
+    now = struck.now()
+    expect row(tab, "upper") == now.upper.join(" ") and row(tab, "lower") == now.lower.join(" ")
+    expect log(tab) == now.log() and tab.is_visible(css(".log p")) == (struck == model)
+    if struck != model { tab.press("ctrl+z") }
+    expect (row(tab, "upper"), row(tab, "lower"), log(tab)) == before
+  }
 }
 
 fn marked_on_map(tab: BrowserTab) -> List<Text> { on_map(tab, ".stop:has(.unfinished) b") }

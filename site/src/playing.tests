@@ -33,7 +33,7 @@ pub fn drop(tab: BrowserTab, target: Str) {
 
 pub fn tally(tab: BrowserTab) -> Text { tab.texts(css(".tally")).join(" ") }
 
-pub fn log(tab: BrowserTab) -> List<Text> { tab.texts(css(".log li")) }
+pub fn log(tab: BrowserTab) -> List<Text> { tab.texts(css(".log li > span")) }
 
 // The button for the lesson that has this number in the log.
 pub fn strike_button(number: Int) -> Text { css(".log li:nth-child({number}) button") }

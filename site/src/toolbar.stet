@@ -121,7 +121,7 @@ pub view LessonLog() {
     <ol class="log" aria-label="Lessons so far" tabindex="-1">
       for i, lesson in game.rehearsal.lessons key (@strikes, i) {
         <li>
-          {words.for_lesson(lesson)}
+          <span>{words.for_lesson(lesson)}</span>
           <button
             id="strike-{i}"
             class="ghost icon"
