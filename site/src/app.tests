@@ -277,6 +277,12 @@ test "the help's examples show each kind of lesson, before and after" {
   expect tab.texts(css("figure:last-child .token")).join(" ") == "Bow Moo Bow Moo"
 }
 
+test "the help explains striking a lesson" {
+  tab = open_tab("/")
+  tab.click("How to play")
+  expect tab.has_text(css("dialog"), "strike it out with its × in the log")
+}
+
 test "the help explains the maker, and lists its keys" {
   tab = open_tab("/")
   tab.click("How to play")

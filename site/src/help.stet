@@ -42,6 +42,9 @@ pub view Help(on.close) {
       <li>
         "The fewest possible lessons earn three feathers, and up to two more lessons earn two. Undo and hints are free."
       </li>
+      <li>
+        "To be rid of a wasted lesson, even after a match, strike it out with its × in the log. The rows become what they'd be without it, so long as the birds would still take the later lessons. Undo brings it back."
+      </li>
     </ul>
     <h3>"Making a pair"</h3>
     <ul>
