@@ -65,7 +65,8 @@ pub fn for_refusal(refusal: Refusal) -> Text {
 pub fn for_obstacle(obstacle: Obstacle) -> Text {
   later = "lesson {obstacle.later + 1}"
   reason = match obstacle.refusal {
-    :already_matched => "the birds would match before {later}. First strike out the lessons from there on"
+    :already_matched =>
+      "the birds would match before {later}. First strike out the lessons from there on"
     :not_danced => "{later} would name a gesture that isn't in the dance"
     :too_long => "{later} would make a dance longer than {longest_dance} gestures"
   }
