@@ -1,7 +1,8 @@
 #!/usr/bin/env node
 // Opens the built page with about as much as it can ever keep: a result for all 620 pairs, and a
-// game for each that has gone on until the birds would take no more lessons. Then it tries the
-// maker with a hard search, a very long link, and a map with hundreds of made pairs.
+// game for each that has gone on until the birds would take no more lessons. It strikes each lesson
+// of the longest. Then it tries the maker with a hard search, a very long link, and a map with
+// hundreds of made pairs.
 import assert from "node:assert/strict";
 import { after, test } from "node:test";
 import { openSite } from "./support/chromium.mjs";
@@ -19,8 +20,9 @@ async function readRows() {
 }
 
 // Fills the rows as slowly as it can with the commonest gesture, drops that, and fills them again.
-function drawOut(rows) {
+function drawOut(opening) {
   const lessons = [];
+  let rows = opening;
   const count = (gesture) => rows.flat().filter((it) => it === gesture).length;
   function teach(target, change) {
     const phrase = change === "drop" ? [] : [change.add, target];
@@ -39,7 +41,7 @@ function drawOut(rows) {
   }
   const call = ["moo", "whinny", "whistle"].find(count);
   while (teach(plain[0], { add: call }));
-  return { lessons, rows };
+  return { opening, lessons, rows };
 }
 
 // The games at sea only take up room, so `atSea` does for them all.
@@ -71,7 +73,43 @@ async function undoAndReadMap() {
   };
 }
 
-test("the longest games come back, and the map counts everything", async (context) => {
+// Strikes each lesson in turn, and undoes that unless it's refused.
+async function strikeEach() {
+  await press("All pairs");
+  await press("Close");
+  const drawn = () => new Promise((resolve) => requestAnimationFrame(() => setTimeout(resolve)));
+  const texts = (selector) => [...document.querySelectorAll(selector)].map((it) => it.textContent);
+  const shown = () => `${texts(".beat > button")} ${texts(".log span")}`;
+  const [before, log] = [shown(), texts(".log span")];
+  const refused = [];
+  let slowest = 0;
+  for (const index of log.keys()) {
+    const start = performance.now();
+    document.querySelectorAll(".log button")[index].click();
+    await drawn();
+    slowest = Math.max(slowest, performance.now() - start);
+    if (texts(".log p").length > 0) {
+      refused.push(index);
+    } else {
+      if (`${texts(".log span")}` !== `${log.toSpliced(index, 1)}`) throw new Error(`strike ${index}`);
+      await press("Undo");
+      await drawn();
+    }
+    if (shown() !== before) throw new Error(`the game isn't as it was before strike ${index}`);
+  }
+  return { refused, slowest: Math.round(slowest) };
+}
+
+function areAccepted(lessons, rows) {
+  return lessons.every(({ target, change }) => {
+    if (`${rows[0]}` === `${rows[1]}`) return false;
+    const phrase = change === "drop" ? [] : [change.add, target];
+    rows = rows.map((row) => row.flatMap((it) => (it === target ? phrase : [it])));
+    return rows.every((row) => row.length <= 40);
+  });
+}
+
+test("the longest games come back, take strikes, and are counted on the map", async (context) => {
   const games = [];
   for (let number = 1; number <= 20; number++) {
     games.push(drawOut(await site.run(`?pair=${number}`, "", `(${readRows})()`)));
@@ -81,6 +119,12 @@ test("the longest games come back, and the map counts everything", async (contex
   const address = `?pair=${games.indexOf(longest) + 1}`;
   await inPage("?pair=1", fillStorage, games.map((it) => it.lessons), longest.lessons);
   assert.deepEqual(await inPage(address, readRows), longest.rows);
+
+  const { opening, lessons } = longest;
+  const { refused, slowest } = await inPage(address, strikeEach);
+  const needed = [...lessons.keys()].filter((it) => !areAccepted(lessons.toSpliced(it, 1), opening));
+  assert.deepEqual(refused, needed);
+  context.diagnostic(`${refused.length} strikes were refused, and the slowest took ${slowest} ms`);
 
   const { milliseconds, ...shown } = await inPage(address, undoAndReadMap);
   assert.deepEqual(shown, {
