@@ -7,7 +7,8 @@ Press **Listen** to hear them clash. Choose a gesture, and then either add anoth
 of it, or drop it. Where the rows begin alike, the birds dance that part together and the rows zip
 up. There are twenty pairs on four shores, and six hundred more on the open sea, each with an address
 that you can share. You can also make a pair of your own, and send its link to a friend. Undo and hints
-are free, and **How to play** lists the keys. Every sound is synthesized in the page.
+are free, a wasted lesson can be struck from the log, and **How to play** lists the keys. Every sound is
+synthesized in the page.
 
     stet run --watch    # serves it at http://127.0.0.1:8080
     stet test --scripts # the scripts listen to the built page, crash it and fill its storage, in Chromium
@@ -137,6 +138,10 @@ The rest goes like this.
 - A game's rows are always its opening rows after exactly the lessons that are counted, each of which the
   rules accept. That holds for a game that comes back too. Neither row ever has more than 40 gestures, a
   dropped gesture never comes back, and no new kind turns up.
+- A strike takes out exactly the one lesson, leaves the others in order, and stays with the same pair. It's
+  refused exactly when the rules wouldn't accept the others in turn, which is never so for the last lesson.
+  Then nothing changes, and the reason that's found is true of a later lesson. That each button strikes its
+  own lesson, and the sentence that's shown, are only tested.
 - A pair can't exist without a solution whose lessons the game accepts and that leaves the rows equal.
   That's because each solution is checked when its pair is made, which for the twenty is at build time.
 - When the solver gives an answer, no shorter one exists, however long it is. So no game can beat a
@@ -144,8 +149,9 @@ The rest goes like this.
 - When a dead end is found, no run of lessons can match the birds, and the reason that's found is true of
   the rows. Not every dead end is found.
 - A lesson that a hint suggests is accepted, and a match is then within as many lessons as the hint
-  says. A hint never says to undo more lessons than there are, and undoing that many leaves a duet that
-  can be matched. Only a matched duet goes without a hint.
+  says. A hint never says to go back more lessons than there are, and without that many of the last, the
+  duet can be matched. Whether it says to undo them or to strike them out is only tested. Only a matched
+  duet goes without a hint.
 - Each pair has an address that leads back to it, and a game is always played with the dances of the
   pair that it's labeled as. `game.meet`, which turns to another pair, is only given one that was read
   from the address. That nothing else changes the pair, such as Undo, is only tested.
@@ -205,6 +211,9 @@ give a wrong one.
   every page test.
 - That the keys, Undo, Redo and Start over do what the rules say. Random runs of them are compared with
   a plain model, and every shortcut is tried held down.
+- That Undo after a strike gives back the rows and the log, and Redo strikes again, which is compared with
+  the same model. test/largest.mjs tries it on each lesson of its longest game. Where the focus goes, and
+  that the log fits and takes a touch from 320 pixels up, are tested by example. No screen reader was tried.
 - That each match is credited and saved, leaves the other results alone, and is read back on a later
   visit. test/crash.mjs kills Chromium three seconds after a match, in the colony, at sea and in a made
   pair, and finds the result again.
@@ -236,7 +245,7 @@ solver's lemmas are in site/src/proofs.
 | The controls | app, rows, tiles, token, picker, toolbar, ovation, feathers, voyage_map, editor, share, help, words |
 
 The page uses Stet's look, icons, dialog, shortcuts and extra/undo. It leaves toasts, since each
-message belongs beside the rows until the next move, and tooltips, since the rows preview a lesson
+message belongs beside the rows or the log until the next move, and tooltips, since the rows preview a lesson
 themselves. The map has no tabs or data table, since it's one grid of buttons with nothing to sort. The
 maker leaves extra/sortable, since it puts gestures in and takes them out but never reorders them, and
 widgets/list_keys, since its arrows move in two rows and are listed with the other shortcuts.
