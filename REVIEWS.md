@@ -1,0 +1,53 @@
+# Reviews
+
+## 2027-01-09, of 7191acd
+
+Two small bugs turned up, both in saving. None did in the rules, strikes, hints, pars or links.
+
+### What was tried
+
+The built page was played in Chromium, by mouse, keys and touch. Nobody listened to it, and no other
+browser or screen reader was tried.
+
+- 4,266 random lessons, strikes, Undos, Redos, Start overs, reloads and changes of pair, in the colony, at
+  sea and in made pairs, beside a model written for this review. The rows, log, best count and focus agreed.
+- Strikes by double click, double tap and held key, both sides of a match, and the log at 320 pixels.
+- Following hints after wrong lessons and a strike, and hints in games of up to 114 lessons (7 s at most).
+- 19 odd or damaged addresses, the site in a subfolder, Caps Lock, and a browser that has no workers.
+- Storage that's full or refused, a killed browser, and two tabs on one draft.
+
+### Bugs
+
+1. **A press that changes no row can erase the draft's taught solution, when there are two tabs.**
+   - Input: open `?draft=142-567547676-1111122222-5675176762` and press **Copy in**. Open the same address in
+     a second tab, press **Teach it myself**, and teach the eleven lessons of TICKET.md's case 6. It says
+     that it can be done in 11. Press **Copy in** again in the first tab, and reload the second.
+   - Right: "It can be done in 11", with its link. README.md says that the match is the solution "until a
+     row changes", and that the draft that "was changed later" is kept. The first tab changed nothing.
+   - Seen: the same rows with "No solution found", and so no link. Nothing warned of it.
+2. **Redo shows a match as if it were kept when its result isn't.**
+   - Input: fill the site's localStorage, and open `?made=343-75475-333-753`. Add Whistle and then Moo before
+     every Sway, and Drop every Sway. The page says "This browser couldn't keep your latest move". Press
+     Undo, and then Redo.
+   - Right: the line stays, or the result is saved. README.md says that if the browser won't keep a move, "a
+     line under the log says so".
+   - Seen: "Perfect unison" with no warning. After a reload there's no result, and Your pairs is empty. It's
+     the same if room is made before the Undo. So it is on pair 2, once its notice has been dismissed and
+     room made: the page says "your best is 2", and a reload loses that.
+
+### For the owner to decide
+
+README.md allows each of these, or leaves it open, but each could hurt a player.
+
+- **A taught solution is easy to lose, and can't be got back.** After case 6, put one gesture in the draft
+  and remove it again. The rows are the same, and the verdict is "No solution found". One press of Clear
+  loses the rows too, as does one key in an older tab's maker. Nothing asks first, and the maker has no Undo.
+- **A crash can take the draft.** Killing the browser 20 s after case 6's match lost the solution. Killing it
+  a few seconds after the rows were typed lost those too, while the results survived. README.md warns only
+  of "the latest lessons".
+- **A wasted lesson can't always be struck.** On pair 2, add Clack and then Moo before every Bow, drop Bow,
+  and drop Clack. Striking lesson 1 is refused, since the birds would match before lesson 4, though the
+  ticket says "if the rows are the same afterward, that's a match". The page does say what to strike first.
+  On a phone, that line can fall below the screen's edge, so that the tap seems to do nothing.
+- **A hint can say to undo a good lesson.** On `?made=142-567547676-1111122222-5675176762`, Add Whistle before
+  every Clack. The hint says "Undo 1 lesson", though carrying on from there matches them at par.
