@@ -127,65 +127,80 @@ The rest goes like this.
 
 ## What's proved
 
-- A lesson rewrites each original gesture once, in both rows, and leaves the rest in order. It adds
-  exactly one gesture for each target, and changes the number of no other kind.
+The proofs cover the rules, and not the page around them. That a button or a key does the right thing, that
+an answer is shown and worded rightly, and that anything is saved and comes back are only tested. Nor do
+the proofs say that a search finds an answer, or that making a wanderer ends.
+
+**Lessons**
+
+- A lesson rewrites each original gesture once, in both rows, and leaves the rest in order. Adding puts in
+  exactly one gesture for each target, and no lesson changes the number of any other kind.
 - A signature call comes through every lesson in its place. A lesson that works on one can't be made.
-- The rules call a duet matched exactly when its two full rows are equal.
+- The birds match exactly when their two full rows are equal.
 - The part that's set aside is the longest start that the rows share, and no lesson pulls it apart.
 - A lesson is refused exactly when the birds already match, when it names a gesture that neither
-  dances, or when it would make a dance longer than 40. The reason that the rules give is true, and a
-  lesson that's refused changes nothing.
-- A game's rows are always its opening rows after exactly the lessons that are counted, each of which the
-  rules accept. That holds for a game that comes back too. Neither row ever has more than 40 gestures, a
-  dropped gesture never comes back, and no new kind turns up.
-- A strike takes out exactly the one lesson, leaves the others in order, and stays with the same pair. It's
-  refused exactly when the rules wouldn't accept the others in turn, which is never so for the last lesson.
-  Then nothing changes, and the reason that's found is true of a later lesson. That each button strikes its
-  own lesson, and the sentence that's shown, are only tested.
-- A pair can't exist without a solution whose lessons the game accepts and that leaves the rows equal.
-  That's because each solution is checked when its pair is made, which for the twenty is at build time.
-- When the solver gives an answer, no shorter one exists, however long it is. So no game can beat a
-  wanderer's par, and that par is in its temper's range. The twenty pairs' pars are tested (see below).
-- When a dead end is found, no run of lessons can match the birds, and the reason that's found is true of
-  the rows. Not every dead end is found.
-- A lesson that a hint suggests is accepted, and a match is then within as many lessons as the hint
-  says. A hint never says to go back more lessons than there are, and without that many of the last, the
-  duet can be matched. Whether it says to undo them or to strike them out is only tested. Only a matched
-  duet goes without a hint.
-- Each pair has an address that leads back to it, and a game is always played with the dances of the
-  pair that it's labeled as. `game.meet`, which turns to another pair, is only given one that was read
-  from the address. That nothing else changes the pair, such as Undo, is only tested.
-- Crediting a game changes a result only if its rows match, and then only that of its own pair, in the
-  colony or at sea, to the fewer of the old count and the new. Combining the two saved copies gives each
-  pair the better of its results.
-- The text that's made of an unfinished game reads back as the same lessons, and none is made of a game
-  that's matched or hasn't begun. A text that can't be read, has a refused lesson or ends in a match gives
-  no lessons at all.
-- Keeping a game writes only to its own pair's key, which only links with the same rows share, and turning
-  to a pair or opening the maker writes nothing. Recording a made pair writes only to the key of its rows,
-  and keeping the draft only to the draft's. The page writes to storage nowhere else, except where it
-  records a match or switches the sound. When it does so, and what it writes there, is only tested.
-- The code in a made pair's link reads back as exactly its rows and its solution, and the game has those
-  rows. No code gives a pair unless the rules accept its solution, and its rows differ and have 1 to 12
-  gestures each. Putting that code in the link that's shown is only tested.
-- A made pair's par is what the search finds, which is then the fewest and at most 8, and otherwise its
-  link's count. A match is judged the fewest only if no shorter one exists, given the colony's pars, and
-  to have beaten the maker exactly when the search found nothing and it's under the link's count. The
-  sentence that's shown for each is only tested.
-- A made pair's result changes only when its own rows are matched, to the fewer of the old count and the
-  new. Crediting its game changes no result in the colony or at sea.
-- A draft's rows never have more than 12 gestures. Putting one in or removing one changes just that
-  place, and forgets the maker's solution. While there is one, it solves those very rows.
-- A verdict is true of the draft's present rows, whichever rows were last searched.
-- The wanderers that a temper's button chooses among are exactly those that haven't been matched, or all
-  200 once none remains. Going to one of them is only tested.
-- A result earns the feathers that are listed above. **Next pair** leads to the next pair of the colony
-  that's still waiting, from a made pair to the first that is, or at sea to the following number, and
-  from 200 to 1.
+  dances, or when it would make a dance longer than 40. The reason is true, and nothing changes.
+- A game's rows are always its opening rows after exactly the lessons in its log, each of which the rules
+  accept. That holds for a game that comes back too.
+- Neither row ever has more than 40 gestures, and no new kind turns up. A dropped gesture stays gone for as
+  long as its drop is in the log.
+- A strike takes out exactly one lesson, leaves the others in order, and stays with the same pair.
+- A strike is refused exactly when the rules would refuse one of the lessons that stay, so the last lesson
+  can always be struck. The reason is true, and nothing changes.
 
-The proofs are about calls that return. They don't say that the solver finds an answer, or that making
-a wanderer ends. They stop at the values that the views are given, and those about the page rely on
-Stet's experimental model of one.
+**Pars, dead ends and hints**
+
+- Every pair has a solution that the rules accept. It's checked when the pair is made, which for the twenty
+  is at build time.
+- When a search finds a solution, there's none shorter. So a wanderer's par can't be beaten. It's also in
+  its temper's range.
+- A match is called the fewest only if it is. In the colony that rests on the twenty pars, which are only
+  tested.
+- When a dead end is found, no further lessons can match the birds, and the reason is true. Not every dead
+  end is found.
+- A pair that isn't matched always has a hint. If it suggests a lesson, the birds accept it, and can be
+  matched in as many lessons as the hint counts. That may not be the shortest way.
+- If a hint says to go back, the log has that many lessons, and the birds can be matched once they're gone.
+  Going back may not have been needed.
+
+**Made pairs**
+
+- The digits in a link read back as exactly its rows and its solution, and the game has those rows.
+- No link opens a pair unless the rules accept its solution, and its rows differ and have 1 to 12 gestures
+  each.
+- Par is what the search finds, which is at most 8, and otherwise the link's count. You beat the maker exactly
+  when the search found nothing and you match in fewer lessons than the link has.
+- A draft's rows never have more than 12 gestures. Putting one in or removing one changes just that place,
+  and forgets the maker's solution. While there is one, it solves those very rows.
+- A verdict is true of the draft's present rows, whichever rows were last searched.
+
+**Results and kept games**
+
+- Only a match changes a result, and only that of its own pair, whether in the colony, at sea or made. The
+  result becomes the fewer of the old count and the new. Finding the old count in storage is only tested.
+- Results in the colony and at sea are saved twice, and each pair gets the better of its two.
+- A result earns the feathers that are listed above. Adding them up is only tested.
+- An unfinished game is written down so that it reads back as the same lessons. A game that's matched or
+  hasn't begun isn't written down. One that can't be read, has a refused lesson or ends in a match gives no
+  lessons at all.
+- Saving a game can't overwrite another pair's game, and saving a made pair's result can't overwrite another
+  made pair's. Saving the draft writes only to the draft's own place in storage.
+- The page writes to storage only to keep a game, a result, a made pair, the draft or the sound switch.
+  Bringing a game or the draft back writes nothing. When the page saves is only tested, and that includes
+  its not saving when you merely open a pair.
+
+**Getting around**
+
+- Each pair has an address that leads back to it, and the page only opens a pair that it has read from its
+  address.
+- A game is always played with its own pair's dances. That the heading and the address go on naming that
+  pair, through Undo and Back too, is only tested.
+- A temper's button chooses among exactly the wanderers that haven't been matched, or all 200 once none
+  remains.
+- **Next pair** leads to the next pair of the colony that's still waiting, or from a made pair to the first
+  that is. At sea it leads to the following number, and from 200 to 1.
+
+The proofs about writing to storage and reading the address rely on Stet's experimental model of a page.
 
 ## What's checked as it runs
 
