@@ -18,10 +18,14 @@ browser or screen reader was tried.
 
 ### Bugs
 
+"The eleven lessons" are for the rows Bow Flap Clack and Moo Whinny Whistle Moo Flap Whistle Whinny Whistle
+Whinny. Drop Flap. Add Moo, Whinny, Whistle and Moo before Bow, and drop Bow. Add Whistle, Whinny, Whistle and
+Whinny before Clack, and drop Clack.
+
 1. **A press that changes no row can erase the draft's taught solution, when there are two tabs.**
    - Input: open `?draft=142-567547676-1111122222-5675176762` and press **Copy in**. Open the same address in
-     a second tab, press **Teach it myself**, and teach the eleven lessons of TICKET.md's case 6. It says
-     that it can be done in 11. Press **Copy in** again in the first tab, and reload the second.
+     a second tab, press **Teach it myself**, and teach the eleven lessons. It says that it can be done
+     in 11. Press **Copy in** again in the first tab, and reload the second.
    - Right: "It can be done in 11", with its link. README.md says that the match is the solution "until a
      row changes", and that the draft that "was changed later" is kept. The first tab changed nothing.
    - Seen: the same rows with "No solution found", and so no link. Nothing warned of it.
@@ -39,15 +43,16 @@ browser or screen reader was tried.
 
 README.md allows each of these, or leaves it open, but each could hurt a player.
 
-- **A taught solution is easy to lose, and can't be got back.** After case 6, put one gesture in the draft
-  and remove it again. The rows are the same, and the verdict is "No solution found". One press of Clear
-  loses the rows too, as does one key in an older tab's maker. Nothing asks first, and the maker has no Undo.
-- **A crash can take the draft.** Killing the browser 20 s after case 6's match lost the solution. Killing it
-  a few seconds after the rows were typed lost those too, while the results survived. README.md warns only
-  of "the latest lessons".
+- **A taught solution is easy to lose, and can't be got back.** After the eleven lessons, put one gesture in
+  the draft and remove it again. The rows are the same, and the verdict is "No solution found". One press of
+  Clear loses the rows too, as does one key in an older tab's maker. Nothing asks first, and the maker has no
+  Undo.
+- **A crash can take the draft.** Killing the browser 20 s after the eleven lessons lost the solution.
+  Killing it a few seconds after the rows were typed lost those too, while the results survived. README.md
+  warns only of "the latest lessons".
 - **A wasted lesson can't always be struck.** On pair 2, add Clack and then Moo before every Bow, drop Bow,
   and drop Clack. Striking lesson 1 is refused, since the birds would match before lesson 4, though the
   ticket says "if the rows are the same afterward, that's a match". The page does say what to strike first.
-  On a phone, that line can fall below the screen's edge, so that the tap seems to do nothing.
+  On a phone, that line isn't scrolled into view, so the screen's edge can cut it off.
 - **A hint can say to undo a good lesson.** On `?made=142-567547676-1111122222-5675176762`, Add Whistle before
   every Clack. The hint says "Undo 1 lesson", though carrying on from there matches them at par.
