@@ -56,3 +56,49 @@ README.md allows each of these, or leaves it open, but each could hurt a player.
   On a phone, that line isn't scrolled into view, so the screen's edge can cut it off.
 - **A hint can say to undo a good lesson.** On `?made=142-567547676-1111122222-5675176762`, Add Whistle before
   every Clack. The hint says "Undo 1 lesson", though carrying on from there matches them at par.
+
+## 2027-01-09, again, of d03934f
+
+One new bug turned up, in coming back to a game by Back. The code hasn't changed since the review above, so
+its two bugs stand, and weren't tried again.
+
+### What was tried
+
+The built page was played in Chromium, where the first review hadn't looked. Again nobody listened to it, and
+no other browser or screen reader was tried.
+
+- Back and Forward across addresses that were typed in, with the map open, and from another page.
+- All 620 pairs, by hints and Next pair. Each matched at par, and the map's totals were full. A search written
+  for this review agreed with every par, and with the maker's verdicts on 298 random drafts. Their 155 links
+  held working solutions.
+- A browser killed from 50 ms after a match, and three times running, a frozen tab, and damaged results. No
+  result was lost.
+- The sound's level as it played, at four sample rates, after 400 quick lessons, and after it was suspended.
+  Also a browser with no Web Audio, and a worker's script that's missing.
+- Double presses where one screen replaces another, keys after a button disables itself, quick typing of
+  long drafts, empty rows, a phone on its side, and forced colors.
+
+### Bugs
+
+1. **Back can show an old game, and the next move then overwrites the kept one. It takes just one tab.**
+   - Input: open `?pair=20`. Enter `?pair=3` in that tab's address bar, and go to pair 20 by **All pairs**.
+     Add Moo, Whistle, Whistle and Moo before every Clack, and Drop every Clack. Press the browser's Back
+     twice, which leads to pair 20. Add Whistle before every Flap, and reload.
+   - Right: 5 lessons after Back, and 6 after the reload. README.md says "However you come back to a pair, it
+     has the same rows, count and log". Its exception is for two tabs.
+   - Seen: the opening rows and 0 lessons after Back, and 1 lesson after the reload. The five are gone, with
+     no warning, and Forward doesn't bring them back.
+   - The draft goes the same way. Open `?draft=1`, and then enter `?draft=142-567547676-1111122222-5675176762`.
+     Press **Copy in** and **Teach it myself**, teach the eleven lessons, and press Back. The draft is shown
+     empty, and putting in one gesture replaces its kept rows and solution.
+   - Neither happens if Chromium is started with `--disable-features=BackForwardCache`.
+
+### For the owner to decide
+
+- **A worse match replaces a draft's better solution.** Teach the draft above in 10, by leaving out Drop Flap.
+  Press **Back to the draft** and **Teach it myself**, and teach all eleven. It now "can be done in 11", after
+  a reload too, and the 10 is lost. README.md says that the latest match is the solution, but everywhere else
+  the best is kept.
+- **Back to the draft throws away a game that's being taught.** Teach nine lessons, press it to look at the
+  opening rows, and press **Teach it myself**. There are 0 lessons. README.md says that this game isn't kept,
+  but nothing asks first, and these are the longest games.
