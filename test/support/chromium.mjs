@@ -82,25 +82,59 @@ export async function openSite(folder) {
   let browser = launch(profile);
   let { next, send } = connect(browser);
 
-  return {
-    // Opens a tab, runs `setup` before the page's code, and awaits `expression`. The tab has empty
-    // storage, unless it's `lasting`. Then it uses the profile on disk, and is left open.
-    async run(address, setup, expression, { lasting = false } = {}) {
-      const { browserContextId } = lasting ? {} : await send("Target.createBrowserContext");
-      const tab = await send("Target.createTarget", { url: "about:blank", browserContextId });
-      const { sessionId } = await send("Target.attachToTarget", { ...tab, flatten: true });
-      const sendToTab = (method, params) => send(method, params, sessionId);
+  // Opens a blank tab, in which `setup` runs before any page's code. The tab has empty storage,
+  // unless it's `lasting`. Then it uses the profile on disk.
+  async function openTab({ setup = "", lasting = false } = {}) {
+    const { browserContextId } = lasting ? {} : await send("Target.createBrowserContext");
+    const tab = await send("Target.createTarget", { url: "about:blank", browserContextId });
+    const { sessionId } = await send("Target.attachToTarget", { ...tab, flatten: true });
+    const sendToTab = (method, params) => send(method, params, sessionId);
 
-      await sendToTab("Page.enable");
-      const source = `${press}\n${setup}`;
-      await sendToTab("Page.addScriptToEvaluateOnNewDocument", { source });
-      const url = `http://127.0.0.1:${server.address().port}/${address}`;
-      await Promise.all([next("Page.loadEventFired"), sendToTab("Page.navigate", { url })]);
-      const { result, exceptionDetails } =
-        await sendToTab("Runtime.evaluate", { expression, awaitPromise: true, returnByValue: true });
-      if (!lasting) await send("Target.disposeBrowserContext", { browserContextId });
-      if (exceptionDetails) throw new Error(result.description);
-      return result.value;
+    await sendToTab("Page.enable");
+    await sendToTab("Page.addScriptToEvaluateOnNewDocument", { source: `${press}\n${setup}` });
+    return {
+      // Goes to an address as the address bar does.
+      async visit(address) {
+        const url = `http://127.0.0.1:${server.address().port}/${address}`;
+        await Promise.all([next("Page.loadEventFired"), sendToTab("Page.navigate", { url })]);
+      },
+
+      reload: () => Promise.all([next("Page.loadEventFired"), sendToTab("Page.reload")]),
+
+      // Back is -1, and Forward is 1.
+      async go(steps) {
+        const { currentIndex, entries } = await sendToTab("Page.getNavigationHistory");
+        const arrived = Promise.race(["Page.frameNavigated", "Page.navigatedWithinDocument"].map(next));
+        await sendToTab("Page.navigateToHistoryEntry", { entryId: entries[currentIndex + steps].id });
+        await arrived;
+      },
+
+      async evaluate(expression) {
+        const { result, exceptionDetails } =
+          await sendToTab("Runtime.evaluate", { expression, awaitPromise: true, returnByValue: true });
+        if (exceptionDetails) throw new Error(result.description);
+        return result.value;
+      },
+
+      close: () =>
+        lasting
+          ? send("Target.closeTarget", tab)
+          : send("Target.disposeBrowserContext", { browserContextId }),
+    };
+  }
+
+  return {
+    openTab,
+
+    // Awaits `expression` in a new tab at `address`. A tab that's `lasting` is left open.
+    async run(address, setup, expression, { lasting = false } = {}) {
+      const tab = await openTab({ setup, lasting });
+      await tab.visit(address);
+      try {
+        return await tab.evaluate(expression);
+      } finally {
+        if (!lasting) await tab.close();
+      }
     },
 
     // Kills the browser without warning, and starts it again on the same profile.
