@@ -1,9 +1,11 @@
 #!/usr/bin/env node
-// Kills Chromium just after a match. It puts off writing localStorage to disk, for five seconds and
-// sometimes for a minute, which a page test's browser doesn't imitate.
+// Kills Chromium just after a match, or a change to the draft. It puts off writing localStorage to
+// disk, for five seconds and sometimes for a minute, which a page test's browser doesn't imitate.
 import assert from "node:assert/strict";
 import { after, test } from "node:test";
+import { setTimeout as pause } from "node:timers/promises";
 import { openSite } from "./support/chromium.mjs";
+import * as playing from "./support/playing.mjs";
 
 const site = await openSite(process.env.SITE);
 after(() => site.close());
@@ -63,4 +65,46 @@ test("and a made pair's", async () => {
   await inPage("?made=21-1-2-2", matchMadePair);
   await site.crash();
   assert.equal(await inPage("?made=21-1-2-2", readBest), "your best is 1");
+});
+
+async function openMaker(setup) {
+  const tab = await site.openTab({ setup, lasting: true });
+  await tab.visit(playing.draft.address);
+  return tab;
+}
+
+async function crashSoon() {
+  await pause(3000);
+  await site.crash();
+}
+
+test("a draft's rows outlast it too, and then so does their solution", async () => {
+  await playing.copyIn(await openMaker());
+  await crashSoon();
+  const tab = await openMaker();
+  await playing.expectDraftRows(tab);
+
+  await playing.press(tab, "Teach it myself", ...playing.draft.lessons);
+  await crashSoon();
+  await playing.expectSolvedDraft(await openMaker());
+});
+
+function putInAtOnce() {
+  new MutationObserver((_, observer) => {
+    const button = document.querySelector(`[aria-label="Put in Sway"]`);
+    if (!button) return;
+    observer.disconnect();
+    button.click();
+  }).observe(document, { childList: true, subtree: true });
+}
+
+// The press reaches either the upper row that has come back, or an older draft that then gives way.
+test("a press that's made before the draft has come back doesn't take its place", async () => {
+  const tab = await openMaker();
+  await playing.copyIn(tab);
+  await playing.press(tab, "End of the lower row", "Put in Moo");
+  await crashSoon();
+  const lower = [...playing.draft.lower, "Moo"];
+  await playing.expectTexts(await openMaker(`(${putInAtOnce})()`), ".places-lower .token", lower);
+  await playing.expectTexts(await openMaker(), ".places-lower .token", lower);
 });

@@ -1,0 +1,56 @@
+// Steps and questions that the scripts share. Each takes a tab from `openTab`.
+import assert from "node:assert/strict";
+import { setTimeout as pause } from "node:timers/promises";
+import { isDeepStrictEqual } from "node:util";
+
+export async function press(tab, ...labels) {
+  for (const label of labels) await tab.evaluate(`press(${JSON.stringify(label)})`);
+}
+
+// The buttons for a lesson.
+export const add = (added, target) => [`Choose ${target}`, `Add ${added} before every ${target}`];
+export const drop = (target) => [`Choose ${target}`, `Drop every ${target}`];
+
+// The buttons for the lessons that put these calls in the place of `target`.
+export const replace = (target, calls) => [...calls.flatMap((it) => add(it, target)), ...drop(target)];
+
+// Waits for the elements that `selector` finds to have these texts.
+export async function expectTexts(tab, selector, expected) {
+  const read = () =>
+    tab.evaluate(`[...document.querySelectorAll("${selector}")].map((it) => it.textContent)`);
+  for (let tries = 0; tries < 200 && !isDeepStrictEqual(await read(), expected); tries++) {
+    await pause(50);
+  }
+  assert.deepEqual(await read(), expected);
+}
+
+// A draft that's beyond the search, and the eleven lessons by which its maker matches it.
+export const draft = {
+  address: "?draft=142-567547676-1111122222-5675176762",
+  upper: ["Bow", "Flap", "Clack"],
+  lower: ["Moo", "Whinny", "Whistle", "Moo", "Flap", "Whistle", "Whinny", "Whistle", "Whinny"],
+  lessons: [
+    ...drop("Flap"),
+    ...replace("Bow", ["Moo", "Whinny", "Whistle", "Moo"]),
+    ...replace("Clack", ["Whistle", "Whinny", "Whistle", "Whinny"]),
+  ],
+  link: "?made=142-567547676-41111122222-45675176762",
+};
+
+// The button's label goes on to name the birds.
+export async function copyIn(tab) {
+  await expectTexts(tab, ".name-upper", ["Upper"]);
+  const buttons = `[...document.querySelectorAll("button")].map((it) => it.textContent.trim())`;
+  await press(tab, (await tab.evaluate(buttons)).find((it) => it.startsWith("Copy in")));
+}
+
+export async function expectDraftRows(tab) {
+  await expectTexts(tab, ".places-upper .token", draft.upper);
+  await expectTexts(tab, ".places-lower .token", draft.lower);
+}
+
+export async function expectSolvedDraft(tab) {
+  await expectDraftRows(tab);
+  await expectTexts(tab, ".commentary", ["It can be done in 11."]);
+  await expectTexts(tab, ".address", [`${await tab.evaluate("location.origin")}/${draft.link}`]);
+}
