@@ -117,8 +117,10 @@ The rest goes like this.
   the later move is kept. Games on different pairs never displace each other.
 - A kept game that can't be read, has a lesson that the rules refuse, or ends in a match opens as a fresh
   pair. It earns nothing, and costs no result and no other game.
-- A crash may lose the latest lessons, but no result. If two tabs save within a tenth of a second, one of
-  the saves may be lost.
+- A crash may lose the latest lessons of an unfinished game, but no result, draft or solution. If two tabs
+  save within a tenth of a second, one of the saves may be lost.
+- What a crash took comes back a moment after the page opens. A press in the maker during that moment gives
+  way to the draft that comes back.
 - If the browser won't keep a move, the game goes on, and a line under the log says so.
 - A pair that has been matched shows its best count beside the count of lessons.
 - The map marks each pair of the colony, and each made pair, that has an unfinished game. It shows how

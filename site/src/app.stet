@@ -4,6 +4,7 @@ import site
 import ./editor { Editor }
 import ./game
 import ./help { Help }
+import ./kept_draft
 import ./keys
 import ./maker
 import ./ovation { Ovation, TrialOvation }
@@ -33,7 +34,7 @@ claim never uses Storage.set except [
   voyage.record_match,
   your_pairs.record,
   voyage.keep_game,
-  maker.keep_draft,
+  kept_draft.save_held,
   stage.toggle_sound,
 ]
 
@@ -54,7 +55,7 @@ view Page() {
         :draft => <Editor/>
         :opening => <p class="commentary opening" role="status">"Working out this pair's par…"</p>
       }
-      if voyage.addressed is none and maker.is_unkept {
+      if voyage.addressed is none and kept_draft.has_failed {
         <p class="unkept" role="status">"This browser couldn't keep your draft."</p>
       }
     </main>

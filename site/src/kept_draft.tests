@@ -1,4 +1,4 @@
-import test_tabs { BrowserTab, css, open_tab, wait }
+import test_tabs { BrowserTab, css, open_blank_tab, open_tab, wait }
 import ./playing { Ear, commentary, draft_rows, shown_code }
 import ./speaker { Speaker }
 
@@ -38,6 +38,27 @@ fn teach(tab: BrowserTab, rows: Sketch) {
   for _ in 0..rows.moos { tab.press("shift+m") }
   tab.press("shift+d")
   tab.click("Back to the draft")
+}
+
+// The `copied` rows and their solution, as an earlier release saved them.
+fn open_earlier_draft() -> BrowserTab {
+  moos = List.filled(8, `"moo"`).join(",")
+  lessons =
+    `{"target":"bow","change":{"add":"moo"}},`.repeat(8) + `{"target":"bow","change":"drop"}`
+  tab = open_blank_tab()
+  text = `{"upper":["bow"],"lower":[` + moos + `],"lessons":[` + lessons + "]}"
+  tab.store(:local, "albatross-duet.draft", text)
+  tab.visit("/?draft=1")
+  tab
+}
+
+test "an earlier release's draft opens with its solution, until it's changed" {
+  tab = open_earlier_draft()
+  expect draft_rows(tab) == copied.text() and shown_code(tab) == copied.code()
+  expect tab.stored_keys(:unsent).is_empty()
+  tab.click("Clear")
+  tab.reload()
+  expect draft_rows(tab) == " / "
 }
 
 type Step = more | fewer | clear | copy_in | teach | reload | crash

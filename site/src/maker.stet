@@ -4,6 +4,7 @@ import ./draft { Draft, Finding }
 import ./duet { Bird, Duet }
 import ./game
 import ./gesture { Gesture }
+import ./kept_draft
 import ./link { Link, longest_row }
 import ./music
 import ./rehearsal { Rehearsal }
@@ -15,13 +16,8 @@ import ./your_pairs
 // A made pair's birds depend on its rows, so these stand in while the rows are changing.
 pub const stand_ins = Couple { shore: :midway, names: ("Upper", "Lower") }
 
-const storage_key = "albatross-duet.draft"
-
 var current = Draft()
 pub live rows = @current.rows
-
-// The browser wouldn't keep the latest change.
-pub var is_unkept = false
 
 // The marked place is one of a row's gestures, or the empty place after them if there is one.
 pub var marked_bird = Bird.upper
@@ -59,15 +55,23 @@ task search {
   }
 }
 
+task follow_recovery {
+  run while kept_draft.is_recovered
+
+  catch_up()
+}
+
 pub fn open() {
   claim never uses Storage.set
 
-  if not @is_unkept {
-    @current = draft.read_from(Storage.get(:local, storage_key) else "") else Draft()
-  }
-
+  @current = kept_draft.latest()
   mark(:upper, longest_row)
   set_teaching(false)
+}
+
+// Opens the draft again if the one that's kept isn't the one on screen.
+fn catch_up() {
+  if voyage.screen is :draft | :trial and kept_draft.latest() != @current { open() }
 }
 
 // Either way, the birds go back to the draft's own rows.
@@ -78,7 +82,7 @@ pub fn set_teaching(is_on: Bool) {
 
 pub fn learn_from(matched: Rehearsal) {
   @current.learn_from(matched)
-  keep_draft()
+  kept_draft.keep(@current)
 }
 
 // Marks the nearest place to this beat that the row has.
@@ -111,13 +115,7 @@ pub fn start_from(given: Duet) {
 fn finish_change(bird: Bird, beat: Int) {
   mark(bird, beat)
   game.try_out(stand_ins, @rows)
-  keep_draft()
-}
-
-pub fn keep_draft() {
-  claim before Storage.set(_, key, _) { key == storage_key }
-
-  @is_unkept = not Storage.set(:local, storage_key, @current.text())
+  kept_draft.keep(@current)
 }
 
 // If the browser won't list the pair, the game says so at its first lesson.

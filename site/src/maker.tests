@@ -15,7 +15,8 @@ test "the draft is empty at first, and opening it saves nothing" {
   expect draft_rows(tab) == " / " and commentary(tab) == empty_row
   expect tab.count(css(".flock")) == 0
   expect tab.is_disabled("Listen") and tab.is_disabled("Clear") and tab.is_disabled("Remove")
-  expect tab.stored_keys(:local).is_empty() and tab.title() == "Make a pair · The Albatross Duet"
+  expect tab.stored_keys(:local).is_empty() and tab.stored_keys(:unsent).is_empty()
+  expect tab.title() == "Make a pair · The Albatross Duet"
 }
 
 test "a draft and its verdict come back from a reload" {
@@ -150,6 +151,7 @@ test "the game's keys do nothing to the pair that was left for the maker" {
   open_maker(tab)
   for key in ["shift+m", "shift+d", "ctrl+z", "h"] { tab.press(key) }
   expect tab.stored_keys(:local).size == 1 and tab.stored(:local, "albatross-duet.game.2") == kept
+  expect tab.stored_keys(:unsent).is_empty()
 }
 
 type Edit = put(Gesture) | remove | press_on(is_upper: Bool, beat: u8) | left | right | reload
@@ -160,7 +162,11 @@ test "whatever is pressed, the draft is what a plain model says" (edits: Edits) 
   set_time_limit(120s)
   tab = open_blank_tab()
   moos = List.filled(11, `"moo"`).join(",")
-  tab.store(:local, storage_key, `{"upper":[` + moos + `],"lower":["whinny"],"lessons":[]}`)
+  tab.store(
+    :local,
+    "albatross-duet.draft",
+    `{"upper":[` + moos + `],"lower":["whinny"],"lessons":[]}`,
+  )
   tab.visit("/?draft=1")
   var model: List<List<Text>> = [List.filled(11, "Moo"), ["Whinny"]], row = 0, at = 11
   for step in edits {

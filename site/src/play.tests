@@ -13,7 +13,7 @@ with test_tabs, Speaker = Ear {}
 const not_found = "No solution found. There may still be one."
 
 fn keeps_only_the_draft(tab: BrowserTab) -> Bool {
-  tab.stored_keys(:local) == ["albatross-duet.draft"] and tab.stored_keys(:unsent).is_empty()
+  tab.stored_keys(:unsent) == ["albatross-duet.draft"] and tab.stored_keys(:local).is_empty()
 }
 
 test "a draft that the search solves isn't offered for teaching" {
