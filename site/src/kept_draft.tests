@@ -1,8 +1,74 @@
 import test_tabs { BrowserTab, css, open_blank_tab, open_tab, wait }
-import ./playing { Ear, commentary, draft_rows, shown_code }
+import ./duet { Duet }
+import ./lesson { Lesson }
+import ./playing { Ear, commentary, draft_rows, put_in, shown_code, teach_all }
+import ./samples { long_code, long_rows, way_in_eleven, way_in_ten }
 import ./speaker { Speaker }
 
 with test_tabs, Speaker = Ear {}
+
+const not_found = "No solution found. There may still be one."
+
+fn copy_in(tab: BrowserTab) { tab.click(css("button", showing: "Copy in")) }
+
+// A new tab, in which the long rows have been copied in and searched.
+fn open_long_draft() -> BrowserTab {
+  tab = open_tab("/?draft=142-567547676-1111122222-5675176762")
+  tab.set_frame_rate(1)
+  copy_in(tab)
+  wait(1s)
+  tab
+}
+
+fn teach_draft(tab: BrowserTab, lessons: [Lesson]) {
+  tab.click("Teach it myself")
+  teach_all(tab, lessons)
+  tab.click("Back to the draft")
+}
+
+fn is_done_in_eleven(tab: BrowserTab) -> Bool {
+  commentary(tab) == "It can be done in 11." and shown_code(tab) == long_code
+}
+
+test "a solution is back whenever its rows are, after a slip, a reload or Clear" {
+  set_time_limit(120s)
+  tab = open_long_draft()
+  teach_draft(tab, way_in_eleven)
+  tab.click("End of the upper row")
+  tab.click("Put in Bow")
+  wait(1s)
+  expect commentary(tab) == not_found and shown_code(tab) is none
+  tab.reload()
+  tab.click("Remove Bow")
+  expect is_done_in_eleven(tab)
+
+  tab.click("Clear")
+  tab.reload()
+  copy_in(tab)
+  expect is_done_in_eleven(tab)
+}
+
+test "the same rows the other way up have a solution of their own" {
+  set_time_limit(120s)
+  tab = open_long_draft()
+  teach_draft(tab, way_in_eleven)
+  tab.click("Clear")
+  put_in(tab, Duet { upper: long_rows.lower, lower: long_rows.upper })
+  expect commentary(tab) == not_found and shown_code(tab) is none
+  teach_draft(tab, way_in_ten)
+  expect commentary(tab) == "It can be done in 10."
+  copy_in(tab)
+  expect is_done_in_eleven(tab)
+}
+
+test "Copy in leaves the solution alone in an older tab that has those rows already" {
+  set_time_limit(120s)
+  (first, second) = (open_long_draft(), open_long_draft())
+  teach_draft(second, way_in_eleven)
+  copy_in(first)
+  second.reload()
+  expect is_done_in_eleven(second) and is_done_in_eleven(first)
+}
 
 // A plain model's rows, which are a Bow or nothing, over some Moos. A Bow and N Moos take N + 1
 // lessons, so from eight Moos on they have to be taught. The search is quick to give up on them.
@@ -29,8 +95,6 @@ fn open_copied() -> BrowserTab {
   tab.set_frame_rate(1)
   tab
 }
-
-fn copy_in(tab: BrowserTab) { tab.click(css("button", showing: "Copy in")) }
 
 fn teach(tab: BrowserTab, rows: Sketch) {
   tab.click("Teach it myself")
