@@ -125,16 +125,16 @@ test "an earlier release's draft opens with its solution, until it's changed" {
   expect draft_rows(tab) == " / "
 }
 
-type Step = more | fewer | clear | copy_in | teach | reload | crash
-type Steps = List<Step> where it.size <= 10
+type Step = more | fewer | clear | copy_in | teach | reload | crash | switch_tabs
+type Steps = List<Step> where it.size <= 8
 
 // A crash empties `:local`, as if nothing had reached the disk. It spares `:unsent`, as
 // test/crash.mjs shows in a real browser.
 test "whatever happens, the draft and its solution are what a plain model says" (steps: Steps) {
   set_time_limit(120s)
-  tab = open_copied()
-  var rows = Sketch {}, taught = List<Sketch>()
-  for step in [Step.copy_in] + steps {
+  var tab = open_copied(), rows = Sketch {}, other = (open_copied(), Sketch {})
+  var kept = Sketch {}, taught = List<Sketch>()
+  for step in [Step.copy_in] + steps + [Step.reload] {
     before = copy rows
     match step {
       :more | :fewer => {
@@ -153,15 +153,24 @@ test "whatever happens, the draft and its solution are what a plain model says" 
       :teach => if rows.needs_teaching() {
         teach(tab, rows)
         taught.push(rows)
+        kept = rows
       }
-      :reload => tab.reload()
-      :crash => {
-        for key in tab.stored_keys(:local) { tab.store(:local, key, none, is_heard: false) }
+      :reload | :crash => {
+        if step == :crash {
+          for key in tab.stored_keys(:local) { tab.store(:local, key, none, is_heard: false) }
+        }
+
         tab.reload()
+        rows = kept
+      }
+      :switch_tabs => {
+        tab.hide()
+        (tab, rows) = replace(edit other, (tab, rows))
+        tab.show()
       }
     }
 
-    if rows != before { taught.clear() }
+    if step != :switch_tabs and rows != before { kept = rows }
     wait(50ms)
     expect draft_rows(tab) == rows.text()
     expect shown_code(tab) == if rows.has_link(taught) { rows.code() } else { none }
