@@ -65,13 +65,15 @@ The rest goes like this.
 
 ## Making a pair
 
-**Make a pair**, on the map, opens a draft of two rows with up to 12 gestures each. Three things must
+**Make a pair**, on the map, opens a draft of two rows with up to 12 gestures each. Four things must
 always hold.
 
 - A made pair's link always opens exactly its rows, and no link, however altered, opens a pair without a
   solution that the rules accept.
 - The page says that a count can't be beaten only when it can't.
 - Making or playing a pair never changes another pair's result or kept game.
+- A solution that you taught is offered for exactly its own rows, and only another match of those rows
+  replaces it.
 
 The rest goes like this.
 
@@ -83,8 +85,12 @@ The rest goes like this.
   rows get the same par on every device. It runs in a worker. A browser that can't start one searches
   once editing has paused for a second, and is held up until that's done.
 - Where it finds nothing, you may teach the draft yourself, with no par, hints or feathers, and that game
-  isn't kept. Your latest match is the draft's solution until a row changes.
-- The draft and that solution are kept. Of two tabs' drafts, the one that was changed later is.
+  isn't kept. Your latest match is the solution of those two rows, in that order, even if it's longer. It's
+  back with its link whenever the draft has exactly those rows, in any tab.
+- The draft and every such solution are kept. Of two tabs' drafts, the one that was changed or matched later
+  is. A press that changes no row changes nothing that's kept.
+- If the browser won't keep them, the page says so, holds on to them while it's open, and tries again at
+  the next change.
 - Only a draft with a solution has a link and **Play it**. The link holds the rows and the solution, in
   digits.
 - A link is damaged if it can't be read, if its solution doesn't work, or if the maker wouldn't offer its
@@ -100,7 +106,7 @@ The rest goes like this.
 ## What's kept
 
 The browser keeps each pair's best result and its unfinished game, in the colony, at sea and for made
-pairs. It also keeps the draft, and whether the sound is on. Two things must always hold.
+pairs. It also keeps the draft, its solutions, and whether the sound is on. Two things must always hold.
 
 - A game that comes back is that pair's opening rows after exactly the lessons in its log, each of which
   the rules accept.

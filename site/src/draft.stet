@@ -66,6 +66,16 @@ pub fn Draft.learn_from(edit self, game: Rehearsal) {
   if game.opening == @rows and Link.of(@rows, game.lessons) is some(it) { @own = it }
 }
 
+// Of the solutions that have been taught, the draft takes the first that's for its very rows.
+pub fn Draft.recall(edit self, taught: [Link]) {
+  claim @rows == old @rows
+  claim (@own is none) == every it in taught { it.pair.opening != @rows }
+  claim if @own is some(it) { taught.has(it) }
+
+  rows = copy @rows
+  @own = taught.first_where(it => it.pair.opening == rows)
+}
+
 // What the search came up with, together with the rows that it was given.
 pub type Finding { rows: Duet, pair: Pair? }
   claim @pair == made.search(@rows)
@@ -96,13 +106,28 @@ pub fn Draft.verdict(self, latest: Finding?) -> Verdict {
   :solved(Link.of(@rows, found.solution) else panic("these rows can be offered"))
 }
 
-// `lessons` is empty unless the maker has matched the rows.
+// What's kept is the draft's rows, and a link's code for any rows that the maker has matched.
+pub type Part = rows | solution(Duet)
+
+pub const key_prefix = "albatross-duet.draft"
+
+// Each has a key of its own, so that neither saving it nor damage to it can touch another.
+pub fn key_for(part: Part) -> Text {
+  if part is :solution(rows) { "{key_prefix}.{link.rows_code(rows)}" } else { key_prefix }
+}
+
+pub proof fn keys_differ(one: Part, other: Part) {
+  claim if key_for(one) == key_for(other) { one == other }
+
+  if one is :solution(mine) and other is :solution(theirs) { link.rows_codes_differ(mine, theirs) }
+}
+
+// Only an earlier release put its maker's solution in `lessons`.
 data KeptDraft { upper: List<Gesture>, lower: List<Gesture>, lessons: List<Lesson> }
 KeptDraft is Json { is_saved = true }
 
-pub fn Draft.text(self) -> Text {
-  lessons = @own?.pair.solution else []
-  json.encode(KeptDraft { upper: @rows.upper, lower: @rows.lower, lessons })
+pub fn text_for(rows: Duet) -> Text {
+  json.encode(KeptDraft { upper: rows.upper, lower: rows.lower, lessons: [] })
 }
 
 // A solution that doesn't work is left out.

@@ -28,7 +28,7 @@ test "a search of other rows counts for nothing" {
   expect draft_of(short_rows).verdict(search(hopeless_rows)) == :searching
 }
 
-test "only a match of the draft's own rows is its solution, until a row changes" {
+test "only a match of the draft's own rows is its solution, and it's recalled for just those" {
   var draft = draft_of(long_rows)
   draft.learn_from(game_of(long_rows, way_in_eleven[..10]))
   draft.learn_from(game_of(short_rows, short_way))
@@ -36,11 +36,19 @@ test "only a match of the draft's own rows is its solution, until a row changes"
   draft.learn_from(game_of(long_rows, way_in_eleven))
   draft.set_rows(long_rows)
   expect draft.verdict(none) == :solved(link_to(long_rows, way_in_eleven))
-  expect read_from(draft.text()) == draft
 
+  eleven = link_to(long_rows, way_in_eleven)
+  taught = [link_to(short_rows, short_way), eleven, link_to(long_rows, samples.way_in_ten)]
   draft.put(:lower, 9, :moo)
+  draft.recall(taught)
+  expect draft.own is none
   draft.remove(:lower, 9)
-  expect draft == draft_of(long_rows)
+  draft.recall(taught)
+  expect draft == Draft { rows: long_rows, own: eleven }
+}
+
+test "the rows are written so that they read back" {
+  expect read_from(text_for(long_rows)) == draft_of(long_rows)
 }
 
 // Players' drafts are saved like this, so every later release has to read it.

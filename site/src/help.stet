@@ -52,7 +52,7 @@ pub view Help(on.close) {
         "Choose Make a pair, under All pairs. Press a place in either row, and put a gesture there or remove one. A row takes up to {link.longest_row}."
       </li>
       <li>
-        "After each change, the page looks for a solution of up to {made.deepest_search} lessons. If it finds none, you can teach the draft yourself, and your match becomes its solution until you change a row."
+        "After each change, the page looks for a solution of up to {made.deepest_search} lessons. If it finds none, you can teach the draft yourself, and your match becomes its solution whenever it has those very rows."
       </li>
       <li>
         "A draft with a solution has a link to send to a friend. Where the solution is your own, your friend may beat it. The made pairs that you play are listed under Your pairs."

@@ -1,47 +1,67 @@
-// Keeps the draft in `:unsent`, which outlasts a crash. A change that can't be saved yet is held
-// here, until it can be or until a later draft has been kept.
-import ./draft { Draft }
-
-const storage_key = "albatross-duet.draft"
+// Keeps the draft and its maker's solutions in `:unsent`, which outlasts a crash. A change that
+// can't be saved yet is held here, until it can be or until something later has been kept.
+import ./draft { Draft, Part, key_for }
+import ./duet { Duet }
+import ./link { Link }
 
 // `instead_of` is what storage had when the change was made.
 data Held { text: Text, instead_of: Text? }
 
-var held: Held? = none
+var held = Map<Part, Held>()
 
 // Whatever a crash took is back in storage. Until then, a save could overwrite it unseen.
 pub var is_recovered = false
 
 // The browser wouldn't keep a change.
-pub live has_failed = @is_recovered and @held is not none
+pub live has_failed = @is_recovered and not @held.is_empty()
 
 // Storage takes its calls in order, so any that waits is answered only after the recovery.
 // test/crash.mjs depends on that too.
 task recover {
-  _ = await Storage.get_file(storage_key)
+  _ = await Storage.get_file(draft.key_prefix)
   @is_recovered = true
-  drop_overtaken()
   save_held()
 }
 
-// An earlier release kept its draft in `:local`, which is only ever read.
 pub fn latest() -> Draft {
-  drop_overtaken()
-  text = @held?.text else Storage.get(:unsent, storage_key) else Storage.get(:local, storage_key)
-  draft.read_from(text else "") else Draft()
+  var found = draft.read_from(text_of(:rows)) else from_earlier_release() else Draft()
+  found.recall(solutions_for(found.rows))
+  found
 }
 
-pub fn keep(changed: Draft) {
-  @held = Held { text: changed.text(), instead_of: Storage.get(:unsent, storage_key) }
+// Those that may be for these rows, with the latest first.
+pub fn solutions_for(rows: Duet) -> List<Link> {
+  [link.parse(text_of(:solution(rows))), from_earlier_release()?.own].filter_map(it => it)
+}
+
+// It's never written to, so its solution stays when the rows change.
+fn from_earlier_release() -> Draft? { draft.read_from(try Storage.get(:local, key_for(:rows))) }
+
+pub fn keep_rows(rows: Duet) { keep(:rows, draft.text_for(rows)) }
+
+pub fn keep_solution(taught: Link) { keep(:solution(taught.pair.opening), taught.code()) }
+
+fn keep(part: Part, text: Str) {
+  @held[part] = Held { text, instead_of: stored(part) }
   if @is_recovered { save_held() }
 }
 
-fn drop_overtaken() {
-  if @held is some(it) and it.instead_of != Storage.get(:unsent, storage_key) { @held = none }
-}
-
 pub fn save_held() {
-  claim before Storage.set(_, key, _) { key == storage_key }
+  claim before Storage.set(_, key, _) {
+    any part: Part { key == key_for(part) }
+  }
 
-  if @held is some(it) and Storage.set(:unsent, storage_key, it.text) { @held = none }
+  drop_overtaken()
+  for part, it in copy @held {
+    if Storage.set(:unsent, key_for(part), it.text) { _ = @held.swap_remove(part) }
+  }
 }
+
+fn text_of(part: Part) -> Text {
+  drop_overtaken()
+  @held.get(part)?.text else stored(part) else ""
+}
+
+fn drop_overtaken() { @held.retain((part, it) => it.instead_of == stored(part)) }
+
+fn stored(part: Part) -> Text? { Storage.get(:unsent, key_for(part)) }

@@ -70,6 +70,18 @@ test "Copy in leaves the solution alone in an older tab that has those rows alre
   expect is_done_in_eleven(second) and is_done_in_eleven(first)
 }
 
+test "the later match is the solution in every tab, once that tab has left its own match" {
+  set_time_limit(120s)
+  (first, second) = (open_long_draft(), open_long_draft())
+  first.click("Teach it myself")
+  teach_all(first, way_in_ten)
+  expect commentary(second) == "It can be done in 10."
+  teach_draft(second, way_in_eleven)
+  expect first.is_visible("Those lessons are now your draft's solution, so it can be done in 10.")
+  first.click("Back to the draft")
+  expect is_done_in_eleven(first)
+}
+
 // A plain model's rows, which are a Bow or nothing, over some Moos. A Bow and N Moos take N + 1
 // lessons, so from eight Moos on they have to be taught. The search is quick to give up on them.
 data Sketch { has_bow: Bool = false, moos: Int = 0 }
@@ -112,17 +124,47 @@ fn open_earlier_draft() -> BrowserTab {
   tab = open_blank_tab()
   text = `{"upper":["bow"],"lower":[` + moos + `],"lessons":[` + lessons + "]}"
   tab.store(:local, "albatross-duet.draft", text)
-  tab.visit("/?draft=1")
+  tab.visit("/?draft={copied.code()}")
   tab
 }
 
-test "an earlier release's draft opens with its solution, until it's changed" {
+test "an earlier release's draft opens with its solution, which stays with its rows" {
   tab = open_earlier_draft()
   expect draft_rows(tab) == copied.text() and shown_code(tab) == copied.code()
   expect tab.stored_keys(:unsent).is_empty()
   tab.click("Clear")
   tab.reload()
   expect draft_rows(tab) == " / "
+  copy_in(tab)
+  expect shown_code(tab) == copied.code()
+}
+
+test "a solution that the browser can't keep outlasts a slip, and is kept once there's room" {
+  warning = "This browser couldn't keep your draft."
+  tab = open_copied()
+  copy_in(tab)
+  wait(1s)
+  tab.set_storage_full(true)
+  teach(tab, copied)
+  tab.click("Clear")
+  copy_in(tab)
+  expect shown_code(tab) == copied.code() and tab.is_visible(warning)
+
+  tab.set_storage_full(false)
+  tab.click("Clear")
+  expect not tab.is_visible(warning)
+  tab.reload()
+  copy_in(tab)
+  expect shown_code(tab) == copied.code()
+}
+
+test "a solution that's damaged, or is for other rows, isn't offered" {
+  tab = open_copied()
+  damaged = each("squawk", "1-55555555-1-1", Sketch { ..copied, moos: 9 }.code())
+  tab.store(:unsent, "albatross-duet.draft.1-55555555", damaged)
+  copy_in(tab)
+  wait(1s)
+  expect commentary(tab) == not_found and shown_code(tab) is none
 }
 
 type Step = more | fewer | clear | copy_in | teach | reload | crash | switch_tabs

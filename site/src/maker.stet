@@ -1,4 +1,5 @@
 // The state of the draft that's being made, and everything that its maker can do to it.
+import storage
 import worker
 import ./draft { Draft, Finding }
 import ./duet { Bird, Duet }
@@ -55,6 +56,12 @@ task search {
   }
 }
 
+// The rows never follow another tab, but their solution does. A game that's being taught waits.
+live other_tabs =
+  storage.watch(draft.key_prefix, on.outside_change: if voyage.screen == :draft { recall() })
+
+fn recall() { @current.recall(kept_draft.solutions_for(@rows)) }
+
 task follow_recovery {
   run while kept_draft.is_recovered
 
@@ -65,8 +72,7 @@ pub fn open() {
   claim never uses Storage.set
 
   @current = kept_draft.latest()
-  mark(:upper, longest_row)
-  set_teaching(false)
+  show_rows(:upper, longest_row)
 }
 
 // Opens the draft again if the one that's kept isn't the one on screen.
@@ -77,12 +83,14 @@ fn catch_up() {
 // Either way, the birds go back to the draft's own rows.
 pub fn set_teaching(is_on: Bool) {
   @is_teaching = is_on
+  if not is_on { recall() }
   game.try_out(stand_ins, @rows)
 }
 
 pub fn learn_from(matched: Rehearsal) {
   @current.learn_from(matched)
-  kept_draft.keep(@current)
+  kept_draft.keep_solution(@current.own else panic("a game that's taught has the draft's rows"))
+  kept_draft.keep_rows(@rows)
 }
 
 // Marks the nearest place to this beat that the row has.
@@ -108,14 +116,19 @@ pub fn remove() {
 }
 
 pub fn start_from(given: Duet) {
+  if given == @rows { return show_rows(:upper, longest_row) }
   @current.set_rows(given)
   finish_change(:upper, longest_row)
 }
 
 fn finish_change(bird: Bird, beat: Int) {
+  kept_draft.keep_rows(@rows)
+  show_rows(bird, beat)
+}
+
+fn show_rows(bird: Bird, beat: Int) {
   mark(bird, beat)
-  game.try_out(stand_ins, @rows)
-  kept_draft.keep(@current)
+  set_teaching(false)
 }
 
 // If the browser won't list the pair, the game says so at its first lesson.

@@ -12,8 +12,8 @@ with test_tabs, Speaker = Ear {}
 
 const not_found = "No solution found. There may still be one."
 
-fn keeps_only_the_draft(tab: BrowserTab) -> Bool {
-  tab.stored_keys(:unsent) == ["albatross-duet.draft"] and tab.stored_keys(:local).is_empty()
+fn keeps_only(tab: BrowserTab, keys: [Text]) -> Bool {
+  tab.stored_keys(:unsent) == keys and tab.stored_keys(:local).is_empty()
 }
 
 test "a draft that the search solves isn't offered for teaching" {
@@ -29,7 +29,7 @@ test "teaching a hopeless draft has no par, hint or link, and isn't kept" {
   wait(1s)
   expect commentary(tab).starts_with("A dead end") and tally(tab) == "1 lesson"
   expect not tab.is_visible("Hint") and shown_code(tab) is none
-  expect pairs_on_map(tab).is_empty() and keeps_only_the_draft(tab)
+  expect pairs_on_map(tab).is_empty() and keeps_only(tab, ["albatross-duet.draft"])
 
   tab.reload()
   wait(1s)
@@ -51,7 +51,7 @@ test "teaching a draft has Undo and Start over, and the map leads back to the dr
   expect commentary(tab) == not_found
 }
 
-test "the maker's match is the draft's solution, through a reload, until a row changes" {
+test "the maker's match is the draft's solution, through a reload, while it has those rows" {
   set_time_limit(120s)
   tab = make(long_rows)
   expect commentary(tab) == not_found
@@ -60,7 +60,9 @@ test "the maker's match is the draft's solution, through a reload, until a row c
   expect tab.is_visible("Those lessons are now your draft's solution, so it can be done in 11.")
   expect shown_code(tab) == samples.long_code and tab.count(css("main .feathers")) == 0
   tab.click("Back to the draft")
-  expect commentary(tab) == "It can be done in 11." and keeps_only_the_draft(tab)
+  expect commentary(tab) == "It can be done in 11."
+  expect keeps_only(tab, ["albatross-duet.draft", "albatross-duet.draft.142-567547676"])
+  expect tab.stored(:unsent, "albatross-duet.draft.142-567547676") == samples.long_code
   tab.reload()
   expect commentary(tab) == "It can be done in 11." and shown_code(tab) == samples.long_code
 
@@ -70,7 +72,7 @@ test "the maker's match is the draft's solution, through a reload, until a row c
   expect commentary(tab) == not_found and shown_code(tab) is none
   tab.click("Remove Moo")
   wait(1s)
-  expect commentary(tab) == not_found and shown_code(tab) is none
+  expect commentary(tab) == "It can be done in 11." and shown_code(tab) == samples.long_code
 }
 
 test "the solution is the match that was last on screen, however it was reached" {
