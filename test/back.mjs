@@ -1,0 +1,68 @@
+#!/usr/bin/env node
+// Goes Back to pages that were left by the address bar. Chromium keeps those in its back/forward
+// cache, and shows them again without loading them, which a page test's browser doesn't imitate.
+import assert from "node:assert/strict";
+import { after, test } from "node:test";
+import { openSite } from "./support/chromium.mjs";
+import {
+  add, copyIn, draft, drop, expectSolvedDraft, expectTexts, press, replace,
+} from "./support/playing.mjs";
+
+const site = await openSite(process.env.SITE);
+after(() => site.close());
+
+async function openAt(address) {
+  const setup = `addEventListener("pageshow", (event) => (window.wasCached = event.persisted))`;
+  const tab = await site.openTab({ setup });
+  await tab.visit(address);
+  return tab;
+}
+
+// These tests would show nothing in a browser that loaded the page afresh.
+const expectCached = async (tab) => assert.ok(await tab.evaluate("window.wasCached"));
+
+test("Back brings the game that has been kept since, and the next lesson adds to it", async () => {
+  const tab = await openAt("?pair=20");
+  await expectTexts(tab, ".tally", ["0 lessons · can be done in 8"]);
+  await tab.visit("?pair=3");
+  await press(tab, "All pairs", "20Tove & Nils");
+  await press(tab, ...replace("Clack", ["Moo", "Whistle", "Whistle", "Moo"]));
+  await tab.go(-1);
+  await tab.go(-1);
+  await expectTexts(tab, ".tally", ["5 lessons · can be done in 8"]);
+  await expectCached(tab);
+
+  await press(tab, ...add("Whistle", "Flap"));
+  await tab.reload();
+  await expectTexts(tab, ".tally", ["6 lessons · can be done in 8"]);
+  await press(tab, ...add("Whinny", "Flap"), ...drop("Flap"));
+  await expectTexts(tab, ".tally", ["8 lessons · can be done in 8 · your best is 8"]);
+  await expectTexts(tab, ".ovation .earned", ["", "", ""]);
+});
+
+test("Back brings the draft that has been kept since, with its solution", async () => {
+  const tab = await openAt("?draft=1");
+  await expectTexts(tab, ".name-upper", ["Upper"]);
+  await tab.visit(draft.address);
+  await copyIn(tab);
+  await press(tab, "Teach it myself", ...draft.lessons);
+  await tab.go(-1);
+  await expectSolvedDraft(tab);
+  await expectCached(tab);
+});
+
+test("Forward brings a made pair's game and result, and its next move loses neither", async () => {
+  const tab = await openAt("?made=343-75475-333-753");
+  await expectTexts(tab, ".tally", ["0 lessons · can be done in 3"]);
+  await tab.visit("?made=343-75475-4333-4753");
+  await expectTexts(tab, ".tally", ["0 lessons · can be done in 3"]);
+  await tab.go(-1);
+  await press(tab, ...replace("Sway", ["Whistle", "Moo"]), "Undo");
+  await tab.go(1);
+  await expectTexts(tab, ".tally", ["2 lessons · can be done in 3 · your best is 3"]);
+  await expectCached(tab);
+
+  await press(tab, ...drop("Flap"));
+  await tab.reload();
+  await expectTexts(tab, ".tally", ["3 lessons · can be done in 3 · your best is 3"]);
+});
