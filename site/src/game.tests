@@ -1,7 +1,7 @@
 // Plays the page beside a plain model of the rules, which shares no code with it. The examples that
 // follow are of games that are kept.
 import test_tabs { BrowserTab, css, open_tab, wait }
-import ./playing { Ear, add, drop, go_by_map, letter, log, on_map, row, tally }
+import ./playing { Ear, add, drop, go_by_map, letter, log, on_map, row, show_from_cache, tally }
 import ./speaker { Speaker }
 
 with test_tabs, Speaker = Ear {}
@@ -363,4 +363,51 @@ test "the game goes on when the browser can't keep it, and the page says so" {
   tab.set_storage_full(false)
   drop(tab, "Sway")
   expect not tab.is_visible(warning) and log(open_tab("/?pair=2")).size == 2
+}
+
+// A pair of each kind, and the key for a gesture that it dances.
+table Kind | address: Str               | key: Str {
+  colony   | "/?pair=2"                 | "b"
+  sea      | "/?pair=gentle-2"          | "c"
+  made     | "/?made=343-75475-333-753" | "s"
+}
+
+type Move = add_moo | drop | undo | redo | switch_tabs | go_back
+type Moves = List<Move> where it.size <= 8
+
+test "Back brings the game with the latest move, and switching tabs changes no rows" (
+  kind: Kind,
+  moves: Moves,
+) {
+  set_time_limit(120s)
+  var tab = open_tab(kind.address), other = open_tab(kind.address), kept = List<Text>()
+  wait(50ms)
+  for move in moves {
+    if move is :switch_tabs | :go_back {
+      tab.hide()
+      other = replace(edit tab, other)
+    }
+
+    before = log(tab)
+    match move {
+      :add_moo => for key in [kind.key, "shift+m"] { tab.press(key) }
+      :drop => for key in [kind.key, "shift+d"] { tab.press(key) }
+      :undo => tab.press("ctrl+z")
+      :redo => tab.press("ctrl+shift+z")
+      :switch_tabs => tab.show()
+      :go_back => show_from_cache(tab)
+    }
+
+    // A match isn't kept, but it may stay on screen.
+    unfinished = if tab.is_visible(css(".ovation")) { [] } else { log(tab) }
+    match move {
+      :switch_tabs => { expect log(tab) == before }
+      :go_back => { expect unfinished == kept }
+      else => if log(tab) != before { kept = unfinished }
+    }
+  }
+
+  tab.reload()
+  wait(50ms)
+  expect log(tab) == kept
 }

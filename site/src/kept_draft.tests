@@ -1,7 +1,7 @@
 import test_tabs { BrowserTab, css, open_blank_tab, open_tab, wait }
 import ./duet { Duet }
 import ./lesson { Lesson }
-import ./playing { Ear, commentary, draft_rows, put_in, shown_code, teach_all }
+import ./playing { Ear, commentary, draft_rows, put_in, show_from_cache, shown_code, teach_all }
 import ./samples { long_code, long_rows, way_in_eleven, way_in_ten }
 import ./speaker { Speaker }
 
@@ -167,7 +167,7 @@ test "a solution that's damaged, or is for other rows, isn't offered" {
   expect commentary(tab) == not_found and shown_code(tab) is none
 }
 
-type Step = more | fewer | clear | copy_in | teach | reload | crash | switch_tabs
+type Step = more | fewer | clear | copy_in | teach | reload | crash | switch_tabs | go_back
 type Steps = List<Step> where it.size <= 8
 
 // A crash empties `:local`, as if nothing had reached the disk. It spares `:unsent`, as
@@ -205,10 +205,15 @@ test "whatever happens, the draft and its solution are what a plain model says" 
         tab.reload()
         rows = kept
       }
-      :switch_tabs => {
+      :switch_tabs | :go_back => {
         tab.hide()
         (tab, rows) = replace(edit other, (tab, rows))
-        tab.show()
+        if step == :go_back {
+          show_from_cache(tab)
+          rows = kept
+        } else {
+          tab.show()
+        }
       }
     }
 

@@ -142,3 +142,10 @@ pub fn shown_code(tab: BrowserTab) -> Text? {
   expect tab.is_visible("Play it") == not links.is_empty()
   copy (try links.first()).cut_text("/?made=").1
 }
+
+// A page test's browser has no back/forward cache, so a second tab stands in for a page that was
+// left in it. This is what such a page hears when Back or Forward shows it again.
+pub fn show_from_cache(tab: BrowserTab) {
+  tab.show()
+  tab.fire_event(css(".page"), "pageshow")
+}
