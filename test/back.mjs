@@ -11,11 +11,21 @@ import {
 const site = await openSite(process.env.SITE);
 after(() => site.close());
 
+// Chromium drops a page from the cache if it was left in the midst of a call to IndexedDB, as it is
+// just after loading or saving. The page holds a lock during those.
+async function settle() {
+  for (let quiet = 0; quiet < 10; ) {
+    await new Promise((resolve) => setTimeout(resolve, 50));
+    quiet = (await navigator.locks.query()).held.length > 0 ? 0 : quiet + 1;
+  }
+}
+
 async function openAt(address) {
   const setup = `addEventListener("pageshow", (event) => (window.wasCached = event.persisted))`;
   const tab = await site.openTab({ setup });
   await tab.visit(address);
-  return tab;
+  const onceSettled = (leave) => (to) => tab.evaluate(`(${settle})()`).then(() => leave(to));
+  return { ...tab, visit: onceSettled(tab.visit), go: onceSettled(tab.go) };
 }
 
 // These tests would show nothing in a browser that loaded the page afresh.

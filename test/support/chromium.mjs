@@ -50,7 +50,8 @@ function connect(browser) {
     }
   });
 
-  const next = (key) => new Promise((resolve) => waiting.set(key, resolve));
+  const next = (key, isWanted = () => true) =>
+    new Promise((resolve) => waiting.set(key, (it) => isWanted(it) && resolve(it)));
   async function send(method, params, sessionId) {
     browser.stdio[3].write(`${JSON.stringify({ id: ++lastId, method, params, sessionId })}\0`);
     const reply = await next(lastId);
@@ -104,8 +105,12 @@ export async function openSite(folder) {
       // Back is -1, and Forward is 1.
       async go(steps) {
         const { currentIndex, entries } = await sendToTab("Page.getNavigationHistory");
-        const arrived = Promise.race(["Page.frameNavigated", "Page.navigatedWithinDocument"].map(next));
-        await sendToTab("Page.navigateToHistoryEntry", { entryId: entries[currentIndex + steps].id });
+        const { id: entryId, url } = entries[currentIndex + steps];
+        const arrived = Promise.race([
+          next("Page.frameNavigated", (it) => it.params.frame.url === url),
+          next("Page.navigatedWithinDocument", (it) => it.params.url === url),
+        ]);
+        await sendToTab("Page.navigateToHistoryEntry", { entryId });
         await arrived;
       },
 
