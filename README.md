@@ -106,20 +106,23 @@ The rest goes like this.
 ## What's kept
 
 The browser keeps each pair's best result and its unfinished game, in the colony, at sea and for made
-pairs. It also keeps the draft, its solutions, and whether the sound is on. Two things must always hold.
+pairs. It also keeps the draft, its solutions, and whether the sound is on. Three things must always hold.
 
 - A game that comes back is that pair's opening rows after exactly the lessons in its log, each of which
   the rules accept.
 - A result comes only from matching that very pair, and never gets worse.
+- With just one tab, a move never overwrites a kept game or draft that's newer than the one on screen.
 
 The rest goes like this.
 
 - However you come back to a pair, it has the same rows, count and log, in silence. Undo takes those
   lessons back one at a time. What could have been redone isn't kept, and nor is a struck lesson.
+- Back and Forward bring the kept game or draft too, even to a page that was left by the address bar. Such a
+  page stays as you left it only if its own game or draft hasn't been changed since.
 - What's kept follows each lesson, strike, Undo, Redo and Start over, and merely opening a pair changes
   nothing. A matched game isn't kept, so that pair next opens fresh. Undoing a match, or striking a lesson
   that it needed, makes the game unfinished again, and leaves its result.
-- A move in one tab never changes the rows in another. Where two tabs play the same pair, the game with
+- A move in one tab never changes the rows in another, and nor does switching to it. Where two tabs play the same pair, the game with
   the later move is kept. Games on different pairs never displace each other.
 - A kept game that can't be read, has a lesson that the rules refuse, or ends in a match opens as a fresh
   pair. It earns nothing, and costs no result and no other game.

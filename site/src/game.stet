@@ -54,21 +54,39 @@ pub var refused_strike: (Size, Obstacle)? = none
 // The browser wouldn't keep the latest move.
 pub var is_unkept = false
 
+// The lessons that were kept for this pair when this page last read or saved them.
+var last_kept = List<Lesson>()
+
 // The player was led to this pair by a damaged link, and hasn't moved since.
 pub var follows_damaged_link = false
 
-// A game that was kept is taught again in silence, so that Undo has each of its steps.
 pub fn meet(met: Encounter, after_damaged_link: Bool) {
   claim never uses Storage.set
 
   begin(:encounter(met))
-  for lesson in voyage.kept_lessons(met.place, met.rehearsal.opening) {
+  resume(voyage.kept_lessons(met.place, met.rehearsal.opening))
+  @follows_damaged_link = after_damaged_link
+}
+
+// Takes up this pair's kept game, if another page has changed it.
+pub fn catch_up() {
+  claim never uses Storage.set
+
+  kept = voyage.kept_lessons(copy @encounter?.place else return, @rehearsal.opening)
+  if kept == @last_kept { return }
+  @current.start_over()
+  begin(copy @current)
+  resume(kept)
+}
+
+// A game that was kept is taught again in silence, so that Undo has each of its steps.
+fn resume(kept: [Lesson]) {
+  @last_kept = kept
+  for lesson in kept {
     @history.change(edit @current, it => it.teach(lesson)) catch _ {
       panic("the rules accept every lesson that's read back")
     }
   }
-
-  @follows_damaged_link = after_damaged_link
 }
 
 // Leaves the pair that was being played, and puts these rows on the stage.
@@ -189,6 +207,9 @@ fn finish_move() {
   settle()
   if @encounter is some(encounter) {
     @is_unkept = not voyage.keep_game(encounter)
+    if not @is_unkept {
+      @last_kept = if @is_won { [] } else { @rehearsal.lessons }
+    }
   } else if @is_won {
     maker.learn_from(@rehearsal)
   }

@@ -411,3 +411,25 @@ test "Back brings the game with the latest move, and switching tabs changes no r
   wait(50ms)
   expect log(tab) == kept
 }
+
+test "Back leaves a game as it was if nothing else has been kept, even one that couldn't be" {
+  tab = open_tab("/?pair=2")
+  tab.set_storage_full(each(false, true))
+  for gesture in ["Clack", "Sway"] { drop(tab, gesture) }
+  tab.click("Undo")
+  tab.hide()
+  show_from_cache(tab)
+  expect log(tab) == ["Drop every Clack"] and tab.is_enabled("Redo")
+}
+
+test "a game that Back has brought comes in silence, with its own steps for Undo" {
+  (left, later) = (open_tab("/?pair=2"), open_tab("/?pair=2"))
+  drop(left, "Clack")
+  left.hide()
+  for gesture in ["Sway", "Clack"] { drop(later, gesture) }
+  plays = Speaker.play.calls.size
+  show_from_cache(left)
+  expect Speaker.play.calls.size == plays
+  left.click("Undo")
+  expect log(left) == ["Drop every Sway"]
+}

@@ -8,6 +8,7 @@ import ./speaker { Speaker }
 with test_tabs, Speaker = Ear {}
 
 const not_found = "No solution found. There may still be one."
+const warning = "This browser couldn't keep your draft."
 
 fn copy_in(tab: BrowserTab) { tab.click(css("button", showing: "Copy in")) }
 
@@ -140,7 +141,6 @@ test "an earlier release's draft opens with its solution, which stays with its r
 }
 
 test "a solution that the browser can't keep outlasts a slip, and is kept once there's room" {
-  warning = "This browser couldn't keep your draft."
   tab = open_copied()
   copy_in(tab)
   wait(1s)
@@ -156,6 +156,35 @@ test "a solution that the browser can't keep outlasts a slip, and is kept once t
   tab.reload()
   copy_in(tab)
   expect shown_code(tab) == copied.code()
+}
+
+test "Back leaves a game that's being taught, unless the draft has changed since" {
+  left = open_copied()
+  copy_in(left)
+  wait(1s)
+  left.click("Teach it myself")
+  for key in ["b", "shift+m"] { left.press(key) }
+  show_from_cache(left)
+  expect playing.log(left) == ["Add Moo before every Bow"]
+  open_copied().click("Clear")
+  show_from_cache(left)
+  expect draft_rows(left) == " / " and left.is_visible("Clear")
+}
+
+test "a draft that couldn't be kept gives way to one that has been kept since" {
+  left = open_copied()
+  left.set_storage_full(true)
+  left.press("s")
+  show_from_cache(left)
+  expect draft_rows(left) == "Sway / " and left.is_visible(warning)
+
+  is_in_maker = each(true, false)
+  if not is_in_maker { playing.go_by_map(left, "Kai & Nalu") }
+  left.set_storage_full(false)
+  copy_in(open_copied())
+  show_from_cache(left)
+  if not is_in_maker { left.back() }
+  expect draft_rows(left) == copied.text() and not left.is_visible(warning)
 }
 
 test "a solution that's damaged, or is for other rows, isn't offered" {

@@ -76,7 +76,9 @@ pub fn open() {
 }
 
 // Opens the draft again if the one that's kept isn't the one on screen.
-fn catch_up() {
+pub fn catch_up() {
+  claim never uses Storage.set
+
   if voyage.screen is :draft | :trial and kept_draft.latest() != @current { open() }
 }
 

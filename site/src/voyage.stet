@@ -91,6 +91,16 @@ task follow_address {
   game.meet(met, after_damaged_link)
 }
 
+// Back and Forward can show a page just as it was left, without loading it, though moves have been
+// made since. Switching between tabs doesn't send this event.
+task follow_return {
+  loop {
+    await Window.wait_for(["pageshow"])
+    game.catch_up()
+    maker.catch_up()
+  }
+}
+
 pub fn address_of(destination: Place) -> Href {
   if destination is :made(_) { "?made={destination.code()}" } else { "?pair={destination.code()}" }
 }
