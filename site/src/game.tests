@@ -365,11 +365,12 @@ test "the game goes on when the browser can't keep it, and the page says so" {
   expect not tab.is_visible(warning) and log(open_tab("/?pair=2")).size == 2
 }
 
-// A pair of each kind, and the key for a gesture that it dances.
-table Kind | address: Str               | key: Str {
-  colony   | "/?pair=2"                 | "b"
-  sea      | "/?pair=gentle-2"          | "c"
-  made     | "/?made=343-75475-333-753" | "s"
+// A pair of each kind. It's matched by adding `calls` before the gesture that `key` chooses, and
+// then dropping that. The gesture that `idle` chooses needs no lesson.
+table Kind | address: Str               | key: Str | calls: Str | idle: Str {
+  colony   | "/?pair=2"                 | "b"      | "m"        | "c"
+  sea      | "/?pair=gentle-2"          | "c"      | "m n"      | "f"
+  made     | "/?made=343-75475-333-753" | "s"      | "w m"      | "f"
 }
 
 type Move = add_moo | drop | undo | redo | switch_tabs | go_back
@@ -432,4 +433,57 @@ test "a game that Back has brought comes in silence, with its own steps for Undo
   expect Speaker.play.calls.size == plays
   left.click("Undo")
   expect log(left) == ["Drop every Sway"]
+}
+
+// The best count that a later visit would show.
+fn saved_best(kind: Kind) -> Int? {
+  visit = open_tab(kind.address)
+  wait(50ms)
+  shown = tally(visit)
+  visit.close()
+  (try shown.cut_text("your best is ").1).to_int()
+}
+
+// Each of these can end in a match. The last two take a step away from one, and come back.
+type Way = solve | solve_with_detour | strike_first | undo_and_redo | start_over_and_undo
+type Attempt { way: Way, is_full: Bool }
+type Attempts = List<Attempt> where it.size <= 4
+
+test "a match on screen has its result saved, or else there's no room and the page says so" (
+  kind: Kind,
+  attempts: Attempts,
+) {
+  set_time_limit(120s)
+  tab = open_tab(kind.address)
+  tab.set_frame_rate(1)
+  wait(50ms)
+  for attempt in attempts {
+    tab.set_storage_full(attempt.is_full)
+    way = if log(tab).is_empty() and attempt.way != :solve {
+      Way.solve_with_detour
+    } else {
+      attempt.way
+    }
+
+    match way {
+      :solve | :solve_with_detour => {
+        if tab.is_enabled("Start over") { tab.click("Start over") }
+        if way == :solve_with_detour {
+          for key in [kind.idle, "shift+d"] { tab.press(key) }
+        }
+
+        tab.press(kind.key)
+        for call in kind.calls.words() { tab.press("shift+{call}") }
+        tab.press("shift+d")
+      }
+      :strike_first => playing.strike(tab, 1)
+      :undo_and_redo => for key in ["ctrl+z", "ctrl+shift+z"] { tab.press(key) }
+      :start_over_and_undo => for name in ["Start over", "Undo"] { tab.click(name) }
+    }
+
+    if not tab.is_visible(css(".ovation")) { continue }
+    is_saved = saved_best(kind) is some(best) and best <= log(tab).size
+    expect is_saved or attempt.is_full
+    expect is_saved != tab.is_visible("This browser couldn't keep your latest move.")
+  }
 }
