@@ -99,19 +99,20 @@ The rest goes like this.
   holds, and otherwise the maker's count. Equaling or beating that earns three feathers.
 - A made pair is known by its two opening rows, in order. They give it its birds, its result and its kept
   game. It's never a pair of the colony or the sea, and adds nothing to their totals.
-- It joins **Your pairs** at **Play it** or at its first lesson, and keeps its place in that list. The
+- It joins **Your pairs** at **Play it** or at the first move that can be kept, and keeps its place in that list. The
   list leads to the link with the fewest lessons of those that you've played it by.
 - **Next pair** leads from it to the first pair of the colony that's waiting.
 
 ## What's kept
 
 The browser keeps each pair's best result and its unfinished game, in the colony, at sea and for made
-pairs. It also keeps the draft, its solutions, and whether the sound is on. Three things must always hold.
+pairs. It also keeps the draft, its solutions, and whether the sound is on. Four things must always hold.
 
 - A game that comes back is that pair's opening rows after exactly the lessons in its log, each of which
   the rules accept.
 - A result comes only from matching that very pair, and never gets worse.
 - With just one tab, a move never overwrites a kept game or draft that's newer than the one on screen.
+- A match on screen has its result saved, or the page has said that it isn't.
 
 The rest goes like this.
 
@@ -130,7 +131,8 @@ The rest goes like this.
   save within a tenth of a second, one of the saves may be lost.
 - What a crash took comes back a moment after the page opens. A press in the maker during that moment gives
   way to the draft that comes back.
-- If the browser won't keep a move, the game goes on, and a line under the log says so.
+- If the browser won't keep a move or its result, the game goes on, and a line under the log says so. Any
+  move that leaves a match, Undo and Redo included, saves its result if that's missing.
 - A pair that has been matched shows its best count beside the count of lessons.
 - The map marks each pair of the colony, and each made pair, that has an unfinished game. It shows how
   many of each temper have been matched. A temper's button leads to one that hasn't, while any remains.

@@ -138,7 +138,6 @@ pub fn teach(lesson: Lesson) {
   @last_change = (earlier, lesson)
   rehearse(lesson.apply(earlier.upper[..earlier.unison()]).size)
   @history.record(before)
-  if @encounter is some(encounter) { record_move(encounter) }
 }
 
 pub fn strike(at: Size) {
@@ -149,17 +148,6 @@ pub fn strike(at: Size) {
 
   finish_move()
   if @is_won { rehearse(0) }
-  if @encounter is some(encounter) { record_move(encounter) }
-}
-
-// A made pair joins "Your pairs" with any lesson or strike, while the others have only their
-// matches recorded.
-fn record_move(met: Encounter) {
-  if met.place is :made(link) {
-    if not your_pairs.record(link, met.rehearsal) { @is_unkept = true }
-  } else if @duet.is_matched() {
-    voyage.record_match(met)
-  }
 }
 
 pub fn take_back() {
@@ -203,16 +191,26 @@ fn undo_takes_back(count: Int) -> Bool {
   play.rehearsal().lessons == @rehearsal.lessons[..@rehearsal.lessons.size - count]
 }
 
+// Every move ends here, so none can leave a match without its result.
 fn finish_move() {
   settle()
   if @encounter is some(encounter) {
-    @is_unkept = not voyage.keep_game(encounter)
-    if not @is_unkept {
+    is_game_kept = voyage.keep_game(encounter)
+    if is_game_kept {
       @last_kept = if @is_won { [] } else { @rehearsal.lessons }
     }
+
+    @is_unkept = not record_move(encounter) or not is_game_kept
   } else if @is_won {
     maker.learn_from(@rehearsal)
   }
+}
+
+// A made pair joins "Your pairs" with any move, while the others have only their matches recorded.
+// Returns false if the browser wouldn't have it.
+fn record_move(met: Encounter) -> Bool {
+  if met.place is :made(link) { return your_pairs.record(link, met.rehearsal) }
+  not @duet.is_matched() or voyage.record_match(met)
 }
 
 // Clears away whatever was about the duet as it used to be.

@@ -1,5 +1,6 @@
 // Which pair the player is with, as the address says, what they've achieved so far, and the games
 // that they've left unfinished.
+import json
 import router
 import storage
 import worker
@@ -16,10 +17,13 @@ import ./unfinished
 import ./wanderers { Temper }
 import ./your_pairs
 
+const saved_key = "albatross-duet.progress"
+const spare_key = "albatross-duet.spare"
+
 // Each result is saved twice. A browser that's killed can lose the latest writes to `saved`, and
 // `spare` outlasts that, but it lacks the results from before there was one.
-live saved = storage.slot("albatross-duet.progress", Progress())
-live spare = storage.slot("albatross-duet.spare", Progress(), area: :unsent, shows_notice: false)
+live saved = storage.slot(saved_key, Progress())
+live spare = storage.slot(spare_key, Progress(), area: :unsent, shows_notice: false)
 pub live progress = @saved.value.combined_with(@spare.value)
 
 pub live here = game.encounter?.place
@@ -118,9 +122,23 @@ pub fn put_to_sea(temper: Temper) {
   visit(:sea(temper, choices[Random.below(choices.size)]))
 }
 
-pub fn record_match(encounter: Encounter) {
+// Returns false unless storage then has this result or a better one. A slot can't tell that, since
+// it shows a change that it failed to save.
+pub fn record_match(encounter: Encounter) -> Bool {
   @saved.change(it => it.credit(encounter))
   @spare.change(it => it.credit(encounter))
+
+  // Once a slot has failed, `change` goes on failing if another tab has saved since.
+  if @saved.has_failed { @saved.set(@progress.combined_with(in_storage())) }
+  if @spare.has_failed { @spare.set(@progress.combined_with(in_storage())) }
+  in_storage().best_at(encounter.place) is some(count) and count <= encounter.rehearsal.lessons.size
+}
+
+fn in_storage() -> Progress {
+  copies = [Storage.get(:local, saved_key), Storage.get(:unsent, spare_key)].map(
+    text => json.try_decode<Progress>(text else "") else Progress()
+  )
+  copies[0].combined_with(copies[1])
 }
 
 // Takes the place of whatever was kept for this pair. Returns false if the browser wouldn't have

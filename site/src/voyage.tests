@@ -279,6 +279,18 @@ test "the voyage goes on when the browser has no room for a result" {
   expect whereabouts(tab) == "Pair 2 of 20 · Midway"
 }
 
+test "a result that found no room is saved at Redo, beside one that another tab has saved since" {
+  tab = open_tab("/?pair=2")
+  tab.set_storage_full(true)
+  add(tab, "Moo", "Bow")
+  drop(tab, "Bow")
+  tab.set_storage_full(false)
+  drop(open_tab("/?pair=1"), "Sway")
+  for name in ["Undo", "Redo"] { tab.click(name) }
+  expect not tab.is_visible("This browser couldn't keep your latest move.")
+  expect feathers_on_map(open_tab("/")) == "6 of 60 feathers"
+}
+
 test "Back doesn't stop at an address that named no pair" {
   tab = open_tab("/?pair=5")
   tab.visit("/?pair=gull")
