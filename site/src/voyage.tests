@@ -127,6 +127,20 @@ test "the game goes on when what was saved can't be read" {
   expect feathers_on_map(tab) == "3 of 60 feathers"
 }
 
+test "a saved count that no match could have made is no result, and a match replaces it" {
+  tab = open_blank_tab()
+  tab.store(:local, "albatross-duet.progress", `{"best":[[2,` + each("-5", "0", "1") + "],[3,3]]}")
+  tab.visit("/?pair=3")
+  expect tally(tab) == "0 lessons · can be done in 3 · your best is 3"
+  tab.visit("/?pair=2")
+  expect tally(tab) == "0 lessons · can be done in 2" and feathers_on_map(tab) == "3 of 60 feathers"
+  add(tab, "Moo", "Bow")
+  drop(tab, "Bow")
+  tab.reload()
+  expect tally(tab) == "0 lessons · can be done in 2 · your best is 2"
+  expect feathers_on_map(tab) == "6 of 60 feathers"
+}
+
 test "wanderers can be met at sea, shared by their address, and matched" {
   tab = open_tab("/")
   tab.click("All pairs")
