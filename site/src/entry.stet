@@ -6,6 +6,8 @@ import ./rehearsal { Rehearsal }
 
 // `best` is the fewest lessons in which the player has matched it.
 pub type Entry { pub readonly link: Link, pub readonly joined: Moment, pub readonly best: Int? }
+  // Its rows differ, so a match takes a lesson at least.
+  claim if @best is some(count) { count >= 1 }
 
 pub fn Entry.rows(self) -> read Duet { @link.pair.opening }
 

@@ -1,6 +1,6 @@
 // Plays the page beside a plain model of the rules, which shares no code with it. The examples that
 // follow are of games that are kept.
-import test_tabs { BrowserTab, css, open_tab, wait }
+import test_tabs { BrowserTab, css, open_blank_tab, open_tab, wait }
 import ./playing { Ear, add, drop, go_by_map, letter, log, on_map, row, show_from_cache, tally }
 import ./speaker { Speaker }
 
@@ -435,6 +435,12 @@ test "a game that Back has brought comes in silence, with its own steps for Undo
   expect log(left) == ["Drop every Sway"]
 }
 
+fn solve(tab: BrowserTab, kind: Kind) {
+  tab.press(kind.key)
+  for call in kind.calls.words() { tab.press("shift+{call}") }
+  tab.press("shift+d")
+}
+
 // The best count that a later visit would show.
 fn saved_best(kind: Kind) -> Int? {
   visit = open_tab(kind.address)
@@ -472,9 +478,7 @@ test "a match on screen has its result saved, or else there's no room and the pa
           for key in [kind.idle, "shift+d"] { tab.press(key) }
         }
 
-        tab.press(kind.key)
-        for call in kind.calls.words() { tab.press("shift+{call}") }
-        tab.press("shift+d")
+        solve(tab, kind)
       }
       :strike_first => playing.strike(tab, 1)
       :undo_and_redo => for key in ["ctrl+z", "ctrl+shift+z"] { tab.press(key) }
@@ -485,5 +489,41 @@ test "a match on screen has its result saved, or else there's no room and the pa
     is_saved = saved_best(kind) is some(best) and best <= log(tab).size
     expect is_saved or attempt.is_full
     expect is_saved != tab.is_visible("This browser couldn't keep your latest move.")
+  }
+}
+
+type Count = Int where -5 <= it <= 5
+
+// A made pair's result has just the one copy. Elsewhere, each has a true result for pair 3 as well.
+test "a saved count is a result only from 1 up, or in the colony from par, and costs no other" (
+  kind: Kind,
+  first: Count,
+  spare: Count?,
+) {
+  set_time_limit(120s)
+  tab = open_blank_tab()
+  var counts: List<Int> = [first]
+  if kind == :made {
+    entry = `{"code":"343-75475-333-753","joined_ms":1,"best":` + "{first}}"
+    tab.store(:unsent, "albatross-duet.made.343-75475", entry)
+  } else {
+    number = if kind == :colony { 2 } else { 1002 }
+    tab.store(:local, "albatross-duet.progress", `{"best":` + "[[{number},{first}],[3,3]]}")
+    if spare is some(count) {
+      tab.store(:unsent, "albatross-duet.spare", `{"best":` + "[[3,3],[{number},{count}]]}")
+      counts.push(count)
+    }
+  }
+
+  (least, par) = if kind == :colony { (2, 2) } else { (1, 3) }
+  best = counts.filter(it => it >= least).min()
+  expect saved_best(kind) == best
+  tab.visit(kind.address)
+  wait(50ms)
+  solve(tab, kind)
+  expect saved_best(kind) == min(par, best else par)
+  if kind != :made {
+    tab.visit("/?pair=3")
+    expect tally(tab).ends_with("your best is 3")
   }
 }
