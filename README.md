@@ -127,6 +127,8 @@ The rest goes like this.
   the later move is kept. Games on different pairs never displace each other.
 - A kept game that can't be read, has a lesson that the rules refuse, or ends in a match opens as a fresh
   pair. It earns nothing, and costs no result and no other game.
+- A saved count below 1, or in the colony below par, is no result, and costs no other result. Other altered
+  counts can't be told from real ones.
 - A crash may lose the latest lessons of an unfinished game, but no result, draft or solution. If two tabs
   save within a tenth of a second, one of the saves may be lost.
 - What a crash took comes back a moment after the page opens. A press in the maker during that moment gives

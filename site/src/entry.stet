@@ -50,7 +50,8 @@ pub fn Entry.text(self) -> Text {
   json.encode(KeptPair { code: @link.code(), joined_ms: @joined.ms(), best: @best })
 }
 
-// The entry in the text that's kept under `key`, unless it's damaged or is another pair's.
+// The entry in the text that's kept under `key`, unless it's damaged or is another pair's. A count
+// that no match could have made is left out.
 pub fn read_from(key: Str, text: Str) -> Entry? {
   claim if result is some(entry) { key_for(entry.link.pair.opening) == key }
 
@@ -58,7 +59,7 @@ pub fn read_from(key: Str, text: Str) -> Entry? {
   entry = Entry {
     link: try link.parse(kept.code),
     joined: try Moment.checked_from_ms(kept.joined_ms),
-    best: kept.best,
+    best: if kept.best is some(count) and count >= 1 { count } else { none },
   }
 
   if key_for(entry.rows()) == key { entry } else { none }

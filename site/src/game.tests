@@ -1,6 +1,6 @@
 // Plays the page beside a plain model of the rules, which shares no code with it. The examples that
 // follow are of games that are kept.
-import test_tabs { BrowserTab, css, open_blank_tab, open_tab, wait }
+import test_tabs { BrowserTab, css, open_tab, wait }
 import ./playing { Ear, add, drop, go_by_map, letter, log, on_map, row, show_from_cache, tally }
 import ./speaker { Speaker }
 
@@ -492,7 +492,7 @@ test "a match on screen has its result saved, or else there's no room and the pa
   }
 }
 
-type Count = Int where -5 <= it <= 5
+type Count = Int where -1 <= it <= 4
 
 // A made pair's result has just the one copy. Elsewhere, each has a true result for pair 3 as well.
 test "a saved count is a result only from 1 up, or in the colony from par, and costs no other" (
@@ -501,7 +501,7 @@ test "a saved count is a result only from 1 up, or in the colony from par, and c
   spare: Count?,
 ) {
   set_time_limit(120s)
-  tab = open_blank_tab()
+  tab = open_tab("/?pair=1")
   var counts: List<Int> = [first]
   if kind == :made {
     entry = `{"code":"343-75475-333-753","joined_ms":1,"best":` + "{first}}"

@@ -40,6 +40,40 @@ pub fn Progress.new() -> Progress {
   Progress {}
 }
 
+// The results in a saved text, without any count that no match could have made.
+pub fn read_from(text: Str) -> Progress? {
+  (json.try_decode<Progress>(text) else try whole_counts_in(text)).without_impossible()
+}
+
+// A count that isn't even an Int costs no other result either.
+data LooseCounts is Json { best: List<(Int, F64?)> }
+
+fn whole_counts_in(text: Str) -> Progress? {
+  var found = Progress()
+  for (number, count) in (try json.try_decode<LooseCounts>(text)).best {
+    whole = count?.to_int() else continue
+    if count == F64(whole) { found.record(number, whole) }
+  }
+
+  found
+}
+
+// A wanderer's par takes a search to find, so a count below that isn't caught.
+fn Progress.without_impossible(self) -> Progress {
+  claim every number: Int {
+    least = if 1 <= number <= 20 { colony.reunions[number - 1].pair.par() } else { 1 }
+    result.best.get(number)
+      == if @best.get(number) is some(lessons) and lessons >= least { lessons } else { none }
+  }
+
+  var possible = self
+  possible.best.retain((number, lessons) => {
+    lessons >= if colony.Number.of(number) is some(it) { colony.numbered(it).pair.par() } else { 1 }
+  })
+
+  possible
+}
+
 pub fn Progress.best_at(self, place: Place) -> Int? {
   claim if place is :colony(number) { result == @best.get(number) }
 

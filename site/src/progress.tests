@@ -54,3 +54,15 @@ test "two copies combine into each pair's better result" {
   both = one.combined_with(other)
   expect [1, 2, 3, 4, 20].map(it => both.best.get(it)) == [some(1), some(2), some(4), none, some(8)]
 }
+
+test "whatever is saved reads back" (results: List<(u8, u8)>) {
+  var progress = Progress()
+  for (number, extra) in results { progress.record(number, 8 + Int(extra)) }
+  expect read_from(json.encode(progress)) == progress
+}
+
+test "a damaged count costs no other result" {
+  damaged = each("-5", "0", "1", "0.5", "-1e99", "2.5", "null")
+  found = read_from(`{"best":[[1,1],[2,` + damaged + "],[3,3],[1002,1],[1003,0]]}")
+  expect found?.best.keys() == [1, 3, 1002] and found?.best.values() == [1, 3, 1]
+}

@@ -1,6 +1,5 @@
 // Which pair the player is with, as the address says, what they've achieved so far, and the games
 // that they've left unfinished.
-import json
 import router
 import storage
 import worker
@@ -12,7 +11,7 @@ import ./lesson { Lesson }
 import ./made
 import ./maker
 import ./place { Place }
-import ./progress { Progress }
+import ./progress { Progress, read_from }
 import ./unfinished
 import ./wanderers { Temper }
 import ./your_pairs
@@ -22,8 +21,11 @@ const spare_key = "albatross-duet.spare"
 
 // Each result is saved twice. A browser that's killed can lose the latest writes to `saved`, and
 // `spare` outlasts that, but it lacks the results from before there was one.
-live saved = storage.slot(saved_key, Progress())
-live spare = storage.slot(spare_key, Progress(), area: :unsent, shows_notice: false)
+live saved = storage.slot(saved_key, Progress(), from_text: read_from)
+
+live spare =
+  storage.slot(spare_key, Progress(), from_text: read_from, area: :unsent, shows_notice: false)
+
 pub live progress = @saved.value.combined_with(@spare.value)
 
 pub live here = game.encounter?.place
@@ -136,7 +138,7 @@ pub fn record_match(encounter: Encounter) -> Bool {
 
 fn in_storage() -> Progress {
   copies = [Storage.get(:local, saved_key), Storage.get(:unsent, spare_key)].map(
-    text => json.try_decode<Progress>(text else "") else Progress()
+    text => read_from(text else "") else Progress()
   )
   copies[0].combined_with(copies[1])
 }
