@@ -132,7 +132,7 @@ The rest goes like this.
 - A crash may lose the latest lessons of an unfinished game, but no result, draft or solution. If two tabs
   save within a tenth of a second, one of the saves may be lost.
 - What a crash took comes back a moment after the page opens. A press in the maker during that moment gives
-  way to the draft that comes back.
+  way to the draft that comes back. The maker waits ten seconds for that at most, and then saves regardless.
 - If the browser won't keep a move or its result, the game goes on, and a line under the log says so. Any
   move that leaves a match, Undo and Redo included, saves its result if that's missing.
 - A pair that has been matched shows its best count beside the count of lessons.

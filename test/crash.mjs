@@ -108,3 +108,12 @@ test("a press that's made before the draft has come back doesn't take its place"
   await playing.expectTexts(await openMaker(`(${putInAtOnce})()`), ".places-lower .token", lower);
   await playing.expectTexts(await openMaker(), ".places-lower .token", lower);
 });
+
+test("a draft is still kept in a browser whose recovery never ends", async () => {
+  const tab = await site.openTab({ setup: "IDBFactory.prototype.open = () => new EventTarget()" });
+  await tab.visit(playing.draft.address);
+  await playing.copyIn(tab);
+  await pause(12_000);
+  await tab.reload();
+  await playing.expectDraftRows(tab);
+});

@@ -16,9 +16,9 @@ pub var is_recovered = false
 pub live has_failed = @is_recovered and not @held.is_empty()
 
 // Storage takes its calls in order, so any that waits is answered only after the recovery.
-// test/crash.mjs depends on that too.
+// test/crash.mjs tries that. A browser that never answers still gets the draft in the end.
 task recover {
-  _ = await Storage.get_file(draft.key_prefix)
+  await race(() => { _ = await Storage.get_file(draft.key_prefix) }, () => await sleep(10s))
   @is_recovered = true
   save_held()
 }
