@@ -2,10 +2,11 @@
 // Opens the built page with about as much as it can ever keep: a result for all 620 pairs, and a
 // game for each that has gone on until the birds would take no more lessons. It strikes each lesson
 // of the longest. Then it tries the maker with a hard search, a very long link, and a map with
-// hundreds of made pairs.
+// hundreds of made pairs, and changes a draft beside thousands of taught solutions.
 import assert from "node:assert/strict";
 import { after, test } from "node:test";
 import { openSite } from "./support/chromium.mjs";
+import * as playing from "./support/playing.mjs";
 
 const site = await openSite(process.env.SITE);
 after(() => site.close());
@@ -210,4 +211,31 @@ test("a very long link opens with its true par, and the map lists 500 pairs", as
   const { opened, map, ...shown } = await inPage(link, readMadePair);
   assert.deepEqual(shown, { tally: "0 lessons · can be done in 4", listed: 500 });
   context.diagnostic(`a link of ${lessons.length} lessons in ${opened} ms, and the map in ${map} ms`);
+});
+
+// Only the draft's own solution is ever read, so the others just take up room.
+function fillSolutions(count) {
+  const draftKey = Object.keys(localStorage).find((it) => it.endsWith("albatross-duet.draft"));
+  for (let number = 0; number < count; number++) {
+    const row = number.toString(4).padStart(12, "0").replace(/./g, (digit) => Number(digit) + 1);
+    const rows = `${row}-555555555555`;
+    localStorage.setItem(`${draftKey}.${rows}`, `${rows}-${"1".repeat(100)}-${"5".repeat(100)}`);
+  }
+}
+
+test("a draft finds its solution among 5,000 others", async (context) => {
+  const tab = await site.openTab();
+  await tab.visit(playing.draft.address);
+  await playing.copyIn(tab);
+  await playing.press(tab, "Teach it myself", ...playing.draft.lessons);
+  await tab.evaluate(`(${fillSolutions})(5000)`);
+  await tab.reload();
+  await playing.expectSolvedDraft(tab);
+
+  const start = performance.now();
+  await playing.press(tab, "Put in Bow", "Remove Bow");
+  await playing.expectSolvedDraft(tab);
+  await playing.expectTexts(tab, ".unkept", []);
+  context.diagnostic(`a gesture was put in and removed in ${Math.round(performance.now() - start)} ms`);
+  await tab.close();
 });
