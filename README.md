@@ -11,7 +11,7 @@ are free, a wasted lesson can be struck from the log, and **How to play** lists 
 synthesized in the page.
 
     stet run --watch    # serves it at http://127.0.0.1:8080
-    stet test --scripts # the scripts listen to the built page, crash it and fill its storage, in Chromium
+    stet test --scripts # in Chromium, they listen to the built page, crash it, go Back and fill storage
     stet prove
     stet release        # writes the site to site/dist, which works from any folder
 
@@ -78,7 +78,7 @@ always hold.
 The rest goes like this.
 
 - One place in the draft is marked. A gesture goes in before it, and Remove takes out the gesture that's
-  there, or the row's last if the mark is past the end.
+  there, or the row's last if the mark is past the end. The maker has no Undo.
 - A draft gets one verdict: a row is empty, the rows already match, a dead end, "can be done in N", or no
   solution found. Until the search ends, the page says that it's looking.
 - The search goes up to 8 lessons. It gives up after a fixed amount of work, and not of time, so the same
@@ -89,8 +89,10 @@ The rest goes like this.
   back with its link whenever the draft has exactly those rows, in any tab.
 - The draft and every such solution are kept. Of two tabs' drafts, the one that was changed or matched later
   is. A press that changes no row changes nothing that's kept.
-- If the browser won't keep them, the page says so, holds on to them while it's open, and tries again at
-  the next change.
+- A draft that an earlier release kept opens until its rows are changed, and its solution stays with those
+  rows.
+- If the browser won't keep the draft or a solution, the page says so, holds on to it while it's open, and
+  tries again at the next change.
 - Only a draft with a solution has a link and **Play it**. The link holds the rows and the solution, in
   digits.
 - A link is damaged if it can't be read, if its solution doesn't work, or if the maker wouldn't offer its
@@ -99,8 +101,8 @@ The rest goes like this.
   holds, and otherwise the maker's count. Equaling or beating that earns three feathers.
 - A made pair is known by its two opening rows, in order. They give it its birds, its result and its kept
   game. It's never a pair of the colony or the sea, and adds nothing to their totals.
-- It joins **Your pairs** at **Play it** or at the first move that can be kept, and keeps its place in that list. The
-  list leads to the link with the fewest lessons of those that you've played it by.
+- It joins **Your pairs** at **Play it** or at the first move that can be kept, and keeps its place in that
+  list. The list leads to the link with the fewest lessons of those that you've played it by.
 - **Next pair** leads from it to the first pair of the colony that's waiting.
 
 ## What's kept
@@ -123,8 +125,8 @@ The rest goes like this.
 - What's kept follows each lesson, strike, Undo, Redo and Start over, and merely opening a pair changes
   nothing. A matched game isn't kept, so that pair next opens fresh. Undoing a match, or striking a lesson
   that it needed, makes the game unfinished again, and leaves its result.
-- A move in one tab never changes the rows in another, and nor does switching to it. Where two tabs play the same pair, the game with
-  the later move is kept. Games on different pairs never displace each other.
+- A move in one tab never changes the rows in another, and nor does switching to it. Where two tabs play
+  the same pair, the game with the later move is kept. Games on different pairs never displace each other.
 - A kept game that can't be read, has a lesson that the rules refuse, or ends in a match opens as a fresh
   pair. It earns nothing, and costs no result and no other game.
 - A saved count below 1, or in the colony below par, is no result, and costs no other result. Other altered
@@ -185,8 +187,9 @@ the proofs say that a search finds an answer, or that making a wanderer ends.
   each.
 - Par is what the search finds, which is at most 8, and otherwise the link's count. You beat the maker exactly
   when the search found nothing and you match in fewer lessons than the link has.
-- A draft's rows never have more than 12 gestures. Putting one in or removing one changes just that place,
-  and forgets the maker's solution. While there is one, it solves those very rows.
+- A draft's rows never have more than 12 gestures. Putting one in or removing one changes just that place.
+- A draft's own solution always solves its very rows. Of the solutions that it's handed from storage, it takes
+  one if any is for those rows. Finding them, and that it's the latest, are only tested.
 - A verdict is true of the draft's present rows, whichever rows were last searched.
 
 **Results and kept games**
@@ -194,12 +197,15 @@ the proofs say that a search finds an answer, or that making a wanderer ends.
 - Only a match changes a result, and only that of its own pair, whether in the colony, at sea or made. The
   result becomes the fewer of the old count and the new. Finding the old count in storage is only tested.
 - Results in the colony and at sea are saved twice, and each pair gets the better of its two.
+- Sifting those results takes out exactly the counts below 1, or in the colony below par. That they're sifted
+  as they're read is only tested. A made pair's best is never below 1.
 - A result earns the feathers that are listed above. Adding them up is only tested.
 - An unfinished game is written down so that it reads back as the same lessons. A game that's matched or
   hasn't begun isn't written down. One that can't be read, has a refused lesson or ends in a match gives no
   lessons at all.
 - Saving a game can't overwrite another pair's game, and saving a made pair's result can't overwrite another
-  made pair's. Saving the draft writes only to the draft's own place in storage.
+  made pair's. Saving the draft writes only to its own places in storage, where the rows and each two rows'
+  solution have one each. That a solution goes to the right one of them is only tested.
 - The page writes to storage only to keep a game, a result, a made pair, the draft or the sound switch.
   Bringing a game or the draft back writes nothing. When the page saves is only tested, and that includes
   its not saving when you merely open a pair.
@@ -231,9 +237,16 @@ give a wrong one.
 - That the solver finds an answer where a plain search does, and that the maker's search finds the par
   of all 620 pairs.
 - That the maker's keys and buttons change the right place, which is compared with a plain model, and
-  that the draft and Your pairs are kept and come back. test/largest.mjs checks that a search leaves the
+  that Your pairs are kept and come back. test/largest.mjs checks that a search leaves the
   page free, and opens a link of over 100 lessons and a map of 500 made pairs. Searching without a worker
   isn't tested.
+- That the draft and its solutions are kept and come back, which is compared with a plain model through
+  reloads, crashes, Back and two tabs. test/crash.mjs kills Chromium three seconds after the rows are made or
+  taught, and test/largest.mjs finds one solution among 5,000.
+- That Back and Forward bring the kept game or draft. Random moves are tried on either side of them, and
+  test/back.mjs goes through Chromium's own back/forward cache.
+- That a match has its result saved or a warning shown, by each kind of move that can lead to one.
+  test/full.mjs tries that with Chromium's storage really full.
 - That both rows are shown whole and lined up, in Chromium, at several widths from 320 pixels up.
 - That following the hints ends in a match, after any first lesson with any of the twenty pairs. A hint
   searches only so far, so it may tell you to go back from a duet that could still be matched.
@@ -270,7 +283,7 @@ solver's lemmas are in site/src/proofs.
 | The puzzles | colony, wanderers, reunion, place, encounter, solver, hint, progress, unfinished |
 | Made pairs | link, made, draft, entry |
 | The sound | music, synth, mixer, speaker |
-| The state | game, play, stage, voyage, maker, your_pairs, keys |
+| The state | game, play, stage, voyage, maker, kept_draft, your_pairs, keys |
 | The picture | scene, backdrop, albatross, pose |
 | The controls | app, rows, tiles, token, picker, toolbar, ovation, feathers, voyage_map, editor, share, help, words |
 
