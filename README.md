@@ -20,127 +20,102 @@ needs Node 22.15 or later.
 
 ## The rules
 
+[SPEC.md](SPEC.md) is the brief. These must always hold.
+
 - A lesson applies exactly once to every original occurrence, in both rows.
 - Signature calls are never dropped or expanded.
 - The birds match only when their full lists of gestures are identical.
-- Every pair comes with a known solution.
-
-SPEC.md leaves some things open, and they're settled like this.
-
-- A signature call can be the gesture that's *added*. That leaves the calls that were there as they
-  were, and without it, dropping everything would solve every pair that can be solved.
-- A lesson reaches the part that's set aside too.
-- A gesture can't be added before itself, and one that has been dropped can't be added back.
-- A lesson is refused if it would make a dance longer than 40 gestures.
-- Par earns three feathers. Up to two more lessons earn two, and any other match earns one. Par is the
-  fewest lessons possible, except in some made pairs (see below).
-- Switching the sound on during a dance takes it up again from the beat that it has reached.
-- The first pair's tip says that one drop will do it only while no lesson has been taught.
-- A key that's held acts once. Only the keys for Undo and Redo repeat.
-- Any move, even choosing a gesture, gives up a hint that's still being worked out.
-- A number always means the same puzzle, in the colony and at sea, since results are saved and
-  addresses are shared by it. A new pair goes at the end.
-- Rows that are too long for the window go on to further lines, both breaking at the same beat.
-
-## Striking a lesson
-
-Each lesson in the log has a button that strikes it out. Two things must always hold.
-
-- A strike never adds a lesson, or changes the order of those that stay.
-- Undo after a strike gives back exactly the rows and the log from before it.
-
-The rest goes like this.
-
-- A strike takes out that one lesson, and the rows become what the others make of the opening rows. It's
-  one move for Undo and Redo, in any game, and a match that it leaves counts like any other.
-- A strike is refused if the rules would then refuse a later lesson, because a dance would pass 40
-  gestures on the way or the birds would match before it. Nothing changes, and a line under the lesson
-  says why, until the next move. The ticket doesn't cover this, and the alternative was to take out more
-  lessons than the one that was asked for. The last lesson can always be struck.
-- A strike is silent, as Undo is, unless it leaves a match. Then the birds dance.
-- After a strike, the focus is on the result if there's a match. Otherwise it's on the button of the lesson
-  that moved up, or of the last one, or on the gestures to choose from once the log is empty.
-- A hint to go back says to undo only where Undo would take back those very lessons. Where a strike is in
-  the way, it says to strike them out.
-
-## Making a pair
-
-**Make a pair**, on the map, opens a draft of two rows with up to 12 gestures each. Four things must
-always hold.
-
-- A made pair's link always opens exactly its rows, and no link, however altered, opens a pair without a
-  solution that the rules accept.
+- Every pair comes with a known solution. No link, however altered, opens a pair without one that the rules
+  accept.
+- A made pair's link always opens exactly its rows.
 - The page says that a count can't be beaten only when it can't.
+- A strike never adds a lesson, or changes the order of those that stay. Undo then gives back exactly the
+  rows and the log from before it.
+- A result comes only from matching that very pair, and never gets worse.
+- A match on screen has its result saved, or the page has said that it isn't.
 - Making or playing a pair never changes another pair's result or kept game.
+- A game that comes back is that pair's opening rows after exactly the lessons in its log, each of which the
+  rules accept.
+- With just one tab, a move never overwrites a kept game or draft that's newer than the one on screen.
 - A solution that you taught is offered for exactly its own rows, and only another match of those rows
   replaces it.
 
-The rest goes like this.
+The rest settle what the brief leaves open.
 
-- One place in the draft is marked. A gesture goes in before it, and Remove takes out the gesture that's
-  there, or the row's last if the mark is past the end. The maker has no Undo.
-- A draft gets one verdict: a row is empty, the rows already match, a dead end, "can be done in N", or no
-  solution found. Until the search ends, the page says that it's looking.
-- The search goes up to 8 lessons. It gives up after a fixed amount of work, and not of time, so the same
-  rows get the same par on every device. It runs in a worker. A browser that can't start one searches
-  once editing has paused for a second, and is held up until that's done.
-- Where it finds nothing, you may teach the draft yourself, with no par, hints or feathers, and that game
-  isn't kept. Your latest match is the solution of those two rows, in that order, even if it's longer. It's
-  back with its link whenever the draft has exactly those rows, in any tab.
-- The draft and every such solution are kept. Of two tabs' drafts, the one that was changed or matched later
-  is. A press that changes no row changes nothing that's kept.
+### Playing
+
+- A lesson may add any other gesture that's still in the dance, even a signature call. It reaches the part
+  that's set aside too, and is refused if it would make a dance longer than 40 gestures.
+- Par is the fewest lessons possible, except in some made pairs. Par or better earns three feathers, up to two
+  more lessons earn two, and any other match earns one.
+- A number always means the same puzzle, in the colony and at sea, so a new pair goes at the end.
+- A pair that has been matched shows its best count. The map totals the colony's 60 feathers, counts each
+  temper's matches at sea, and marks unfinished games in the colony and Your pairs. A temper's button leads to
+  an unmatched pair while any remains.
+- The first pair's tip says that one drop will do only while no lesson has been taught.
+- Any move, even choosing a gesture, gives up a hint that's still being worked out.
+- A key that's held acts once, except for Undo and Redo.
+- Switching the sound on during a dance takes it up from the beat that it has reached.
+- Rows that are too long for the window go on to further lines, both breaking at the same beat.
+
+### Striking a lesson
+
+- A strike takes one lesson out of any game's log, and the rows become what the others make of the opening
+  rows. It's one move for Undo and Redo. It's silent unless it leaves a match, which counts like any other.
+- It's refused if a dance would then pass 40 gestures, or the birds would match before a later lesson. Nothing
+  changes, and a line under the lesson says why until the next move. The last lesson can always be struck.
+- The focus then goes to the result, if there's a match. Otherwise it goes to the lesson that moved up, or the
+  last one, or to the gestures once the log is empty.
+- A hint to go back says to undo only where Undo would take back those very lessons, and otherwise to strike
+  them out.
+
+### Making a pair
+
+- A draft has two rows of up to 12 gestures, one marked place, and no Undo. A gesture goes in before the mark.
+  Remove takes out the one that's there, or the row's last if the mark is past the end.
+- The page says that it's looking until it has one verdict: a row is empty, the rows already match, it's a dead
+  end, it can be done in N, or no solution was found.
+- The search goes up to 8 lessons, and gives up after a fixed amount of work, so every device finds the same
+  par. A browser that has no workers searches once editing has paused for a second, and is held up meanwhile.
+- Where it finds nothing, you may teach the draft yourself, in a game that isn't kept and has no par, hints or
+  feathers. Your latest match, even a longer one, is the solution whenever the draft has those two rows in that
+  order, in any tab.
+- Only a draft with a solution has **Play it** and a link, which holds the rows and the solution in digits.
+- A link is damaged if it can't be read, its solution doesn't work, or the maker wouldn't offer its rows. It
+  leads to the colony's first waiting pair, or else to pair 1, and says so there.
+- A made pair opens once its rows have been searched. Par is what the search finds, or else the link's count.
+- A made pair is known by its two opening rows, in order, which give it its birds, result and kept game. It's
+  never a pair of the colony or the sea, and adds nothing to their totals. **Next pair** leads from it to the
+  colony's first waiting pair.
+- It joins **Your pairs** at **Play it** or at the first move that can be kept, and keeps its place there. The
+  list leads to the link with the fewest lessons of those that you've played it by.
+
+### What's kept
+
+- The browser keeps each pair's best result and unfinished game, the draft, every taught solution, and whether
+  the sound is on. Taught solutions are never removed.
+- What's kept follows each lesson, strike, Undo, Redo and Start over. Opening a pair changes nothing, and nor
+  does a press in the maker that changes no row.
+- A matched game isn't kept, so its pair next opens fresh. A move that undoes a match makes the game unfinished
+  again, and leaves its result. Any move that leaves a match saves its result if that's missing.
+- However you come back to a pair, it has the same rows, count and log, in silence, and Undo takes the lessons
+  back one at a time. Struck lessons, and what could have been redone, aren't kept.
+- Back and Forward bring the kept game or draft, even to a page that was left by the address bar. That page
+  stays as you left it only if its game or draft hasn't been changed since.
+- Neither a move in another tab nor switching tabs changes the rows on screen. Of two tabs' games on one pair,
+  or two drafts, the one that was changed or matched later is kept. If two tabs save within a tenth of a second,
+  one save may be lost.
+- If the browser won't keep a move, a result, the draft or a solution, the page says so and goes on. It holds
+  the draft and its solutions while it's open, and tries again at the next change.
+- A kept game that can't be read, has a refused lesson or ends in a match opens fresh, and earns nothing. A
+  saved count below 1, or in the colony below par, is no result, though other altered counts pass for real.
+  Such damage costs no other result or game.
+- A crash may lose a game's latest lessons, but no result, draft or solution. Those come back a moment after
+  the page opens, and a press in the maker meanwhile gives way to that draft. The maker waits ten seconds at
+  most, and then saves regardless.
 - A draft that an earlier release kept opens until its rows are changed, and its solution stays with those
-  rows.
-- If the browser won't keep the draft or a solution, the page says so, holds on to it while it's open, and
-  tries again at the next change.
-- Only a draft with a solution has a link and **Play it**. The link holds the rows and the solution, in
-  digits.
-- A link is damaged if it can't be read, if its solution doesn't work, or if the maker wouldn't offer its
-  rows. It leads to the first pair of the colony that's waiting, or else to pair 1, and says so there.
-- A made pair opens once its rows have been searched. Par is what the search finds, whatever the link
-  holds, and otherwise the maker's count. Equaling or beating that earns three feathers.
-- A made pair is known by its two opening rows, in order. They give it its birds, its result and its kept
-  game. It's never a pair of the colony or the sea, and adds nothing to their totals.
-- It joins **Your pairs** at **Play it** or at the first move that can be kept, and keeps its place in that
-  list. The list leads to the link with the fewest lessons of those that you've played it by.
-- **Next pair** leads from it to the first pair of the colony that's waiting.
-
-## What's kept
-
-The browser keeps each pair's best result and its unfinished game, in the colony, at sea and for made
-pairs. It also keeps the draft, its solutions, and whether the sound is on. Four things must always hold.
-
-- A game that comes back is that pair's opening rows after exactly the lessons in its log, each of which
-  the rules accept.
-- A result comes only from matching that very pair, and never gets worse.
-- With just one tab, a move never overwrites a kept game or draft that's newer than the one on screen.
-- A match on screen has its result saved, or the page has said that it isn't.
-
-The rest goes like this.
-
-- However you come back to a pair, it has the same rows, count and log, in silence. Undo takes those
-  lessons back one at a time. What could have been redone isn't kept, and nor is a struck lesson.
-- Back and Forward bring the kept game or draft too, even to a page that was left by the address bar. Such a
-  page stays as you left it only if its own game or draft hasn't been changed since.
-- What's kept follows each lesson, strike, Undo, Redo and Start over, and merely opening a pair changes
-  nothing. A matched game isn't kept, so that pair next opens fresh. Undoing a match, or striking a lesson
-  that it needed, makes the game unfinished again, and leaves its result.
-- A move in one tab never changes the rows in another, and nor does switching to it. Where two tabs play
-  the same pair, the game with the later move is kept. Games on different pairs never displace each other.
-- A kept game that can't be read, has a lesson that the rules refuse, or ends in a match opens as a fresh
-  pair. It earns nothing, and costs no result and no other game.
-- A saved count below 1, or in the colony below par, is no result, and costs no other result. Other altered
-  counts can't be told from real ones.
-- A crash may lose the latest lessons of an unfinished game, but no result, draft or solution. If two tabs
-  save within a tenth of a second, one of the saves may be lost.
-- What a crash took comes back a moment after the page opens. A press in the maker during that moment gives
-  way to the draft that comes back. The maker waits ten seconds for that at most, and then saves regardless.
-- If the browser won't keep a move or its result, the game goes on, and a line under the log says so. Any
-  move that leaves a match, Undo and Redo included, saves its result if that's missing.
-- A pair that has been matched shows its best count beside the count of lessons.
-- The map marks each pair of the colony, and each made pair, that has an unfinished game. It shows how
-  many of each temper have been matched. A temper's button leads to one that hasn't, while any remains.
-- Only the colony's 60 feathers count toward the total.
+  rows. Once the page has kept a draft, it doesn't show later rows from a tab that's still running an earlier
+  release.
 
 ## What's proved
 
