@@ -1,7 +1,10 @@
 // Plays the page beside a plain model of the rules, which shares no code with it. The examples that
 // follow are of games that are kept.
 import test_tabs { BrowserTab, css, open_tab, wait }
-import ./playing { Ear, add, drop, go_by_map, letter, log, on_map, row, show_from_cache, tally }
+import ./playing {
+  Ear, add, drop, go_by_map, letter, log, marked_on_map, on_map, row, show_from_cache, tally,
+  unkept_move,
+}
 import ./speaker { Speaker }
 
 with test_tabs, Speaker = Ear {}
@@ -226,8 +229,6 @@ test "any lesson of any log is struck as the model says, and Undo brings it back
   }
 }
 
-fn marked_on_map(tab: BrowserTab) -> List<Text> { on_map(tab, ".stop:has(.unfinished) b") }
-
 test "a game comes back from a reload in silence, and Undo takes it back a lesson at a time" {
   tab = open_tab("/?pair=20")
   add(tab, "Moo", "Clack")
@@ -355,14 +356,13 @@ test "an open map's marks follow the moves in another tab, and leave out games a
 }
 
 test "the game goes on when the browser can't keep it, and the page says so" {
-  warning = "This browser couldn't keep your latest move."
   tab = open_tab("/?pair=2")
   tab.set_storage_full(true)
   drop(tab, "Clack")
-  expect tab.is_visible(warning) and log(tab).size == 1
+  expect tab.is_visible(unkept_move) and log(tab).size == 1
   tab.set_storage_full(false)
   drop(tab, "Sway")
-  expect not tab.is_visible(warning) and log(open_tab("/?pair=2")).size == 2
+  expect not tab.is_visible(unkept_move) and log(open_tab("/?pair=2")).size == 2
 }
 
 // A pair of each kind. It's matched by adding `calls` before the gesture that `key` chooses, and
@@ -488,7 +488,7 @@ test "a match on screen has its result saved, or else there's no room and the pa
     if not tab.is_visible(css(".ovation")) { continue }
     is_saved = saved_best(kind) is some(best) and best <= log(tab).size
     expect is_saved or attempt.is_full
-    expect is_saved != tab.is_visible("This browser couldn't keep your latest move.")
+    expect is_saved != tab.is_visible(unkept_move)
   }
 }
 

@@ -1,13 +1,14 @@
 import test_tabs { BrowserTab, css, open_blank_tab, open_tab, wait }
 import ./duet { Duet }
 import ./lesson { Lesson }
-import ./playing { Ear, commentary, draft_rows, put_in, show_from_cache, shown_code, teach_all }
+import ./playing {
+  Ear, commentary, draft_rows, not_found, put_in, show_from_cache, shown_code, teach_all,
+}
 import ./samples { long_code, long_rows, way_in_eleven, way_in_ten }
 import ./speaker { Speaker }
 
 with test_tabs, Speaker = Ear {}
 
-const not_found = "No solution found. There may still be one."
 const warning = "This browser couldn't keep your draft."
 
 fn copy_in(tab: BrowserTab) { tab.click(css("button", showing: "Copy in")) }

@@ -1,5 +1,7 @@
-import test_tabs { BrowserTab, css, open_blank_tab, open_tab, wait }
-import ./playing { Ear, commentary, draft_rows, drop, hold, letter, make, open_maker, put_in }
+import test_tabs { css, open_blank_tab, open_tab, wait }
+import ./playing {
+  Ear, commentary, draft_rows, drop, hold, letter, make, not_found, open_maker, put_in,
+}
 import ./samples { hopeless_rows, short_rows }
 import ./speaker { Speaker }
 
@@ -7,7 +9,6 @@ with test_tabs, Speaker = Ear {}
 
 const empty_row = "A row is empty. Each bird needs at least one gesture."
 const looking = "Looking for a solution…"
-const not_found = "No solution found. There may still be one."
 
 test "the draft is empty at first, and opening it saves nothing" {
   tab = open_tab("/")

@@ -1,14 +1,12 @@
-import test_tabs { BrowserTab, css }
+import test_tabs
 import ./lesson { drop }
-import ./playing { Ear, commentary, follow_hints, log, open_link, tally, teach_all }
+import ./playing {
+  Ear, commentary, feathers, follow_hints, log, open_link, tally, teach_all, verdict,
+}
 import ./samples { link_to }
 import ./speaker { Speaker }
 
 with test_tabs, Speaker = Ear {}
-
-fn verdict(tab: BrowserTab) -> List<Text> { tab.texts(css(".verdict > *")) }
-
-fn feathers(tab: BrowserTab) -> Int { tab.count(css(".ovation .earned")) }
 
 test "a link with a roundabout solution has the true par, and hints that reach it" {
   roundabout = [drop(:flap)] + samples.short_way

@@ -2,15 +2,13 @@
 import test_tabs { BrowserTab, css, wait }
 import ./lesson
 import ./playing {
-  Ear, add, commentary, draft_rows, drop, log, make, open_maker, pairs_on_map, row, shown_code,
-  tally, teach_all,
+  Ear, add, commentary, draft_rows, drop, log, make, not_found, open_maker, pairs_on_map, row,
+  shown_code, tally, teach_all,
 }
 import ./samples { hopeless_rows, long_rows, short_rows, way_in_eleven, way_in_ten }
 import ./speaker { Speaker }
 
 with test_tabs, Speaker = Ear {}
-
-const not_found = "No solution found. There may still be one."
 
 fn keeps_only(tab: BrowserTab, keys: [Text]) -> Bool {
   tab.stored_keys(:unsent) == keys and tab.stored_keys(:local).is_empty()

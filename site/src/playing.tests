@@ -14,6 +14,9 @@ pub Ear is Speaker {
   fn hush(self) {}
 }
 
+pub const not_found = "No solution found. There may still be one."
+pub const unkept_move = "This browser couldn't keep your latest move."
+
 // One bird's row as it's drawn, such as "Bow Clack Moo".
 pub fn row(tab: BrowserTab, bird: Str) -> Text {
   tab.texts(css(".lane-{bird} .beat > button")).join(" ")
@@ -35,6 +38,13 @@ pub fn tally(tab: BrowserTab) -> Text { tab.texts(css(".tally")).join(" ") }
 
 pub fn log(tab: BrowserTab) -> List<Text> { tab.texts(css(".log li > span")) }
 
+pub fn whereabouts(tab: BrowserTab) -> Text { tab.texts(css(".whereabouts")).join(" ") }
+
+// What the page says of the match on screen.
+pub fn verdict(tab: BrowserTab) -> List<Text> { tab.texts(css(".verdict > *")) }
+
+pub fn feathers(tab: BrowserTab) -> Int { tab.count(css(".ovation .earned")) }
+
 // The button for the lesson that has this number in the log.
 pub fn strike_button(number: Int) -> Text { css(".log li:nth-child({number}) button") }
 
@@ -52,6 +62,11 @@ pub fn on_map(tab: BrowserTab, selector: Str) -> List<Text> {
   tab.click("Close")
   found
 }
+
+pub fn feathers_on_map(tab: BrowserTab) -> Text { on_map(tab, ".total").join(" ") }
+
+// The numbers of the colony's pairs that the map marks as unfinished.
+pub fn marked_on_map(tab: BrowserTab) -> List<Text> { on_map(tab, ".stop:has(.unfinished) b") }
 
 pub fn teach_all(tab: BrowserTab, lessons: [Lesson]) {
   for lesson in lessons {

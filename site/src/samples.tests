@@ -9,6 +9,9 @@ pub const short_rows = Duet {
   lower: [:whistle, :moo, :flap, :whistle, :moo],
 }
 
+// Those rows, as the page draws them.
+pub const short_text = "Sway Flap Sway / Whistle Moo Flap Whistle Moo"
+
 pub const short_way: List<Lesson> = [add(:whistle, :sway), add(:moo, :sway), drop(:sway)]
 pub const short_code = "343-75475-333-753"
 

@@ -4,22 +4,20 @@ import ./playing {
   Ear, add, drop, go_by_map, log, make, on_map, open_link, open_maker, pairs_on_map, put_in, row,
   shown_code, tally, teach_all,
 }
-import ./samples { hopeless_rows, short_rows, short_way }
+import ./samples { hopeless_rows, short_rows, short_text, short_way }
 import ./speaker { Speaker }
 
 with test_tabs, Speaker = Ear {}
 
-const short = "Sway Flap Sway / Whistle Moo Flap Whistle Moo"
-
 test "a friend can open a draft's link, and match it for three feathers" {
   tab = make(short_rows)
   friend = open_link(shown_code(tab) else panic("it has a link"), browser: "friend")
-  expect "{row(friend, "upper")} / {row(friend, "lower")}" == short
+  expect "{row(friend, "upper")} / {row(friend, "lower")}" == short_text
   expect tally(friend) == "0 lessons · can be done in 3" and pairs_on_map(friend).is_empty()
   teach_all(friend, short_way)
   expect friend.count(css(".ovation .earned")) == 3
   expect friend.is_visible("3 lessons, and it can't be done in fewer.")
-  expect pairs_on_map(friend) == ["{short}, your best is 3"]
+  expect pairs_on_map(friend) == ["{short_text}, your best is 3"]
   expect on_map(friend, ".total") == ["0 of 60 feathers"] and pairs_on_map(tab).is_empty()
 }
 
@@ -74,7 +72,7 @@ test "a made pair's game is kept, and the same rows the other way up are another
   tab.reload()
   wait(1s)
   expect tally(tab) == "1 lesson · can be done in 3" and tab.is_enabled("Undo")
-  expect pairs_on_map(tab) == ["{short}, unfinished"]
+  expect pairs_on_map(tab) == ["{short_text}, unfinished"]
 
   open_maker(tab)
   tab.click("Clear")
@@ -83,5 +81,5 @@ test "a made pair's game is kept, and the same rows the other way up are another
   wait(1s)
   expect tally(tab) == "0 lessons · can be done in 3"
   expect pairs_on_map(tab)
-    == ["Whistle Moo Flap Whistle Moo / Sway Flap Sway", "{short}, unfinished"]
+    == ["Whistle Moo Flap Whistle Moo / Sway Flap Sway", "{short_text}, unfinished"]
 }

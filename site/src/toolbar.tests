@@ -2,8 +2,8 @@
 import test_tabs { BrowserTab, css, open_tab, role, wait }
 import ./lesson
 import ./playing {
-  Ear, add, commentary, drop, hold, log, make, on_map, open_link, pairs_on_map, row, shown_code,
-  strike, strike_button, tally, teach_all,
+  Ear, add, commentary, drop, feathers, hold, log, make, marked_on_map, on_map, open_link,
+  pairs_on_map, row, shown_code, strike, strike_button, tally, teach_all,
 }
 import ./samples { long_rows, short_code, short_way, way_in_eleven }
 import ./speaker { Speaker }
@@ -11,10 +11,6 @@ import ./speaker { Speaker }
 with test_tabs, Speaker = Ear {}
 
 fn rows(tab: BrowserTab) -> Text { "{row(tab, "upper")} / {row(tab, "lower")}" }
-
-fn feathers(tab: BrowserTab) -> Int { tab.count(css(".ovation .earned")) }
-
-fn marked_on_map(tab: BrowserTab) -> List<Text> { on_map(tab, ".stop:has(.unfinished) b") }
 
 const roundabout: List<Text> = ["Drop every Clack", "Add Moo before every Bow", "Drop every Bow"]
 

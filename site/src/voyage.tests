@@ -1,18 +1,13 @@
 import test_tabs { BrowserTab, css, open_blank_tab, open_tab, role, wait }
 import ./colony
 import ./playing {
-  Ear, add, drop, follow_hints, go_by_map, log, on_map, open_link, row, tally, teach_all,
+  Ear, add, drop, feathers_on_map, follow_hints, go_by_map, log, on_map, open_link, row, tally,
+  teach_all, unkept_move, verdict, whereabouts,
 }
 import ./samples
 import ./speaker { Speaker }
 
 with test_tabs, Speaker = Ear {}
-
-fn verdict(tab: BrowserTab) -> List<Text> { tab.texts(css(".verdict > *")) }
-
-fn whereabouts(tab: BrowserTab) -> Text { tab.texts(css(".whereabouts")).join(" ") }
-
-fn feathers_on_map(tab: BrowserTab) -> Text { on_map(tab, ".total").join(" ") }
 
 test "the whole voyage can be played at par, from pair to pair" {
   set_time_limit(120s)
@@ -301,7 +296,7 @@ test "a result that found no room is saved at Redo, beside one that another tab 
   tab.set_storage_full(false)
   drop(open_tab("/?pair=1"), "Sway")
   for name in ["Undo", "Redo"] { tab.click(name) }
-  expect not tab.is_visible("This browser couldn't keep your latest move.")
+  expect not tab.is_visible(unkept_move)
   expect feathers_on_map(open_tab("/")) == "6 of 60 feathers"
 }
 

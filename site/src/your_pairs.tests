@@ -2,14 +2,12 @@ import test_tabs { css, open_tab, wait }
 import ./colony
 import ./lesson
 import ./playing {
-  Ear, add, drop, listed_pairs, log, on_map, open_link, pairs_on_map, tally, teach_all,
+  Ear, add, drop, listed_pairs, log, on_map, open_link, pairs_on_map, tally, teach_all, unkept_move,
 }
-import ./samples { link_to, short_code, short_rows, short_way }
+import ./samples { link_to, short_code, short_rows, short_text, short_way }
 import ./speaker { Speaker }
 
 with test_tabs, Speaker = Ear {}
-
-const short = "Sway Flap Sway / Whistle Moo Flap Whistle Moo"
 
 // Clack Bow and Bow, which dropping the Clack matches.
 const tiny_code = "21-1-2-2"
@@ -19,10 +17,10 @@ test "a pair joins at its first lesson, and its match is kept apart from the col
   tab = open_link(short_code)
   expect pairs_on_map(tab).is_empty()
   add(tab, "Whistle", "Sway")
-  expect pairs_on_map(tab) == ["{short}, unfinished"]
+  expect pairs_on_map(tab) == ["{short_text}, unfinished"]
   teach_all(tab, short_way[1..])
   expect tally(tab) == "3 lessons · can be done in 3 · your best is 3"
-  expect pairs_on_map(tab) == ["{short}, your best is 3"]
+  expect pairs_on_map(tab) == ["{short_text}, your best is 3"]
   expect on_map(tab, ".total, .matched") == ["0 of 60 feathers", "0 of 200", "0 of 200", "0 of 200"]
   expect tab.stored_keys(:local).is_empty()
   expect tab.stored_keys(:unsent) == ["albatross-duet.made.343-75475"]
@@ -42,7 +40,7 @@ test "links with the same rows share one result and one game, and a worse match 
   expect log(again) == ["Drop every Flap"]
   teach_all(again, short_way)
   expect tally(again) == "4 lessons · can be done in 3 · your best is 3"
-  expect pairs_on_map(again) == ["{short}, your best is 3"]
+  expect pairs_on_map(again) == ["{short_text}, your best is 3"]
 }
 
 test "the map lists the newest first, keeps that order, and leads back to each pair's game" {
@@ -51,7 +49,7 @@ test "the map lists the newest first, keeps that order, and leads back to each p
   drop(open_link(tiny_code), "Clack")
   add(tab, "Whistle", "Sway")
   tab.visit("/?pair=1")
-  expect pairs_on_map(tab) == ["{tiny}, your best is 1", "{short}, unfinished"]
+  expect pairs_on_map(tab) == ["{tiny}, your best is 1", "{short_text}, unfinished"]
   tab.click("All pairs")
   tab.click(css(".your-pairs .stop:last-child"))
   wait(1s)
@@ -79,9 +77,9 @@ test "tabs that play at once keep every pair, and an open map and a best count f
   add(first, "Whistle", "Sway")
   wait(1ms)
   drop(second, "Clack")
-  expect listed_pairs(watcher) == ["{tiny}, your best is 1", "{short}, unfinished"]
+  expect listed_pairs(watcher) == ["{tiny}, your best is 1", "{short_text}, unfinished"]
   teach_all(first, short_way[1..])
-  expect listed_pairs(watcher) == ["{tiny}, your best is 1", "{short}, your best is 3"]
+  expect listed_pairs(watcher) == ["{tiny}, your best is 1", "{short_text}, your best is 3"]
   expect tally(watcher) == "0 lessons · can be done in 1 · your best is 1"
 }
 
@@ -91,7 +89,7 @@ test "a damaged entry costs no other, and its pair can join again" {
   tab.store(:unsent, "albatross-duet.made.343-75475", "squawk")
   expect pairs_on_map(tab) == ["{tiny}, your best is 1"]
   drop(tab, "Flap")
-  expect pairs_on_map(tab) == ["{short}, unfinished", "{tiny}, your best is 1"]
+  expect pairs_on_map(tab) == ["{short_text}, unfinished", "{tiny}, your best is 1"]
 }
 
 test "the page says so when the browser has no room for a made pair's result" {
@@ -99,5 +97,5 @@ test "the page says so when the browser has no room for a made pair's result" {
   tab.set_storage_full(true)
   drop(tab, "Clack")
   expect tab.is_visible("Perfect unison")
-  expect tab.is_visible("This browser couldn't keep your latest move.")
+  expect tab.is_visible(unkept_move)
 }
