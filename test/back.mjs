@@ -50,6 +50,22 @@ test("Back brings the game that has been kept since, and the next lesson adds to
   await expectTexts(tab, ".ovation .earned", ["", "", ""]);
 });
 
+test("Back replaces a match with a later game, which keeps the result and gets hints", async () => {
+  const tab = await openAt("?pair=2");
+  await press(tab, ...replace("Bow", ["Moo"]));
+  await tab.visit("?pair=3");
+  await press(tab, "All pairs", "2Lani & Koa", ...drop("Clack"), ...drop("Bow"));
+  await tab.go(-1);
+  await tab.go(-1);
+  await expectTexts(tab, ".log span", ["Drop every Clack", "Drop every Bow"]);
+  await expectTexts(tab, ".tip", ["No lessons can match them from here. Undo, or start over."]);
+  await expectTexts(tab, ".tally", ["2 lessons · can be done in 2 · your best is 2"]);
+  await expectCached(tab);
+
+  await press(tab, "Hint");
+  await expectTexts(tab, ".commentary", ["Hint: no way on turned up from here. Undo 1 lesson."]);
+});
+
 test("Back brings the draft that has been kept since, with its solution", async () => {
   const tab = await openAt("?draft=1");
   await expectTexts(tab, ".name-upper", ["Upper"]);

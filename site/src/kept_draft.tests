@@ -1,10 +1,11 @@
-import test_tabs { BrowserTab, css, open_blank_tab, open_tab, wait }
+import test_tabs { BrowserTab, css, open_tab, wait }
 import ./duet { Duet }
 import ./lesson { Lesson }
 import ./playing {
-  Ear, commentary, draft_rows, not_found, put_in, show_from_cache, shown_code, teach_all,
+  Ear, commentary, draft_rows, not_found, open_earlier_draft, put_in, show_from_cache, shown_code,
+  teach_all,
 }
-import ./samples { long_code, long_rows, way_in_eleven, way_in_ten }
+import ./samples { link_of_eleven, link_of_ten, long_rows, way_in_eleven, way_in_ten }
 import ./speaker { Speaker }
 
 with test_tabs, Speaker = Ear {}
@@ -15,7 +16,7 @@ fn copy_in(tab: BrowserTab) { tab.click(css("button", showing: "Copy in")) }
 
 // A new tab, in which the long rows have been copied in and searched.
 fn open_long_draft() -> BrowserTab {
-  tab = open_tab("/?draft=142-567547676-1111122222-5675176762")
+  tab = open_tab("/?draft={link_of_ten}")
   tab.set_frame_rate(1)
   copy_in(tab)
   wait(1s)
@@ -29,7 +30,7 @@ fn teach_draft(tab: BrowserTab, lessons: [Lesson]) {
 }
 
 fn is_done_in_eleven(tab: BrowserTab) -> Bool {
-  commentary(tab) == "It can be done in 11." and shown_code(tab) == long_code
+  commentary(tab) == "It can be done in 11." and shown_code(tab) == link_of_eleven
 }
 
 test "a solution is back whenever its rows are, after a slip, a reload or Clear" {
@@ -118,20 +119,10 @@ fn teach(tab: BrowserTab, rows: Sketch) {
   tab.click("Back to the draft")
 }
 
-// The `copied` rows and their solution, as an earlier release saved them.
-fn open_earlier_draft() -> BrowserTab {
-  moos = List.filled(8, `"moo"`).join(",")
-  lessons =
-    `{"target":"bow","change":{"add":"moo"}},`.repeat(8) + `{"target":"bow","change":"drop"}`
-  tab = open_blank_tab()
-  text = `{"upper":["bow"],"lower":[` + moos + `],"lessons":[` + lessons + "]}"
-  tab.store(:local, "albatross-duet.draft", text)
-  tab.visit("/?draft={copied.code()}")
-  tab
-}
-
 test "an earlier release's draft opens with its solution, which stays with its rows" {
-  tab = open_earlier_draft()
+  rows = Duet { upper: [:bow], lower: List.filled(8, :moo) }
+  solution = List.filled(8, lesson.add(:moo, :bow)) + [lesson.drop(:bow)]
+  tab = open_earlier_draft("/?draft={copied.code()}", rows, solution)
   expect draft_rows(tab) == copied.text() and shown_code(tab) == copied.code()
   expect tab.stored_keys(:unsent).is_empty()
   tab.click("Clear")
@@ -139,6 +130,20 @@ test "an earlier release's draft opens with its solution, which stays with its r
   expect draft_rows(tab) == " / "
   copy_in(tab)
   expect shown_code(tab) == copied.code()
+}
+
+test "a solution that's taught takes the place of an earlier release's" {
+  set_time_limit(120s)
+  tab = open_earlier_draft("/?draft={link_of_ten}", long_rows, way_in_eleven)
+  tab.set_frame_rate(1)
+  expect is_done_in_eleven(tab)
+  tab.click("Teach it myself")
+  teach_all(tab, way_in_ten)
+  tab.reload()
+  expect commentary(tab) == "It can be done in 10." and shown_code(tab) == link_of_ten
+  tab.click("Clear")
+  copy_in(tab)
+  expect commentary(tab) == "It can be done in 10." and shown_code(tab) == link_of_ten
 }
 
 test "a solution that the browser can't keep outlasts a slip, and is kept once there's room" {
@@ -186,6 +191,24 @@ test "a draft that couldn't be kept gives way to one that has been kept since" {
   show_from_cache(left)
   if not is_in_maker { left.back() }
   expect draft_rows(left) == copied.text() and not left.is_visible(warning)
+}
+
+test "the warning goes once another tab has kept a draft, even one with the same rows" {
+  (left, other) = (open_copied(), open_copied())
+  left.set_storage_full(true)
+  left.press("s")
+  expect left.is_visible(warning)
+  left.set_storage_full(false)
+  is_in_cache = each(false, true)
+  if is_in_cache {
+    text = `{"upper":["sway"],"lower":[],"lessons":[]}`
+    left.store(:unsent, "albatross-duet.draft", text, is_heard: false)
+    show_from_cache(left)
+  } else {
+    other.press("s")
+  }
+
+  expect draft_rows(left) == "Sway / " and not left.is_visible(warning)
 }
 
 test "a solution that's damaged, or is for other rows, isn't offered" {

@@ -6,7 +6,7 @@ test "a link is its rows and its lessons, in digits" {
   short = link_to(samples.short_rows, samples.short_way)
   expect short.code() == samples.short_code and parse(samples.short_code) == short
   long = link_to(samples.long_rows, samples.way_in_eleven)
-  expect long.code() == samples.long_code and parse(samples.long_code) == long
+  expect long.code() == samples.link_of_eleven and parse(samples.link_of_eleven) == long
 }
 
 test "a link is refused unless it's whole, and its lessons are accepted and end in a match" {

@@ -23,7 +23,7 @@ test "a link with a roundabout solution has the true par, and hints that reach i
 
 test "a maker's count can be equaled or beaten, and neither is called the fewest" {
   set_time_limit(120s)
-  tab = open_link(samples.long_code)
+  tab = open_link(samples.link_of_eleven)
   expect tally(tab) == "0 lessons · can be done in 11"
   follow_hints(tab)
   expect log(tab).size == 11 and feathers(tab) == 3

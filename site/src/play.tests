@@ -56,13 +56,13 @@ test "the maker's match is the draft's solution, through a reload, while it has 
   tab.click("Teach it myself")
   teach_all(tab, way_in_eleven)
   expect tab.is_visible("Those lessons are now your draft's solution, so it can be done in 11.")
-  expect shown_code(tab) == samples.long_code and tab.count(css("main .feathers")) == 0
+  expect shown_code(tab) == samples.link_of_eleven and tab.count(css("main .feathers")) == 0
   tab.click("Back to the draft")
   expect commentary(tab) == "It can be done in 11."
   expect keeps_only(tab, ["albatross-duet.draft", "albatross-duet.draft.142-567547676"])
-  expect tab.stored(:unsent, "albatross-duet.draft.142-567547676") == samples.long_code
+  expect tab.stored(:unsent, "albatross-duet.draft.142-567547676") == samples.link_of_eleven
   tab.reload()
-  expect commentary(tab) == "It can be done in 11." and shown_code(tab) == samples.long_code
+  expect commentary(tab) == "It can be done in 11." and shown_code(tab) == samples.link_of_eleven
 
   tab.click("End of the lower row")
   tab.click("Put in Moo")
@@ -70,7 +70,7 @@ test "the maker's match is the draft's solution, through a reload, while it has 
   expect commentary(tab) == not_found and shown_code(tab) is none
   tab.click("Remove Moo")
   wait(1s)
-  expect commentary(tab) == "It can be done in 11." and shown_code(tab) == samples.long_code
+  expect commentary(tab) == "It can be done in 11." and shown_code(tab) == samples.link_of_eleven
 }
 
 test "the solution is the match that was last on screen, however it was reached" {
@@ -82,7 +82,7 @@ test "the solution is the match that was last on screen, however it was reached"
   teach_all(tab, way_in_ten)
   expect shown_code(tab) == samples.link_to(long_rows, way_in_ten).code()
   for _ in 0..11 { tab.click("Undo") }
-  expect log(tab).size == 11 and shown_code(tab) == samples.long_code
+  expect log(tab).size == 11 and shown_code(tab) == samples.link_of_eleven
   tab.click("Play it")
   wait(1s)
   expect tally(tab) == "0 lessons · can be done in 11"

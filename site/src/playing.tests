@@ -1,5 +1,5 @@
 // Steps and questions that the page tests share.
-import test_tabs { BrowserTab, css, open_tab, wait }
+import test_tabs { BrowserTab, css, open_blank_tab, open_tab, wait }
 import ./duet { Bird, Duet }
 import ./gesture { Gesture }
 import ./lesson { Lesson }
@@ -148,6 +148,22 @@ pub fn make(rows: Duet) -> BrowserTab {
   tab = open_tab("/")
   open_maker(tab)
   put_in(tab, rows)
+  tab
+}
+
+// Opens the maker in a browser where an earlier release has kept these rows and their solution. The
+// text is written out here, since today's code mustn't decide what that release saved.
+pub fn open_earlier_draft(address: Str, rows: Duet, solution: [Lesson]) -> BrowserTab {
+  names = Bird.all.map(bird => rows.row(bird).map(it => `"` + it.name + `"`).join(","))
+  lessons = solution.map(it => {
+    change = if it.change is :add(added) { `{"add":"` + added.name + `"}` } else { `"drop"` }
+    `{"target":"` + it.target.name + `","change":` + change + "}"
+  })
+
+  text = `{"upper":[` + names[0] + `],"lower":[` + names[1] + `],"lessons":[` + lessons.join(",")
+  tab = open_blank_tab()
+  tab.store(:local, "albatross-duet.draft", text + "]}")
+  tab.visit(address)
   tab
 }
 

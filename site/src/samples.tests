@@ -28,7 +28,8 @@ pub const way_in_ten: List<Lesson> = [
 ]
 
 pub const way_in_eleven: List<Lesson> = [drop(:flap)] + way_in_ten
-pub const long_code = "142-567547676-41111122222-45675176762"
+pub const link_of_ten = "142-567547676-1111122222-5675176762"
+pub const link_of_eleven = "142-567547676-41111122222-45675176762"
 
 // These have no solution, but aren't a dead end that the page can spot.
 pub const hopeless_rows = Duet {

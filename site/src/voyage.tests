@@ -157,6 +157,18 @@ fn match_second_gentle(tab: BrowserTab) {
   drop(tab, "Clack")
 }
 
+test "at sea too, a saved count below 1 is no result, and costs no other" {
+  tab = open_blank_tab()
+  tab.store(:local, "albatross-duet.progress", `{"best":[[1002,0],[1003,9],[2001,-1]]}`)
+  tab.visit("/?pair=gentle-2")
+  expect tally(tab) == "0 lessons · can be done in 3"
+  expect on_map(tab, ".matched") == ["1 of 200", "0 of 200", "0 of 200"]
+  match_second_gentle(tab)
+  tab.reload()
+  expect tally(tab) == "0 lessons · can be done in 3 · your best is 3"
+  expect on_map(tab, ".total, .matched") == ["0 of 60 feathers", "2 of 200", "0 of 200", "0 of 200"]
+}
+
 test "a pair shows its best count once it has been matched, and no other pair does" {
   tab = open_tab("/?pair=1")
   drop(tab, "Bow")
@@ -329,6 +341,23 @@ test "each of the sea's buttons leads to its own temper, and not always to one p
 
 const damage_notice = "That link is damaged, so here's a pair from the colony instead."
 
+test "an address with several parameters means the maker first, then a link, and then a number" {
+  tab = open_tab("/?draft=gull")
+  expect whereabouts(tab) == "Make a pair" and tab.count(css("button", showing: "Copy in")) == 0
+  tab.visit("/?pair=3&draft=2")
+  expect whereabouts(tab) == "Make a pair" and tab.is_visible("Copy in pair 2")
+  tab.visit("/?pair=3&made={samples.short_code}")
+  wait(1s)
+  expect whereabouts(tab).starts_with("A made pair") and row(tab, "upper") == "Sway Flap Sway"
+  tab.visit("/?pair=3&made=343")
+  expect tab.address() == "/?pair=1" and tab.is_visible(damage_notice)
+}
+
+test "a link's code in the place of a number names no pair, and isn't called damaged" {
+  tab = open_tab("/?pair={samples.short_code}")
+  expect tab.address() == "/?pair=1" and not tab.is_visible(damage_notice)
+}
+
 test "a link opens its rows in a browser with nothing saved, and saves nothing" {
   tab = open_link(samples.short_code)
   expect row(tab, "upper") == "Sway Flap Sway"
@@ -346,6 +375,20 @@ test "from a made pair, Next pair leads to the first that's waiting in the colon
   expect feathers_on_map(tab) == "3 of 60 feathers"
   tab.click("Next pair")
   expect tab.address() == "/?pair=2"
+}
+
+test "once the colony is all matched, a made pair leads to the map, and a damaged link to pair 1" {
+  tab = open_blank_tab()
+  results = List.filled_by(20, index => "[{index + 1},20]")
+  tab.store(:local, "albatross-duet.progress", `{"best":[` + results.join(",") + "]}")
+  tab.visit("/?made={samples.short_code}")
+  wait(1s)
+  teach_all(tab, samples.short_way)
+  expect not tab.is_visible("Next pair")
+  tab.click("See your voyage")
+  expect tab.texts(css(".total")) == ["20 of 60 feathers"]
+  tab.visit("/?made=343")
+  expect tab.address() == "/?pair=1" and tab.is_visible(damage_notice)
 }
 
 test "a damaged link says so until the next move, at the first pair that's waiting" {
@@ -391,7 +434,7 @@ fn alterations(code: Str, others: [Str]) -> List<Text> {
 // The page is tried with a few of those that are refused, since it treats them all alike.
 test "a link that's cut short or changed is either damaged, or a pair that the hints match" {
   set_time_limit(120s)
-  code = each(samples.short_code, samples.long_code)
+  code = each(samples.short_code, samples.link_of_eleven)
   tab = open_blank_tab()
   tab.set_frame_rate(1)
   for index, altered in alterations(code, ["1", "2", "3", "4", "5", "6", "7", "8", "-", "x"]) {

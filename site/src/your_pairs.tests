@@ -4,7 +4,9 @@ import ./lesson
 import ./playing {
   Ear, add, drop, listed_pairs, log, on_map, open_link, pairs_on_map, tally, teach_all, unkept_move,
 }
-import ./samples { link_to, short_code, short_rows, short_text, short_way }
+import ./samples {
+  link_of_eleven, link_of_ten, link_to, short_code, short_rows, short_text, short_way,
+}
 import ./speaker { Speaker }
 
 with test_tabs, Speaker = Ear {}
@@ -41,6 +43,35 @@ test "links with the same rows share one result and one game, and a worse match 
   teach_all(again, short_way)
   expect tally(again) == "4 lessons · can be done in 3 · your best is 3"
   expect pairs_on_map(again) == ["{short_text}, your best is 3"]
+}
+
+test "a pair is listed once, by the shortest link that it has been played by" {
+  set_time_limit(120s)
+  tab = open_link(link_of_eleven)
+  add(tab, "Moo", "Bow")
+  tab.visit("/?made={link_of_ten}")
+  wait(1s)
+  expect tally(tab) == "1 lesson · can be done in 10"
+  add(tab, "Whinny", "Bow")
+  tab.visit("/?made={link_of_eleven}")
+  wait(1s)
+  add(tab, "Whistle", "Bow")
+  expect tally(tab) == "3 lessons · can be done in 11"
+
+  tab.visit("/?pair=1")
+  tab.click("All pairs")
+  expect listed_pairs(tab)
+    == ["Bow Flap Clack / Moo Whinny Whistle Moo Flap Whistle Whinny Whistle Whinny, unfinished"]
+  tab.click(css(".your-pairs .stop"))
+  wait(1s)
+  expect tab.address() == "/?made={link_of_ten}" and tally(tab) == "3 lessons · can be done in 10"
+}
+
+test "a made pair's best isn't shown for the pair that's opened next" {
+  tab = open_link(tiny_code)
+  drop(tab, "Clack")
+  tab.click("Next pair")
+  expect tally(tab) == "0 lessons · can be done in 1"
 }
 
 test "the map lists the newest first, keeps that order, and leads back to each pair's game" {
@@ -98,4 +129,17 @@ test "the page says so when the browser has no room for a made pair's result" {
   drop(tab, "Clack")
   expect tab.is_visible("Perfect unison")
   expect tab.is_visible(unkept_move)
+}
+
+test "a pair that found no room joins at the first move that's kept, even an Undo" {
+  tab = open_link(short_code)
+  tab.set_storage_full(true)
+  teach_all(tab, short_way[..2])
+  expect tab.is_visible(unkept_move) and pairs_on_map(tab).is_empty()
+  tab.set_storage_full(false)
+  tab.click("Undo")
+  expect not tab.is_visible(unkept_move) and pairs_on_map(tab) == ["{short_text}, unfinished"]
+  tab.reload()
+  wait(1s)
+  expect tally(tab) == "1 lesson · can be done in 3"
 }
