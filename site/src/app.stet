@@ -5,6 +5,7 @@ import ./editor { Editor }
 import ./game
 import ./help { Help }
 import ./kept_draft
+import ./kept_results
 import ./keys
 import ./maker
 import ./ovation { Ovation, TrialOvation }
@@ -31,7 +32,7 @@ claim before game.meet(met, _) {
 // Only recording a match or a made pair, keeping a game or the draft and switching the sound write
 // to storage. What they write is only tested.
 claim never uses Storage.set except [
-  voyage.record_match,
+  kept_results.record_match,
   your_pairs.record,
   voyage.keep_game,
   kept_draft.save_held,

@@ -6,6 +6,7 @@ import ./duet { Duet }
 import ./encounter { Encounter }
 import ./gesture { Gesture }
 import ./hint
+import ./kept_results
 import ./lesson { Change, Lesson }
 import ./maker
 import ./music
@@ -15,7 +16,6 @@ import ./reunion { Couple }
 import ./stage { Performance }
 import ./voyage
 import ./words
-import ./your_pairs
 
 var current = Play.encounter(Encounter(:colony(1)))
 pub live encounter: Encounter? = if @current is :encounter(it) { it } else { none }
@@ -200,17 +200,10 @@ fn finish_move() {
       @last_kept = if @is_won { [] } else { @rehearsal.lessons }
     }
 
-    @is_unkept = not record_move(encounter) or not is_game_kept
+    @is_unkept = not kept_results.record(encounter) or not is_game_kept
   } else if @is_won {
     maker.learn_from(@rehearsal)
   }
-}
-
-// A made pair joins "Your pairs" with any move, while the others have only their matches recorded.
-// Returns false if the browser wouldn't have it.
-fn record_move(met: Encounter) -> Bool {
-  if met.place is :made(link) { return your_pairs.record(link, met.rehearsal) }
-  not @duet.is_matched() or voyage.record_match(met)
 }
 
 // Clears away whatever was about the duet as it used to be.

@@ -2,8 +2,8 @@
 // follow are of games that are kept.
 import test_tabs { BrowserTab, css, open_tab, wait }
 import ./playing {
-  Ear, add, drop, go_by_map, letter, log, marked_on_map, on_map, row, show_from_cache, tally,
-  unkept_move,
+  Ear, Kind, add, drop, go_by_map, letter, log, marked_on_map, on_map, row, saved_best,
+  show_from_cache, solve, tally, unkept_move,
 }
 import ./speaker { Speaker }
 
@@ -365,14 +365,6 @@ test "the game goes on when the browser can't keep it, and the page says so" {
   expect not tab.is_visible(unkept_move) and log(open_tab("/?pair=2")).size == 2
 }
 
-// A pair of each kind. It's matched by adding `calls` before the gesture that `key` chooses, and
-// then dropping that. The gesture that `idle` chooses needs no lesson.
-table Kind | address: Str               | key: Str | calls: Str | idle: Str {
-  colony   | "/?pair=2"                 | "b"      | "m"        | "c"
-  sea      | "/?pair=gentle-2"          | "c"      | "m n"      | "f"
-  made     | "/?made=343-75475-333-753" | "s"      | "w m"      | "f"
-}
-
 type Move = add_moo | drop | undo | redo | switch_tabs | go_back
 type Moves = List<Move> where it.size <= 8
 
@@ -435,21 +427,6 @@ test "a game that Back has brought comes in silence, with its own steps for Undo
   expect log(left) == ["Drop every Sway"]
 }
 
-fn solve(tab: BrowserTab, kind: Kind) {
-  tab.press(kind.key)
-  for call in kind.calls.words() { tab.press("shift+{call}") }
-  tab.press("shift+d")
-}
-
-// The best count that a later visit would show.
-fn saved_best(kind: Kind) -> Int? {
-  visit = open_tab(kind.address)
-  wait(50ms)
-  shown = tally(visit)
-  visit.close()
-  (try shown.cut_text("your best is ").1).to_int()
-}
-
 // Each of these can end in a match. The last two take a step away from one, and come back.
 type Way = solve | solve_with_detour | strike_first | undo_and_redo | start_over_and_undo
 type Attempt { way: Way, is_full: Bool }
@@ -489,41 +466,5 @@ test "a match on screen has its result saved, or else there's no room and the pa
     is_saved = saved_best(kind) is some(best) and best <= log(tab).size
     expect is_saved or attempt.is_full
     expect is_saved != tab.is_visible(unkept_move)
-  }
-}
-
-type Count = Int where -1 <= it <= 4
-
-// A made pair's result has just the one copy. Elsewhere, each has a true result for pair 3 as well.
-test "a saved count is a result only from 1 up, or in the colony from par, and costs no other" (
-  kind: Kind,
-  first: Count,
-  spare: Count?,
-) {
-  set_time_limit(120s)
-  tab = open_tab("/?pair=1")
-  var counts: List<Int> = [first]
-  if kind == :made {
-    entry = `{"code":"343-75475-333-753","joined_ms":1,"best":` + "{first}}"
-    tab.store(:unsent, "albatross-duet.made.343-75475", entry)
-  } else {
-    number = if kind == :colony { 2 } else { 1002 }
-    tab.store(:local, "albatross-duet.progress", `{"best":` + "[[{number},{first}],[3,3]]}")
-    if spare is some(count) {
-      tab.store(:unsent, "albatross-duet.spare", `{"best":` + "[[3,3],[{number},{count}]]}")
-      counts.push(count)
-    }
-  }
-
-  (least, par) = if kind == :colony { (2, 2) } else { (1, 3) }
-  best = counts.filter(it => it >= least).min()
-  expect saved_best(kind) == best
-  tab.visit(kind.address)
-  wait(50ms)
-  solve(tab, kind)
-  expect saved_best(kind) == min(par, best else par)
-  if kind != :made {
-    tab.visit("/?pair=3")
-    expect tally(tab).ends_with("your best is 3")
   }
 }

@@ -77,6 +77,12 @@ pub fn teach_all(tab: BrowserTab, lessons: [Lesson]) {
   }
 }
 
+pub fn match_second_gentle(tab: BrowserTab) {
+  add(tab, "Moo", "Clack")
+  add(tab, "Whinny", "Clack")
+  drop(tab, "Clack")
+}
+
 // The key that the help gives for a gesture.
 pub fn letter(gesture: Gesture) -> Str {
   if gesture == :whinny { "n" } else { gesture.name.first_bytes(1) }
@@ -179,4 +185,27 @@ pub fn shown_code(tab: BrowserTab) -> Text? {
 pub fn show_from_cache(tab: BrowserTab) {
   tab.show()
   tab.fire_event(css(".page"), "pageshow")
+}
+
+// A pair of each kind. It's matched by adding `calls` before the gesture that `key` chooses, and
+// then dropping that. The gesture that `idle` chooses needs no lesson.
+pub table Kind | address: Str               | key: Str | calls: Str | idle: Str {
+  colony       | "/?pair=2"                 | "b"      | "m"        | "c"
+  sea          | "/?pair=gentle-2"          | "c"      | "m n"      | "f"
+  made         | "/?made=343-75475-333-753" | "s"      | "w m"      | "f"
+}
+
+pub fn solve(tab: BrowserTab, kind: Kind) {
+  tab.press(kind.key)
+  for call in kind.calls.words() { tab.press("shift+{call}") }
+  tab.press("shift+d")
+}
+
+// The best count that a later visit would show.
+pub fn saved_best(kind: Kind) -> Int? {
+  visit = open_tab(kind.address)
+  wait(50ms)
+  shown = tally(visit)
+  visit.close()
+  (try shown.cut_text("your best is ").1).to_int()
 }

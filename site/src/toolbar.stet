@@ -3,6 +3,7 @@ import icons { Icon }
 import ./draft
 import ./editor { mark_id }
 import ./game
+import ./kept_results
 import ./maker
 import ./ovation { result_id }
 import ./stage
@@ -49,7 +50,7 @@ pub view Toolbar() {
     <p class="tally">
       <b>{@taught.with_noun("lesson", "lessons")}</b>
       if game.encounter is some(encounter) { " · can be done in {encounter.reunion.pair.par()}" }
-      if voyage.best is some(best) { " · your best is {best}" }
+      if kept_results.best_here is some(best) { " · your best is {best}" }
     </p>
   </div>
 }

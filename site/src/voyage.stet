@@ -1,41 +1,21 @@
-// Which pair the player is with, as the address says, what they've achieved so far, and the games
-// that they've left unfinished.
+// Which pair the player is with, as the address says, and the games that they've left unfinished.
 import router
-import storage
 import worker
 import ./colony
 import ./duet { Duet }
 import ./encounter { Encounter }
 import ./game
+import ./kept_results
 import ./lesson { Lesson }
 import ./made
 import ./maker
 import ./place { Place }
-import ./progress { Progress, read_from }
 import ./unfinished
 import ./wanderers { Temper }
-import ./your_pairs
-
-const saved_key = "albatross-duet.progress"
-const spare_key = "albatross-duet.spare"
-
-// Each result is saved twice. A browser that's killed can lose the latest writes to `saved`, and
-// `spare` outlasts that, but it lacks the results from before there was one.
-live saved = storage.slot(saved_key, Progress(), from_text: read_from)
-
-live spare =
-  storage.slot(spare_key, Progress(), from_text: read_from, area: :unsent, shows_notice: false)
-
-pub live progress = @saved.value.combined_with(@spare.value)
 
 pub live here = game.encounter?.place
 
-pub live best = match @here {
-  some(:made(_)) | none => your_pairs.best_here
-  some(it) => @progress.best_at(it)
-}
-
-pub live next = if @here is some(it) { @progress.next_after(it) } else { none }
+pub live next = if @here is some(it) { kept_results.progress.next_after(it) } else { none }
 
 // The maker's address has the code of the pair that it was opened from.
 live is_making = router.query("draft") is not none
@@ -83,7 +63,7 @@ task follow_address {
   name = copy @parameter
   asked_for = place.named_by(name, router.query(name) else "") else {
     @was_link_damaged = name == "made"
-    return router.replace("?pair={@progress.unmatched_after(0) else 1}")
+    return router.replace("?pair={kept_results.progress.unmatched_after(0) else 1}")
   }
 
   var searched: Encounter? = none
@@ -120,27 +100,8 @@ pub fn visit_maker() {
 }
 
 pub fn put_to_sea(temper: Temper) {
-  choices = @progress.choices_at_sea(temper)
+  choices = kept_results.progress.choices_at_sea(temper)
   visit(:sea(temper, choices[Random.below(choices.size)]))
-}
-
-// Returns false unless storage then has this result or a better one. A slot can't tell that, since
-// it shows a change that it failed to save.
-pub fn record_match(encounter: Encounter) -> Bool {
-  @saved.change(it => it.credit(encounter))
-  @spare.change(it => it.credit(encounter))
-
-  // Once a slot has failed, `change` goes on failing if another tab has saved since.
-  if @saved.has_failed { @saved.set(@progress.combined_with(in_storage())) }
-  if @spare.has_failed { @spare.set(@progress.combined_with(in_storage())) }
-  in_storage().best_at(encounter.place) is some(count) and count <= encounter.rehearsal.lessons.size
-}
-
-fn in_storage() -> Progress {
-  copies = [Storage.get(:local, saved_key), Storage.get(:unsent, spare_key)].map(
-    text => read_from(text else "") else Progress()
-  )
-  copies[0].combined_with(copies[1])
 }
 
 // Takes the place of whatever was kept for this pair. Returns false if the browser wouldn't have

@@ -6,6 +6,7 @@ import ./colony
 import ./duet { Bird }
 import ./entry { Entry }
 import ./feathers { FeatherRow }
+import ./kept_results
 import ./made
 import ./reunion { Shore }
 import ./token { Token }
@@ -23,7 +24,7 @@ pub view VoyageMap(on.close) {
   <dialog.Dialog class="wide-dialog" aria-label="The voyage" on.close={on.close()}>
     <header>
       <h2>"The voyage"</h2>
-      <p class="total">"{voyage.progress.total_feathers()} of {3 * colony.size} feathers"</p>
+      <p class="total">"{kept_results.progress.total_feathers()} of {3 * colony.size} feathers"</p>
       <button class="ghost icon" aria-label="Close" on.click={on.close()}>
         <Icon name={icons.x}/>
       </button>
@@ -57,7 +58,7 @@ view Stop(number: colony.Number, is_unfinished: Bool, on.leave) {
     }
   >
     <b>"{number}"</b>
-    <FeatherRow earned={voyage.progress.feathers(number)}/>
+    <FeatherRow earned={kept_results.progress.feathers(number)}/>
     <span class="title">{colony.numbered(number).couple().title()}</span>
     if is_unfinished { <span class="unfinished">"unfinished"</span> }
   </button>
@@ -76,7 +77,7 @@ view Wanderers(temper: Temper, on.leave) {
     <span class="title">"{temper.least_par} or {temper.most_par} lessons"</span>
     <span class="title">
       <span class="matched">
-        "{voyage.progress.matched_at_sea(temper)} of {wanderers.last_number}"
+        "{kept_results.progress.matched_at_sea(temper)} of {wanderers.last_number}"
       </span>
       " matched"
     </span>
