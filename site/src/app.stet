@@ -5,6 +5,7 @@ import ./editor { Editor }
 import ./game
 import ./help { Help }
 import ./kept_draft
+import ./kept_games
 import ./kept_results
 import ./keys
 import ./maker
@@ -34,7 +35,7 @@ claim before game.meet(met, _) {
 claim never uses Storage.set except [
   kept_results.record_match,
   your_pairs.record,
-  voyage.keep_game,
+  kept_games.keep,
   kept_draft.save_held,
   stage.toggle_sound,
 ]

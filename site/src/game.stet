@@ -6,6 +6,7 @@ import ./duet { Duet }
 import ./encounter { Encounter }
 import ./gesture { Gesture }
 import ./hint
+import ./kept_games
 import ./kept_results
 import ./lesson { Change, Lesson }
 import ./maker
@@ -14,7 +15,6 @@ import ./play { Obstacle, Play }
 import ./rehearsal { Rehearsal }
 import ./reunion { Couple }
 import ./stage { Performance }
-import ./voyage
 import ./words
 
 var current = Play.encounter(Encounter(:colony(1)))
@@ -54,17 +54,13 @@ pub var refused_strike: (Size, Obstacle)? = none
 // The browser wouldn't keep the latest move.
 pub var is_unkept = false
 
-// The lessons that were kept for this pair when this page last read or saved them.
-var last_kept = List<Lesson>()
-
 // The player was led to this pair by a damaged link, and hasn't moved since.
 pub var follows_damaged_link = false
 
 pub fn meet(met: Encounter, after_damaged_link: Bool) {
   claim never uses Storage.set
 
-  begin(:encounter(met))
-  resume(voyage.kept_lessons(met.place, met.rehearsal.opening))
+  resume(met, kept_games.take_up(met))
   @follows_damaged_link = after_damaged_link
 }
 
@@ -72,16 +68,17 @@ pub fn meet(met: Encounter, after_damaged_link: Bool) {
 pub fn catch_up() {
   claim never uses Storage.set
 
-  kept = voyage.kept_lessons(copy @encounter?.place else return, @rehearsal.opening)
-  if kept == @last_kept { return }
-  @current.start_over()
-  begin(copy @current)
-  resume(kept)
+  var met = copy @encounter else return
+  kept = kept_games.take_up_if_changed(met) else return
+
+  // This gives the same as a new Encounter, without searching for the pair's par again.
+  met.start_over()
+  resume(met, kept)
 }
 
-// A game that was kept is taught again in silence, so that Undo has each of its steps.
-fn resume(kept: [Lesson]) {
-  @last_kept = kept
+// The kept lessons are taught again from the opening rows, in silence, so that Undo has each step.
+fn resume(fresh: Encounter, kept: [Lesson]) {
+  begin(:encounter(fresh))
   for lesson in kept {
     @history.change(edit @current, it => it.teach(lesson)) catch _ {
       panic("the rules accept every lesson that's read back")
@@ -195,11 +192,7 @@ fn undo_takes_back(count: Int) -> Bool {
 fn finish_move() {
   settle()
   if @encounter is some(encounter) {
-    is_game_kept = voyage.keep_game(encounter)
-    if is_game_kept {
-      @last_kept = if @is_won { [] } else { @rehearsal.lessons }
-    }
-
+    is_game_kept = kept_games.keep(encounter)
     @is_unkept = not kept_results.record(encounter) or not is_game_kept
   } else if @is_won {
     maker.learn_from(@rehearsal)

@@ -23,7 +23,12 @@ pub proof fn keys_differ(one: Place, other: Place) {
   claim (key_for(one) == key_for(other)) == one.is_same_pair(other)
 }
 
-// What to keep of a game, which is nothing if it hasn't begun or has ended in a match.
+// What's kept of a game is its lessons, unless they've ended in a match.
+pub fn lessons_to_keep(game: Rehearsal) -> List<Lesson> {
+  if game.duet.is_matched() { [] } else { game.lessons }
+}
+
+// There's no text if there are no lessons to keep.
 pub fn text_for(game: Rehearsal) -> Text? {
   claim (result is none) == (game.lessons.is_empty() or game.duet.upper == game.duet.lower)
 
@@ -33,8 +38,9 @@ pub fn text_for(game: Rehearsal) -> Text? {
       and is_unfinished(game.lessons, game.opening)
   }
 
-  if game.lessons.is_empty() or game.duet.is_matched() { return none }
-  json.encode(KeptGame { lessons: game.lessons })
+  lessons = lessons_to_keep(game)
+  if lessons.is_empty() { return none }
+  json.encode(KeptGame { lessons })
 }
 
 // The birds take each of the lessons in turn, and still don't match.

@@ -1,16 +1,12 @@
-// Which pair the player is with, as the address says, and the games that they've left unfinished.
+// Which pair the player is with, as the address says, and the ways to go to another.
 import router
 import worker
-import ./colony
-import ./duet { Duet }
 import ./encounter { Encounter }
 import ./game
 import ./kept_results
-import ./lesson { Lesson }
 import ./made
 import ./maker
 import ./place { Place }
-import ./unfinished
 import ./wanderers { Temper }
 
 pub live here = game.encounter?.place
@@ -102,24 +98,4 @@ pub fn visit_maker() {
 pub fn put_to_sea(temper: Temper) {
   choices = kept_results.progress.choices_at_sea(temper)
   visit(:sea(temper, choices[Random.below(choices.size)]))
-}
-
-// Takes the place of whatever was kept for this pair. Returns false if the browser wouldn't have
-// it.
-pub fn keep_game(encounter: Encounter) -> Bool {
-  claim before Storage.set(_, key, _) { key == unfinished.key_for(encounter.place) }
-
-  Storage.set(:local, unfinished.key_for(encounter.place), unfinished.text_for(encounter.rehearsal))
-}
-
-// The lessons of the game that's kept for a place. It's given that pair's opening rows, since a
-// wanderer takes a search to make.
-pub fn kept_lessons(place: Place, opening: Duet) -> List<Lesson> {
-  unfinished.lessons_in(Storage.get(:local, unfinished.key_for(place)) else return [], opening)
-}
-
-pub fn unfinished_in_colony() -> List<colony.Number> {
-  colony.numbers.filter(
-    it => not kept_lessons(:colony(it), colony.numbered(it).pair.opening).is_empty()
-  )
 }

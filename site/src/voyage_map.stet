@@ -6,6 +6,7 @@ import ./colony
 import ./duet { Bird }
 import ./entry { Entry }
 import ./feathers { FeatherRow }
+import ./kept_games
 import ./kept_results
 import ./made
 import ./reunion { Shore }
@@ -17,9 +18,11 @@ import ./your_pairs
 
 pub view VoyageMap(on.close) {
   // While the map is open, only another tab can make a move.
-  var marked = voyage.unfinished_in_colony()
-  live other_tabs =
-    storage.watch(unfinished.key_prefix, on.outside_change: @marked = voyage.unfinished_in_colony())
+  var marked = kept_games.unfinished_in_colony()
+  live other_tabs = storage.watch(
+    unfinished.key_prefix,
+    on.outside_change: @marked = kept_games.unfinished_in_colony(),
+  )
 
   <dialog.Dialog class="wide-dialog" aria-label="The voyage" on.close={on.close()}>
     <header>
@@ -88,7 +91,7 @@ view Wanderers(temper: Temper, on.leave) {
 fn listing() -> List<(Entry, Bool)> {
   var listed = List<(Entry, Bool)>()
   for it in your_pairs.newest_first() {
-    listed.push((it, not voyage.kept_lessons(:made(it.link), it.rows()).is_empty()))
+    listed.push((it, kept_games.has_game(:made(it.link), it.rows())))
   }
 
   listed
