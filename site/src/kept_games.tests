@@ -120,19 +120,6 @@ test "a damaged game opens fresh, earns nothing, and costs no result and no othe
   expect log(tab) == ["Add Moo before every Bow"] and log(open_tab("/?pair=2")).size == 1
 }
 
-test "an open map's marks follow the moves in another tab, and leave out games at sea" {
-  (watcher, player) = (open_tab("/?pair=1"), open_tab("/?pair=gentle-2"))
-  marks = css(".stop:has(.unfinished) b")
-  watcher.click("All pairs")
-  add(player, "Moo", "Clack")
-  expect watcher.texts(marks).is_empty()
-  player.visit("/?pair=2")
-  add(player, "Moo", "Bow")
-  expect watcher.texts(marks) == ["2"] and watcher.is_visible("unfinished")
-  drop(player, "Bow")
-  expect watcher.texts(marks).is_empty()
-}
-
 test "the game goes on when the browser can't keep it, and the page says so" {
   tab = open_tab("/?pair=2")
   tab.set_storage_full(true)

@@ -17,15 +17,25 @@ pub fn Place.code(self) -> Text {
   }
 }
 
-// The name under which the address has the code. A made pair has one of its own, so that a link
+// The names under which an address can have a code. A made pair has one of its own, so that a link
 // that's cut short is known to be damaged, and isn't taken for some pair's number.
-pub fn Place.parameter(self) -> Str {
-  if self is :made(_) { "made" } else { "pair" }
+pub type Parameter = pair | made
+
+pub fn Place.parameter(self) -> Parameter {
+  if self is :made(_) { :made } else { :pair }
 }
 
-pub fn named_by(parameter: Str, code: Str) -> Place? {
+// An Href has to have its parameter's name written out.
+pub fn Place.address(self) -> Href {
+  match @parameter() {
+    :pair => "?pair={@code()}"
+    :made => "?made={@code()}"
+  }
+}
+
+pub fn named_by(name: Str, code: Str) -> Place? {
   place = try parse(code)
-  if place.parameter() == parameter { place } else { none }
+  if place.parameter().name == name { place } else { none }
 }
 
 pub fn parse(code: Str) -> Place? {
@@ -40,7 +50,7 @@ pub fn parse(code: Str) -> Place? {
 
 // Each place has an address that leads back to it, and so no two share one.
 pub proof fn code_reads_back(place: Place) {
-  claim parse(place.code()) == place and named_by(place.parameter(), place.code()) == place
+  claim parse(place.code()) == place and named_by(place.parameter().name, place.code()) == place
 
   if place is :made(it) { link.code_reads_back(it) }
 }

@@ -83,6 +83,12 @@ pub fn match_second_gentle(tab: BrowserTab) {
   drop(tab, "Clack")
 }
 
+// Saves a result of 9 for each of the gentle wanderers up to this one.
+pub fn store_gentle_results(tab: BrowserTab, last: Int) {
+  results = List.filled_by(last, index => "[{1001 + index},9]")
+  tab.store(:local, "albatross-duet.progress", `{"best":[` + results.join(",") + "]}")
+}
+
 // The key that the help gives for a gesture.
 pub fn letter(gesture: Gesture) -> Str {
   if gesture == :whinny { "n" } else { gesture.name.first_bytes(1) }

@@ -4,11 +4,10 @@ import icons { Icon }
 import router
 import ./link { Link }
 import ./maker
-import ./voyage
+import ./place { Place }
 
 pub view Share(solved: Link) {
-  live address =
-    "{window.origin}{router.url.cut('?').0.cut('#').0}{voyage.address_of(:made(solved))}"
+  live address = "{window.origin}{router.url.cut('?').0.cut('#').0}{Place.made(solved).address()}"
 
   // The link that was last to be copied, and whether the browser did it.
   var copied: (Text, Bool)? = none

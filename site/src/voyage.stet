@@ -6,7 +6,7 @@ import ./game
 import ./kept_results
 import ./made
 import ./maker
-import ./place { Place }
+import ./place { Parameter, Place }
 import ./wanderers { Temper }
 
 pub live here = game.encounter?.place
@@ -17,12 +17,13 @@ pub live next = if @here is some(it) { kept_results.progress.next_after(it) } el
 live is_making = router.query("draft") is not none
 pub live origin = place.parse(router.query("draft") else "")
 
-live parameter = if router.query("made") is none { "pair" } else { "made" }
+// An address that has both means the made pair.
+live parameter: Parameter = if router.query(Parameter.made.name) is none { :pair } else { :made }
 
 pub live addressed = if @is_making {
   none
 } else {
-  place.named_by(@parameter, router.query(@parameter) else "")
+  place.named_by(@parameter.name, router.query(@parameter.name) else "")
 }
 
 // A made pair is `opening` while its rows are searched for its par. In a `trial`, the maker teaches
@@ -52,14 +53,14 @@ var was_link_damaged = false
 
 // An address that names no pair leads to the first one that's still waiting.
 task follow_address {
-  restart on router.query("pair"), router.query("made"), @is_making
+  restart on Parameter.all.map(it => router.query(it.name)), @is_making
 
   after_damaged_link = replace(edit @was_link_damaged, false)
   if @is_making { return maker.open() }
-  name = copy @parameter
+  name = @parameter.name
   asked_for = place.named_by(name, router.query(name) else "") else {
-    @was_link_damaged = name == "made"
-    return router.replace("?pair={kept_results.progress.unmatched_after(0) else 1}")
+    @was_link_damaged = @parameter == :made
+    return router.replace(Place.colony(kept_results.progress.unmatched_after(0) else 1).address())
   }
 
   var searched: Encounter? = none
@@ -83,12 +84,8 @@ task follow_return {
   }
 }
 
-pub fn address_of(destination: Place) -> Href {
-  if destination is :made(_) { "?made={destination.code()}" } else { "?pair={destination.code()}" }
-}
-
 pub fn visit(destination: Place) {
-  if @addressed != destination { router.push(address_of(destination)) }
+  if @addressed != destination { router.push(destination.address()) }
 }
 
 pub fn visit_maker() {

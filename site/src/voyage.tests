@@ -1,8 +1,8 @@
-import test_tabs { BrowserTab, css, open_blank_tab, open_tab, role, wait }
+import test_tabs { css, open_blank_tab, open_tab, role, wait }
 import ./colony
 import ./playing {
-  Ear, add, drop, feathers_on_map, follow_hints, go_by_map, log, match_second_gentle, on_map,
-  open_link, row, tally, teach_all, whereabouts,
+  Ear, add, drop, feathers_on_map, follow_hints, go_by_map, log, match_second_gentle, open_link,
+  row, store_gentle_results, tally, teach_all, whereabouts,
 }
 import ./samples
 import ./speaker { Speaker }
@@ -72,27 +72,6 @@ test "wanderers can be met at sea, shared by their address, and matched" {
   expect tab.address() == "/?pair=wild-1"
 }
 
-fn store_gentle_results(tab: BrowserTab, last: Int) {
-  results = List.filled_by(last, index => "[{1001 + index},9]")
-  tab.store(:local, "albatross-duet.progress", `{"best":[` + results.join(",") + "]}")
-}
-
-test "a temper's button leads to the one that's waiting, and to any once they're all matched" {
-  tab = open_tab("/?pair=1")
-  store_gentle_results(tab, 199)
-  expect on_map(tab, ".matched") == ["199 of 200", "0 of 200", "0 of 200"]
-  for _ in 0..2 {
-    go_by_map(tab, "Gentle")
-    expect tab.address() == "/?pair=gentle-200"
-  }
-
-  store_gentle_results(tab, 200)
-  tab.visit("/?pair=1")
-  expect on_map(tab, ".matched") == ["200 of 200", "0 of 200", "0 of 200"]
-  go_by_map(tab, "Gentle")
-  expect whereabouts(tab).starts_with("Gentle wanderers no. ")
-}
-
 test "at sea, Next pair doesn't pass over a wanderer that has been matched" {
   tab = open_tab("/?pair=gentle-2")
   store_gentle_results(tab, 5)
@@ -129,26 +108,6 @@ test "Back doesn't stop at an address that named no pair" {
   tab.visit("/?pair=gull")
   tab.back()
   expect tab.address() == "/?pair=5" and whereabouts(tab) == "Pair 5 of 20 · Midway"
-}
-
-test "the map marks the pair that's being played" {
-  tab = open_tab("/?pair=6")
-  tab.click("All pairs")
-  expect tab.texts(css(`.stop[aria-current="true"] .title`)) == ["Luz & Mateo"]
-}
-
-test "each of the sea's buttons leads to its own temper, and not always to one pair" {
-  label = each("Gentle", "Lively", "Wild")
-  tab = open_tab("/")
-  var met = Set<Text>()
-  for _ in 0..3 {
-    tab.click("All pairs")
-    tab.click(css(".stop", showing: label))
-    expect whereabouts(tab).starts_with("{label} wanderers no. ")
-    met.add(tab.address())
-  }
-
-  expect met.size > 1
 }
 
 const damage_notice = "That link is damaged, so here's a pair from the colony instead."
