@@ -7,13 +7,12 @@ import ./encounter { Encounter }
 import ./gesture { Gesture }
 import ./hint
 import ./kept_games
-import ./kept_results
 import ./lesson { Change, Lesson }
-import ./maker
 import ./music
 import ./play { Obstacle, Play }
 import ./rehearsal { Rehearsal }
 import ./reunion { Couple }
+import ./saving
 import ./stage { Performance }
 import ./words
 
@@ -22,9 +21,7 @@ pub live encounter: Encounter? = if @current is :encounter(it) { it } else { non
 pub live couple = @current.couple()
 pub live rehearsal = @current.rehearsal()
 pub live duet = @rehearsal.duet
-
-// A draft's rows may be alike before any lesson, which is nothing to celebrate.
-pub live is_won = @duet.is_matched() and not @rehearsal.lessons.is_empty()
+pub live is_won = @rehearsal.is_won()
 pub live is_stuck = dead_end.find(@duet) is not none
 
 var history = undo.History<Play>.new()
@@ -133,7 +130,7 @@ pub fn teach(lesson: Lesson) {
   finish_move()
   earlier = before.rehearsal().duet
   @last_change = (earlier, lesson)
-  rehearse(lesson.apply(earlier.upper[..earlier.unison()]).size)
+  dance_after_move(lesson.apply(earlier.upper[..earlier.unison()]).size)
   @history.record(before)
 }
 
@@ -144,7 +141,7 @@ pub fn strike(at: Size) {
   }
 
   finish_move()
-  if @is_won { rehearse(0) }
+  if @is_won { dance_after_move(0) }
 }
 
 pub fn take_back() {
@@ -191,12 +188,7 @@ fn undo_takes_back(count: Int) -> Bool {
 // Every move ends here, so none can leave a match without its result.
 fn finish_move() {
   settle()
-  if @encounter is some(encounter) {
-    is_game_kept = kept_games.keep(encounter)
-    @is_unkept = not kept_results.record(encounter) or not is_game_kept
-  } else if @is_won {
-    maker.learn_from(@rehearsal)
-  }
+  @is_unkept = not saving.after_move(@current)
 }
 
 // Clears away whatever was about the duet as it used to be.
@@ -214,7 +206,7 @@ fn settle() {
 
 // After a lesson, the birds dance what has just come into unison, and then their first clash. Once
 // they match, they dance it all.
-fn rehearse(set_aside: Int) {
+fn dance_after_move(set_aside: Int) {
   stage.perform(Performance {
     duet: @duet,
     key: @couple.key(),

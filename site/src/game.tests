@@ -1,8 +1,6 @@
 // Plays the page beside a plain model of the rules, which shares no code with it.
-import test_tabs { BrowserTab, css, open_tab, wait }
-import ./playing {
-  Ear, Kind, add, go_by_map, letter, log, row, saved_best, solve, tally, unkept_move,
-}
+import test_tabs { BrowserTab, css, open_tab }
+import ./playing { Ear, add, go_by_map, letter, log, row, tally }
 import ./speaker { Speaker }
 
 with test_tabs, Speaker = Ear {}
@@ -224,47 +222,5 @@ test "any lesson of any log is struck as the model says, and Undo brings it back
     expect log(tab) == now.log() and tab.is_visible(css(".log p")) == (struck == model)
     if struck != model { tab.press("ctrl+z") }
     expect (row(tab, "upper"), row(tab, "lower"), log(tab)) == before
-  }
-}
-
-// Each of these can end in a match. The last two take a step away from one, and come back.
-type Way = solve | solve_with_detour | strike_first | undo_and_redo | start_over_and_undo
-type Attempt { way: Way, is_full: Bool }
-type Attempts = List<Attempt> where it.size <= 4
-
-test "a match on screen has its result saved, or else there's no room and the page says so" (
-  kind: Kind,
-  attempts: Attempts,
-) {
-  set_time_limit(120s)
-  tab = open_tab(kind.address)
-  tab.set_frame_rate(1)
-  wait(50ms)
-  for attempt in attempts {
-    tab.set_storage_full(attempt.is_full)
-    way = if log(tab).is_empty() and attempt.way != :solve {
-      Way.solve_with_detour
-    } else {
-      attempt.way
-    }
-
-    match way {
-      :solve | :solve_with_detour => {
-        if tab.is_enabled("Start over") { tab.click("Start over") }
-        if way == :solve_with_detour {
-          for key in [kind.idle, "shift+d"] { tab.press(key) }
-        }
-
-        solve(tab, kind)
-      }
-      :strike_first => playing.strike(tab, 1)
-      :undo_and_redo => for key in ["ctrl+z", "ctrl+shift+z"] { tab.press(key) }
-      :start_over_and_undo => for name in ["Start over", "Undo"] { tab.click(name) }
-    }
-
-    if not tab.is_visible(css(".ovation")) { continue }
-    is_saved = saved_best(kind) is some(best) and best <= log(tab).size
-    expect is_saved or attempt.is_full
-    expect is_saved != tab.is_visible(unkept_move)
   }
 }

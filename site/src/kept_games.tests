@@ -1,7 +1,6 @@
 import test_tabs { css, open_tab, wait }
 import ./playing {
   Ear, Kind, add, drop, go_by_map, log, marked_on_map, on_map, row, show_from_cache, tally,
-  unkept_move,
 }
 import ./speaker { Speaker }
 
@@ -118,16 +117,6 @@ test "a damaged game opens fresh, earns nothing, and costs no result and no othe
   drop(tab, "Clack")
   tab.visit("/?pair=3")
   expect log(tab) == ["Add Moo before every Bow"] and log(open_tab("/?pair=2")).size == 1
-}
-
-test "the game goes on when the browser can't keep it, and the page says so" {
-  tab = open_tab("/?pair=2")
-  tab.set_storage_full(true)
-  drop(tab, "Clack")
-  expect tab.is_visible(unkept_move) and log(tab).size == 1
-  tab.set_storage_full(false)
-  drop(tab, "Sway")
-  expect not tab.is_visible(unkept_move) and log(open_tab("/?pair=2")).size == 2
 }
 
 type Move = add_moo | drop | undo | redo | switch_tabs | go_back

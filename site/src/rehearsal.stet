@@ -33,6 +33,9 @@ pub fn Rehearsal.new(take opening: Duet) -> Rehearsal {
   Rehearsal { duet: copy opening, lessons: [], opening }
 }
 
+// A draft's rows may be alike before any lesson, which is nothing to celebrate.
+pub fn Rehearsal.is_won(self) -> Bool { @duet.is_matched() and not @lessons.is_empty() }
+
 pub fn Rehearsal.teach(edit self, lesson: Lesson) {
   claim succeeds == is_accepted(lesson, old @duet.upper, old @duet.lower)
   claim if fails { identical(self, old self) } else { @lessons == old @lessons + [lesson] }
