@@ -9,7 +9,7 @@ import ./kept_games
 import ./kept_results
 import ./keys
 import ./maker
-import ./ovation { Ovation, TrialOvation }
+import ./ovation { Ovation, DraftOvation }
 import ./picker { Picker }
 import ./place
 import ./rows { Rows }
@@ -53,8 +53,8 @@ view Page() {
     <Scene/>
     <main>
       match voyage.screen {
-        :game | :trial => <Game/>
-        :draft => <Editor/>
+        :game | :teaching => <Game/>
+        :editing => <Editor/>
         :opening => <p class="commentary opening" role="status">"Working out this pair's par…"</p>
       }
       if voyage.addressed is none and kept_draft.has_failed {
@@ -77,7 +77,7 @@ view Game() {
   if game.encounter is some(encounter) and encounter.standing() is some(standing) {
     <Ovation standing={standing} par={encounter.reunion.pair.par()} on.open_map={@overlay = :map}/>
   } else if game.is_won and maker.verdict is :solved(solved) {
-    <TrialOvation solved={solved}/>
+    <DraftOvation solved={solved}/>
   } else {
     <Picker/>
   }

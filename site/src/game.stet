@@ -84,10 +84,10 @@ fn resume(fresh: Encounter, kept: [Lesson]) {
 }
 
 // Leaves the pair that was being played, and puts these rows on the stage.
-pub fn try_out(dancers: Couple, rows: Duet) {
+pub fn show_unplaced(dancers: Couple, rows: Duet) {
   claim never uses Storage.set
 
-  begin(:trial(dancers, Rehearsal(rows)))
+  begin(:unplaced(dancers, Rehearsal(rows)))
 }
 
 fn begin(take fresh: Play) {

@@ -2,10 +2,12 @@ import test_tabs { BrowserTab, css, open_tab, wait }
 import ./duet { Duet }
 import ./lesson { Lesson }
 import ./playing {
-  Ear, commentary, draft_rows, not_found, open_earlier_draft, put_in, show_from_cache, shown_code,
-  teach_all,
+  Ear, commentary, draft_rows, make, not_found, open_earlier_draft, put_in, show_from_cache,
+  shown_code, teach_all,
 }
-import ./samples { link_of_eleven, link_of_ten, long_rows, way_in_eleven, way_in_ten }
+import ./samples {
+  hopeless_rows, link_of_eleven, link_of_ten, long_rows, short_rows, way_in_eleven, way_in_ten,
+}
 import ./speaker { Speaker }
 
 with test_tabs, Speaker = Ear {}
@@ -31,6 +33,35 @@ fn teach_draft(tab: BrowserTab, lessons: [Lesson]) {
 
 fn is_done_in_eleven(tab: BrowserTab) -> Bool {
   commentary(tab) == "It can be done in 11." and shown_code(tab) == link_of_eleven
+}
+
+test "a draft and its verdict come back from a reload" {
+  tab = make(short_rows)
+  expect commentary(tab) == "It can be done in 3."
+  tab.reload()
+  wait(1s)
+  expect draft_rows(tab) == "Sway Flap Sway / Whistle Moo Flap Whistle Moo"
+  expect commentary(tab) == "It can be done in 3."
+}
+
+test "tabs leave each other's draft alone, and the one that was changed later is kept" {
+  first = make(Duet { upper: [:bow], lower: [] })
+  second = make(Duet { upper: [:moo], lower: [] })
+  expect draft_rows(first) == "Bow / " and draft_rows(second) == "Bow Moo / "
+  first.click("Put in Flap")
+  second.reload()
+  expect draft_rows(second) == "Bow / Flap"
+}
+
+test "a draft that the browser can't keep lasts as long as the page, which says so" {
+  tab = make(hopeless_rows)
+  expect commentary(tab) == not_found
+  tab.set_storage_full(true)
+  tab.click("Put in Sway")
+  tab.back()
+  tab.forward()
+  expect draft_rows(tab).ends_with("Bow Sway")
+  expect tab.is_visible(warning)
 }
 
 test "a solution is back whenever its rows are, after a slip, a reload or Clear" {

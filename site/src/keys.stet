@@ -63,8 +63,8 @@ var listener = shortcuts.Listener()
 
 pub fn press(key: KeyEvent) {
   match voyage.screen {
-    :game | :trial => press_in_game(key)
-    :draft => press_in_draft(key)
+    :game | :teaching => press_in_game(key)
+    :editing => press_in_draft(key)
     :opening => {}
   }
 }

@@ -1,6 +1,7 @@
 import test_tabs { BrowserTab, css, open_tab, wait }
+import ./duet { Duet }
 import ./music { Voice }
-import ./playing { Ear, commentary, hold, row, tally }
+import ./playing { Ear, commentary, draft_rows, drop, hold, make, open_maker, row, tally }
 import ./speaker { Speaker }
 
 with test_tabs, Speaker = Ear {}
@@ -116,4 +117,33 @@ test "any shortcut that's held does what one press does, but Undo and Redo repea
   presses = if shortcut.label is "Undo" | "Redo" { 1 + repeats } else { 1 }
   held = outcome_of("held", tab => hold(tab, chord, repeats))
   expect held == outcome_of("pressed", tab => for _ in 0..presses { tab.press(chord) })
+}
+
+test "a draft can be made with the keyboard alone, and the focus follows the mark" {
+  tab = open_tab("/?draft=1")
+  for key in ["b", "m", "left", "left", "c", "down", "n", "b", "w", "backspace"] { tab.press(key) }
+  expect draft_rows(tab) == "Clack Bow Moo / Whinny Bow"
+  expect tab.is_focused("End of the lower row")
+  for key in ["up", "delete", "down", "left", "left", "delete"] { tab.press(key) }
+  wait(1s)
+  expect draft_rows(tab) == "Clack Bow / Bow" and commentary(tab) == "It can be done in 1."
+  expect tab.is_focused("Bow, beat 1 of the lower row")
+}
+
+test "a key that's held changes the draft once" {
+  tab = make(Duet { upper: [], lower: [:moo, :moo, :moo] })
+  hold(tab, "backspace", 3)
+  hold(tab, "b", 3)
+  expect draft_rows(tab) == " / Moo Moo Bow"
+}
+
+test "the game's keys do nothing to the pair that was left for the maker" {
+  tab = open_tab("/?pair=2")
+  drop(tab, "Clack")
+  tab.press("b")
+  kept = tab.stored(:local, "albatross-duet.game.2")
+  open_maker(tab)
+  for key in ["shift+m", "shift+d", "ctrl+z", "h"] { tab.press(key) }
+  expect tab.stored_keys(:local).size == 1 and tab.stored(:local, "albatross-duet.game.2") == kept
+  expect tab.stored_keys(:unsent).is_empty()
 }

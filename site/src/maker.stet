@@ -43,7 +43,7 @@ pub live can_teach = @verdict == :not_found or @current.own is not none
 pub var is_teaching = false
 
 task search {
-  run while voyage.screen == :draft and @verdict == :searching
+  run while voyage.screen == :editing and @verdict == :searching
   restart on @rows
 
   searched = copy @rows
@@ -57,10 +57,12 @@ task search {
 }
 
 // The rows never follow another tab, but their solution does. A game that's being taught waits.
-live other_tabs =
-  storage.watch(draft.key_prefix, on.outside_change: if voyage.screen == :draft { recall() })
+live other_tabs = storage.watch(
+  draft.key_prefix,
+  on.outside_change: if voyage.screen == :editing { recall_solution() },
+)
 
-fn recall() { @current.recall(kept_draft.solutions_for(@rows)) }
+fn recall_solution() { @current.recall(kept_draft.solutions_for(@rows)) }
 
 task follow_recovery {
   run while kept_draft.is_recovered
@@ -72,6 +74,7 @@ pub fn open() {
   claim never uses Storage.set
 
   @current = kept_draft.latest()
+  @is_teaching = false
   show_rows(:upper, longest_row)
 }
 
@@ -79,15 +82,22 @@ pub fn open() {
 pub fn catch_up() {
   claim never uses Storage.set
 
-  if voyage.screen is :draft | :trial and kept_draft.latest() != @current { open() }
+  if voyage.screen is :editing | :teaching and kept_draft.latest() != @current { open() }
 }
 
-// Either way, the birds go back to the draft's own rows.
-pub fn set_teaching(is_on: Bool) {
-  @is_teaching = is_on
-  if not is_on { recall() }
-  game.try_out(stand_ins, @rows)
+pub fn start_teaching() {
+  @is_teaching = true
+  reset_stage()
 }
+
+pub fn stop_teaching() {
+  @is_teaching = false
+  recall_solution()
+  reset_stage()
+}
+
+// The birds go back to the draft's own rows.
+fn reset_stage() { game.show_unplaced(stand_ins, @rows) }
 
 pub fn learn_from(matched: Rehearsal) {
   @current.learn_from(matched)
@@ -130,7 +140,8 @@ fn finish_change(bird: Bird, beat: Int) {
 
 fn show_rows(bird: Bird, beat: Int) {
   mark(bird, beat)
-  set_teaching(false)
+  recall_solution()
+  reset_stage()
 }
 
 // If the browser won't list the pair, the game says so at its first lesson.

@@ -1,8 +1,9 @@
-import test_tabs { css, open_blank_tab, open_tab, wait }
+import test_tabs { BrowserTab, css, open_blank_tab, open_tab, wait }
 import ./playing {
-  Ear, commentary, draft_rows, drop, hold, letter, make, not_found, open_maker, put_in,
+  Ear, add, commentary, draft_rows, drop, letter, log, make, not_found, open_maker, pairs_on_map,
+  put_in, row, shown_code, tally, teach_all,
 }
-import ./samples { hopeless_rows, short_rows }
+import ./samples { hopeless_rows, long_rows, short_rows, way_in_eleven, way_in_ten }
 import ./speaker { Speaker }
 
 with test_tabs, Speaker = Ear {}
@@ -18,15 +19,6 @@ test "the draft is empty at first, and opening it saves nothing" {
   expect tab.is_disabled("Listen") and tab.is_disabled("Clear") and tab.is_disabled("Remove")
   expect tab.stored_keys(:local).is_empty() and tab.stored_keys(:unsent).is_empty()
   expect tab.title() == "Make a pair · The Albatross Duet"
-}
-
-test "a draft and its verdict come back from a reload" {
-  tab = make(short_rows)
-  expect commentary(tab) == "It can be done in 3."
-  tab.reload()
-  wait(1s)
-  expect draft_rows(tab) == "Sway Flap Sway / Whistle Moo Flap Whistle Moo"
-  expect commentary(tab) == "It can be done in 3."
 }
 
 test "the verdict follows each change" {
@@ -106,55 +98,6 @@ test "Listen plays the draft, until it's changed" {
   expect tab.is_visible("Listen") and tab.count(css(".sounding")) == 0
 }
 
-test "tabs leave each other's draft alone, and the one that was changed later is kept" {
-  first = make(Duet { upper: [:bow], lower: [] })
-  second = make(Duet { upper: [:moo], lower: [] })
-  expect draft_rows(first) == "Bow / " and draft_rows(second) == "Bow Moo / "
-  first.click("Put in Flap")
-  second.reload()
-  expect draft_rows(second) == "Bow / Flap"
-}
-
-test "a draft that the browser can't keep lasts as long as the page, which says so" {
-  tab = make(hopeless_rows)
-  expect commentary(tab) == not_found
-  tab.set_storage_full(true)
-  tab.click("Put in Sway")
-  tab.back()
-  tab.forward()
-  expect draft_rows(tab).ends_with("Bow Sway")
-  expect tab.is_visible("This browser couldn't keep your draft.")
-}
-
-test "a draft can be made with the keyboard alone, and the focus follows the mark" {
-  tab = open_tab("/?draft=1")
-  for key in ["b", "m", "left", "left", "c", "down", "n", "b", "w", "backspace"] { tab.press(key) }
-  expect draft_rows(tab) == "Clack Bow Moo / Whinny Bow"
-  expect tab.is_focused("End of the lower row")
-  for key in ["up", "delete", "down", "left", "left", "delete"] { tab.press(key) }
-  wait(1s)
-  expect draft_rows(tab) == "Clack Bow / Bow" and commentary(tab) == "It can be done in 1."
-  expect tab.is_focused("Bow, beat 1 of the lower row")
-}
-
-test "a key that's held changes the draft once" {
-  tab = make(Duet { upper: [], lower: [:moo, :moo, :moo] })
-  hold(tab, "backspace", 3)
-  hold(tab, "b", 3)
-  expect draft_rows(tab) == " / Moo Moo Bow"
-}
-
-test "the game's keys do nothing to the pair that was left for the maker" {
-  tab = open_tab("/?pair=2")
-  drop(tab, "Clack")
-  tab.press("b")
-  kept = tab.stored(:local, "albatross-duet.game.2")
-  open_maker(tab)
-  for key in ["shift+m", "shift+d", "ctrl+z", "h"] { tab.press(key) }
-  expect tab.stored_keys(:local).size == 1 and tab.stored(:local, "albatross-duet.game.2") == kept
-  expect tab.stored_keys(:unsent).is_empty()
-}
-
 type Edit = put(Gesture) | remove | press_on(is_upper: Bool, beat: u8) | left | right | reload
 type Edits = List<Edit> where it.size <= 12
 
@@ -200,4 +143,82 @@ test "whatever is pressed, the draft is what a plain model says" (edits: Edits) 
     at = at.clamp(0, min(model[row].size, 11))
     expect draft_rows(tab) == model.map(it => it.join(" ")).join(" / ")
   }
+}
+
+fn keeps_only(tab: BrowserTab, keys: [Text]) -> Bool {
+  tab.stored_keys(:unsent) == keys and tab.stored_keys(:local).is_empty()
+}
+
+test "a draft that the search solves isn't offered for teaching" {
+  expect not make(short_rows).is_visible("Teach it myself")
+}
+
+test "teaching a hopeless draft has no par, hint or link, and isn't kept" {
+  tab = make(hopeless_rows)
+  expect commentary(tab) == not_found and shown_code(tab) is none
+  tab.click("Teach it myself")
+  drop(tab, "Bow")
+  tab.press("h")
+  wait(1s)
+  expect commentary(tab).starts_with("A dead end") and tally(tab) == "1 lesson"
+  expect not tab.is_visible("Hint") and shown_code(tab) is none
+  expect pairs_on_map(tab).is_empty() and keeps_only(tab, ["albatross-duet.draft"])
+
+  tab.reload()
+  wait(1s)
+  expect draft_rows(tab) == "Bow Moo Moo Whinny Whinny / Moo Whinny Moo Whinny Bow"
+  tab.click("Teach it myself")
+  expect log(tab).is_empty()
+}
+
+test "teaching a draft has Undo and Start over, and the map leads back to the draft" {
+  tab = make(hopeless_rows)
+  tab.click("Teach it myself")
+  add(tab, "Moo", "Bow")
+  drop(tab, "Bow")
+  tab.click("Undo")
+  expect row(tab, "upper") == "Moo Bow Moo Moo Whinny Whinny"
+  tab.click("Start over")
+  expect row(tab, "upper") == "Bow Moo Moo Whinny Whinny" and tally(tab) == "0 lessons"
+  open_maker(tab)
+  expect commentary(tab) == not_found
+}
+
+test "the maker's match is the draft's solution, through a reload, while it has those rows" {
+  set_time_limit(120s)
+  tab = make(long_rows)
+  expect commentary(tab) == not_found
+  tab.click("Teach it myself")
+  teach_all(tab, way_in_eleven)
+  expect tab.is_visible("Those lessons are now your draft's solution, so it can be done in 11.")
+  expect shown_code(tab) == samples.link_of_eleven and tab.count(css("main .feathers")) == 0
+  tab.click("Back to the draft")
+  expect commentary(tab) == "It can be done in 11."
+  expect keeps_only(tab, ["albatross-duet.draft", "albatross-duet.draft.142-567547676"])
+  expect tab.stored(:unsent, "albatross-duet.draft.142-567547676") == samples.link_of_eleven
+  tab.reload()
+  expect commentary(tab) == "It can be done in 11." and shown_code(tab) == samples.link_of_eleven
+
+  tab.click("End of the lower row")
+  tab.click("Put in Moo")
+  wait(1s)
+  expect commentary(tab) == not_found and shown_code(tab) is none
+  tab.click("Remove Moo")
+  wait(1s)
+  expect commentary(tab) == "It can be done in 11." and shown_code(tab) == samples.link_of_eleven
+}
+
+test "the solution is the match that was last on screen, however it was reached" {
+  set_time_limit(120s)
+  tab = make(long_rows)
+  tab.click("Teach it myself")
+  teach_all(tab, way_in_eleven)
+  tab.click("Start over")
+  teach_all(tab, way_in_ten)
+  expect shown_code(tab) == samples.link_to(long_rows, way_in_ten).code()
+  for _ in 0..11 { tab.click("Undo") }
+  expect log(tab).size == 11 and shown_code(tab) == samples.link_of_eleven
+  tab.click("Play it")
+  wait(1s)
+  expect tally(tab) == "0 lessons · can be done in 11"
 }

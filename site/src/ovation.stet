@@ -52,7 +52,7 @@ pub view Ovation(standing: Standing, par: Size, on.open_map) {
 }
 
 // A draft that its maker has matched earns no feathers, but it now has a link.
-pub view TrialOvation(solved: Link) {
+pub view DraftOvation(solved: Link) {
   <section id={result_id} class="ovation" aria-label="Result" tabindex="-1" autofocus>
     <div class="verdict">
       <h2>"In unison"</h2>

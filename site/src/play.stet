@@ -1,5 +1,4 @@
-// What's on the stage: a pair's game, or rows that are only being tried out. Those belong to no
-// place, so nothing that's done with them can reach a result or a kept game.
+// What's on the stage: a pair's game, or rows that belong to no place.
 import ./duet { taught }
 import ./encounter { Encounter }
 import ./lesson { Lesson, rewritten }
@@ -8,19 +7,21 @@ import ./place { Place }
 import ./rehearsal { Rehearsal }
 import ./reunion { Couple }
 
-pub type Play = encounter(Encounter) | trial(Couple, Rehearsal)
+// Rows are `unplaced` while they're a draft's, whether it's being edited or taught, and while their
+// link is opening. Nothing that's done with them can reach a result or a kept game.
+pub type Play = encounter(Encounter) | unplaced(Couple, Rehearsal)
 
 pub fn Play.couple(self) -> Couple {
   match self {
     :encounter(it) => it.reunion.couple()
-    :trial(couple, _) => couple
+    :unplaced(couple, _) => couple
   }
 }
 
 pub fn Play.rehearsal(self) -> Rehearsal {
   match self {
     :encounter(it) => it.rehearsal
-    :trial(_, rehearsal) => rehearsal
+    :unplaced(_, rehearsal) => rehearsal
   }
 }
 
@@ -31,14 +32,14 @@ spec fn Play.place(self) -> Place? {
 pub fn Play.teach(edit self, lesson: Lesson) {
   match edit self {
     :encounter(it) => it.teach(lesson)
-    :trial(_, rehearsal) => rehearsal.teach(lesson)
+    :unplaced(_, rehearsal) => rehearsal.teach(lesson)
   }
 }
 
 pub fn Play.start_over(edit self) {
   match edit self {
     :encounter(it) => it.start_over()
-    :trial(_, rehearsal) => rehearsal = Rehearsal(rehearsal.opening)
+    :unplaced(_, rehearsal) => rehearsal = Rehearsal(rehearsal.opening)
   }
 }
 

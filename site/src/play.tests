@@ -1,92 +1,4 @@
-// The maker's own game with a draft, and then the rule for striking a lesson from any game.
-import test_tabs { BrowserTab, css, wait }
 import ./lesson
-import ./playing {
-  Ear, add, commentary, draft_rows, drop, log, make, not_found, open_maker, pairs_on_map, row,
-  shown_code, tally, teach_all,
-}
-import ./samples { hopeless_rows, long_rows, short_rows, way_in_eleven, way_in_ten }
-import ./speaker { Speaker }
-
-with test_tabs, Speaker = Ear {}
-
-fn keeps_only(tab: BrowserTab, keys: [Text]) -> Bool {
-  tab.stored_keys(:unsent) == keys and tab.stored_keys(:local).is_empty()
-}
-
-test "a draft that the search solves isn't offered for teaching" {
-  expect not make(short_rows).is_visible("Teach it myself")
-}
-
-test "teaching a hopeless draft has no par, hint or link, and isn't kept" {
-  tab = make(hopeless_rows)
-  expect commentary(tab) == not_found and shown_code(tab) is none
-  tab.click("Teach it myself")
-  drop(tab, "Bow")
-  tab.press("h")
-  wait(1s)
-  expect commentary(tab).starts_with("A dead end") and tally(tab) == "1 lesson"
-  expect not tab.is_visible("Hint") and shown_code(tab) is none
-  expect pairs_on_map(tab).is_empty() and keeps_only(tab, ["albatross-duet.draft"])
-
-  tab.reload()
-  wait(1s)
-  expect draft_rows(tab) == "Bow Moo Moo Whinny Whinny / Moo Whinny Moo Whinny Bow"
-  tab.click("Teach it myself")
-  expect log(tab).is_empty()
-}
-
-test "teaching a draft has Undo and Start over, and the map leads back to the draft" {
-  tab = make(hopeless_rows)
-  tab.click("Teach it myself")
-  add(tab, "Moo", "Bow")
-  drop(tab, "Bow")
-  tab.click("Undo")
-  expect row(tab, "upper") == "Moo Bow Moo Moo Whinny Whinny"
-  tab.click("Start over")
-  expect row(tab, "upper") == "Bow Moo Moo Whinny Whinny" and tally(tab) == "0 lessons"
-  open_maker(tab)
-  expect commentary(tab) == not_found
-}
-
-test "the maker's match is the draft's solution, through a reload, while it has those rows" {
-  set_time_limit(120s)
-  tab = make(long_rows)
-  expect commentary(tab) == not_found
-  tab.click("Teach it myself")
-  teach_all(tab, way_in_eleven)
-  expect tab.is_visible("Those lessons are now your draft's solution, so it can be done in 11.")
-  expect shown_code(tab) == samples.link_of_eleven and tab.count(css("main .feathers")) == 0
-  tab.click("Back to the draft")
-  expect commentary(tab) == "It can be done in 11."
-  expect keeps_only(tab, ["albatross-duet.draft", "albatross-duet.draft.142-567547676"])
-  expect tab.stored(:unsent, "albatross-duet.draft.142-567547676") == samples.link_of_eleven
-  tab.reload()
-  expect commentary(tab) == "It can be done in 11." and shown_code(tab) == samples.link_of_eleven
-
-  tab.click("End of the lower row")
-  tab.click("Put in Moo")
-  wait(1s)
-  expect commentary(tab) == not_found and shown_code(tab) is none
-  tab.click("Remove Moo")
-  wait(1s)
-  expect commentary(tab) == "It can be done in 11." and shown_code(tab) == samples.link_of_eleven
-}
-
-test "the solution is the match that was last on screen, however it was reached" {
-  set_time_limit(120s)
-  tab = make(long_rows)
-  tab.click("Teach it myself")
-  teach_all(tab, way_in_eleven)
-  tab.click("Start over")
-  teach_all(tab, way_in_ten)
-  expect shown_code(tab) == samples.link_to(long_rows, way_in_ten).code()
-  for _ in 0..11 { tab.click("Undo") }
-  expect log(tab).size == 11 and shown_code(tab) == samples.link_of_eleven
-  tab.click("Play it")
-  wait(1s)
-  expect tally(tab) == "0 lessons · can be done in 11"
-}
 
 fn second_pair_after(lessons: [Lesson]) -> Play {
   var play = Play.encounter(Encounter(:colony(2)))

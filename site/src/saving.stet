@@ -14,8 +14,8 @@ pub fn after_move(play: Play) -> Bool {
       is_game_kept and is_result_kept
     }
 
-    // Of the rows that have no place, only a draft that's being taught takes moves.
-    :trial(_, taught) => {
+    // Of unplaced rows, only a draft that's being taught takes moves.
+    :unplaced(_, taught) => {
       if taught.is_won() { maker.learn_from(taught) }
       true
     }

@@ -32,7 +32,7 @@ pub view Toolbar() {
       <button
         class="ghost"
         on.click={
-          maker.set_teaching(false)
+          maker.stop_teaching()
           Window.focus(mark_id)
         }
       >
@@ -73,7 +73,7 @@ pub view DraftToolbar() {
         class="teach"
         class.primary={maker.verdict == :not_found}
         on.click={
-          maker.set_teaching(true)
+          maker.start_teaching()
           Window.focus("targets")
         }
       >

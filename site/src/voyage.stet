@@ -26,26 +26,26 @@ pub live addressed = if @is_making {
   place.named_by(@parameter.name, router.query(@parameter.name) else "")
 }
 
-// A made pair is `opening` while its rows are searched for its par. In a `trial`, the maker teaches
-// the draft.
-pub type Screen = game | opening | draft | trial
+// A made pair is `opening` while its rows are searched for its par. The maker is either `editing`
+// the draft, or `teaching` it.
+pub type Screen = game | opening | editing | teaching
 
 pub live screen: Screen = if @here is not none {
   :game
 } else if not @is_making {
   :opening
 } else if maker.is_teaching {
-  :trial
+  :teaching
 } else {
-  :draft
+  :editing
 }
 
 // Whenever the page has settled, the game on screen is the one that the address names.
 tested claim match @screen {
   :game => @addressed == @here
   :opening => @addressed is some(:made(it)) and it.pair.opening == game.duet
-  :draft => game.duet == maker.rows
-  :trial => game.rehearsal.opening == maker.rows and maker.can_teach
+  :editing => game.duet == maker.rows
+  :teaching => game.rehearsal.opening == maker.rows and maker.can_teach
 }
 
 // The address before this one was a damaged link.
@@ -65,7 +65,7 @@ task follow_address {
 
   var searched: Encounter? = none
   if asked_for is :made(it) {
-    game.try_out(made.couple_for(it.pair.opening), it.pair.opening)
+    game.show_unplaced(made.couple_for(it.pair.opening), it.pair.opening)
     searched = await worker.run(() => Encounter(asked_for))
   }
 
@@ -89,7 +89,7 @@ pub fn visit(destination: Place) {
 }
 
 pub fn visit_maker() {
-  if @addressed is some(it) { router.push("?draft={it.code()}") } else { maker.set_teaching(false) }
+  if @addressed is some(it) { router.push("?draft={it.code()}") } else { maker.stop_teaching() }
 }
 
 pub fn put_to_sea(temper: Temper) {

@@ -20,7 +20,7 @@ pub const last_number = 200
 pub type Number = Int where 1 <= it <= last_number
 pub const numbers: List<Number> = List.filled_by(last_number, index => Number(index + 1))
 
-// A draft that takes the solver longer than this is thrown away, so that a pair is quick to make.
+// Rows that take the solver longer than this are thrown away, so that a pair is quick to make.
 const effort = 1500
 
 pub const names: List<Text> = [
@@ -38,7 +38,7 @@ pub fn meet(temper: Temper, number: Number) -> Reunion {
 
   // Nothing says that this ends, so a test meets every wanderer.
   loop {
-    if judge(draft(edit rng, temper), temper) is some(pair) {
+    if judge(invent_rows(edit rng, temper), temper) is some(pair) {
       return Reunion { shore, names: (couple[0], couple[1]), pair }
     }
   }
@@ -48,7 +48,7 @@ pub fn meet(temper: Temper, number: Number) -> Reunion {
 data Meaning { gesture: Gesture, phrase: List<Gesture> }
 
 // Makes up one dance, and has each bird abbreviate it in its own way.
-fn draft(edit rng: Rng, temper: Temper) -> Duet {
+fn invent_rows(edit rng: Rng, temper: Temper) -> Duet {
   meanings = invent_meanings(edit rng, temper)
   var upper = List<Gesture>(), dance = List<Gesture>()
   for _ in 0..temper.beats {
@@ -93,8 +93,8 @@ fn without_shared_ends(duet: Duet) -> Duet {
   Duet { upper: upper[..upper.size - ending], lower: lower[..lower.size - ending] }
 }
 
-// A draft makes a good pair if it's the right size, takes the right number of lessons, and leaves
-// the birds something to dance besides their calls.
+// Rows make a good pair if they're the right size, take the right number of lessons, and leave the
+// birds something to dance besides their calls.
 fn judge(opening: Duet, temper: Temper) -> Pair? {
   if min(opening.upper.size, opening.lower.size) < temper.beats - 2 { return none }
   if opening.beats() > temper.beats + 1 { return none }
