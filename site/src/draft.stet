@@ -122,18 +122,18 @@ pub proof fn keys_differ(one: Part, other: Part) {
   if one is :solution(mine) and other is :solution(theirs) { link.rows_codes_differ(mine, theirs) }
 }
 
-// Only an earlier release put its maker's solution in `lessons`.
-data KeptDraft { upper: List<Gesture>, lower: List<Gesture>, lessons: List<Lesson> }
-KeptDraft is Json { is_saved = true }
+// `lessons` is saved empty, and only earlier_draft.stet looks at it.
+pub data KeptDraft { upper: List<Gesture>, lower: List<Gesture>, lessons: List<Lesson> }
+pub KeptDraft is Json { is_saved = true }
 
 pub fn text_for(rows: Duet) -> Text {
   json.encode(KeptDraft { upper: rows.upper, lower: rows.lower, lessons: [] })
 }
 
-// A solution that doesn't work is left out.
-pub fn read_from(text: Str) -> Draft? {
+pub fn rows_in(text: Str) -> Duet? {
+  claim if result is some(rows) { rows.beats() <= 12 }
+
   kept = try json.try_decode<KeptDraft>(text)
   rows = Duet { upper: kept.upper, lower: kept.lower }
-  if rows.beats() > longest_row { return none }
-  Draft { own: Link.of(rows, kept.lessons), rows }
+  if rows.beats() > longest_row { none } else { rows }
 }

@@ -2,6 +2,7 @@
 // can't be saved yet is held here, until it can be or until something later has been kept.
 import ./draft { Draft, Part, key_for }
 import ./duet { Duet }
+import ./earlier_draft
 import ./link { Link }
 
 // `instead_of` is what storage had when the change was made.
@@ -24,18 +25,16 @@ task recover {
 }
 
 pub fn latest() -> Draft {
-  var found = draft.read_from(text_of(:rows)) else from_earlier_release() else Draft()
+  var found = Draft()
+  found.set_rows(draft.rows_in(text_of(:rows)) else earlier_draft.rows() else draft.no_rows)
   found.recall(solutions_for(found.rows))
   found
 }
 
 // Those that may be for these rows, with the latest first.
 pub fn solutions_for(rows: Duet) -> List<Link> {
-  [link.parse(text_of(:solution(rows))), from_earlier_release()?.own].filter_map(it => it)
+  [link.parse(text_of(:solution(rows))), earlier_draft.solution()].filter_map(it => it)
 }
-
-// It's never written to, so its solution stays when the rows change.
-fn from_earlier_release() -> Draft? { draft.read_from(try Storage.get(:local, key_for(:rows))) }
 
 pub fn keep_rows(rows: Duet) { keep(:rows, draft.text_for(rows)) }
 
@@ -57,11 +56,14 @@ pub fn save_held() {
   }
 }
 
-fn text_of(part: Part) -> Text {
-  drop_overtaken()
-  @held.get(part)?.text else stored(part) else ""
-}
+// Gives up each held change that something later has been kept in place of, and so its warning.
+pub fn drop_overtaken() { @held.retain((part, it) => not it.is_overtaken(part)) }
 
-fn drop_overtaken() { @held.retain((part, it) => it.instead_of == stored(part)) }
+fn Held.is_overtaken(self, part: Part) -> Bool { @instead_of != stored(part) }
+
+fn text_of(part: Part) -> Text {
+  if @held.get(part) is some(it) and not it.is_overtaken(part) { return it.text }
+  stored(part) else ""
+}
 
 fn stored(part: Part) -> Text? { Storage.get(:unsent, key_for(part)) }

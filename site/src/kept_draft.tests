@@ -2,8 +2,8 @@ import test_tabs { BrowserTab, css, open_tab, wait }
 import ./duet { Duet }
 import ./lesson { Lesson }
 import ./playing {
-  Ear, commentary, draft_rows, make, not_found, open_earlier_draft, put_in, show_from_cache,
-  shown_code, teach_all,
+  Ear, commentary, copy_in, draft_rows, make, not_found, put_in, show_from_cache, shown_code,
+  teach_all,
 }
 import ./samples {
   hopeless_rows, link_of_eleven, link_of_ten, long_rows, short_rows, way_in_eleven, way_in_ten,
@@ -13,8 +13,6 @@ import ./speaker { Speaker }
 with test_tabs, Speaker = Ear {}
 
 const warning = "This browser couldn't keep your draft."
-
-fn copy_in(tab: BrowserTab) { tab.click(css("button", showing: "Copy in")) }
 
 // A new tab, in which the long rows have been copied in and searched.
 fn open_long_draft() -> BrowserTab {
@@ -148,33 +146,6 @@ fn teach(tab: BrowserTab, rows: Sketch) {
   for _ in 0..rows.moos { tab.press("shift+m") }
   tab.press("shift+d")
   tab.click("Back to the draft")
-}
-
-test "an earlier release's draft opens with its solution, which stays with its rows" {
-  rows = Duet { upper: [:bow], lower: List.filled(8, :moo) }
-  solution = List.filled(8, lesson.add(:moo, :bow)) + [lesson.drop(:bow)]
-  tab = open_earlier_draft("/?draft={copied.code()}", rows, solution)
-  expect draft_rows(tab) == copied.text() and shown_code(tab) == copied.code()
-  expect tab.stored_keys(:unsent).is_empty()
-  tab.click("Clear")
-  tab.reload()
-  expect draft_rows(tab) == " / "
-  copy_in(tab)
-  expect shown_code(tab) == copied.code()
-}
-
-test "a solution that's taught takes the place of an earlier release's" {
-  set_time_limit(120s)
-  tab = open_earlier_draft("/?draft={link_of_ten}", long_rows, way_in_eleven)
-  tab.set_frame_rate(1)
-  expect is_done_in_eleven(tab)
-  tab.click("Teach it myself")
-  teach_all(tab, way_in_ten)
-  tab.reload()
-  expect commentary(tab) == "It can be done in 10." and shown_code(tab) == link_of_ten
-  tab.click("Clear")
-  copy_in(tab)
-  expect commentary(tab) == "It can be done in 10." and shown_code(tab) == link_of_ten
 }
 
 test "a solution that the browser can't keep outlasts a slip, and is kept once there's room" {

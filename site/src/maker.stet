@@ -62,7 +62,10 @@ live other_tabs = storage.watch(
   on.outside_change: if voyage.screen == :editing { recall_solution() },
 )
 
-fn recall_solution() { @current.recall(kept_draft.solutions_for(@rows)) }
+fn recall_solution() {
+  kept_draft.drop_overtaken()
+  @current.recall(kept_draft.solutions_for(@rows))
+}
 
 task follow_recovery {
   run while kept_draft.is_recovered
@@ -82,7 +85,9 @@ pub fn open() {
 pub fn catch_up() {
   claim never uses Storage.set
 
-  if voyage.screen is :editing | :teaching and kept_draft.latest() != @current { open() }
+  if voyage.screen is not :editing | :teaching { return }
+  kept_draft.drop_overtaken()
+  if kept_draft.latest() != @current { open() }
 }
 
 pub fn start_teaching() {

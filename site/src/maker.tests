@@ -1,7 +1,7 @@
-import test_tabs { BrowserTab, css, open_blank_tab, open_tab, wait }
+import test_tabs { BrowserTab, css, open_tab, wait }
 import ./playing {
-  Ear, add, commentary, draft_rows, drop, letter, log, make, not_found, open_maker, pairs_on_map,
-  put_in, row, shown_code, tally, teach_all,
+  Ear, add, commentary, draft_rows, drop, letter, log, make, not_found, open_earlier_draft,
+  open_maker, pairs_on_map, put_in, row, shown_code, tally, teach_all,
 }
 import ./samples { hopeless_rows, long_rows, short_rows, way_in_eleven, way_in_ten }
 import ./speaker { Speaker }
@@ -101,17 +101,11 @@ test "Listen plays the draft, until it's changed" {
 type Edit = put(Gesture) | remove | press_on(is_upper: Bool, beat: u8) | left | right | reload
 type Edits = List<Edit> where it.size <= 12
 
-// The upper row starts out nearly full.
+// The draft starts as one that an earlier release kept, with its upper row nearly full. So a reload
+// finds it in that release's place until a row has changed, and in today's from then on.
 test "whatever is pressed, the draft is what a plain model says" (edits: Edits) {
   set_time_limit(120s)
-  tab = open_blank_tab()
-  moos = List.filled(11, `"moo"`).join(",")
-  tab.store(
-    :local,
-    "albatross-duet.draft",
-    `{"upper":[` + moos + `],"lower":["whinny"],"lessons":[]}`,
-  )
-  tab.visit("/?draft=1")
+  tab = open_earlier_draft("/?draft=1", Duet { upper: List.filled(11, :moo), lower: [:whinny] }, [])
   var model: List<List<Text>> = [List.filled(11, "Moo"), ["Whinny"]], row = 0, at = 11
   for step in edits {
     match step {

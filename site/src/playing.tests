@@ -145,6 +145,9 @@ pub fn open_maker(tab: BrowserTab) {
   tab.click("Make a pair")
 }
 
+// The button's label goes on to name the pair.
+pub fn copy_in(tab: BrowserTab) { tab.click(css("button", showing: "Copy in")) }
+
 // Puts these gestures at the end of the draft's rows, and waits for the verdict.
 pub fn put_in(tab: BrowserTab, rows: Duet) {
   for bird in Bird.all {
