@@ -1,5 +1,6 @@
 @import "stet/look";
 @import "./shores.css";
+@import "./controls.css";
 
 @palette { color: #f3c877; gray: cool }
 

@@ -32,7 +32,7 @@ li {
   margin: 0;
 }
 
-button {
+li button {
   width: var(--token-size);
   height: var(--token-size);
   min-height: 0;
@@ -52,6 +52,10 @@ button {
 [aria-current="true"] { box-shadow: 0 0 0 2px var(--background), 0 0 0 4px #fff }
 .sounding button:not(.vacant) { scale: 1.12; filter: brightness(1.08) drop-shadow(0 0 5px #fffb) }
 
+.palette fieldset { grid-column: 1 / -1 }
+.palette .drop { font-size: calc(var(--token-size) * 0.21) }
+.teach { margin-left: auto }
+
 /* On a phone the rows take two lines, and are laid over each other as they are in a game. */
 @media (width < 640px) {
   .draft {
@@ -67,5 +71,5 @@ button {
   .places { grid-area: 2 / 1; row-gap: calc(var(--lane-height) + 17px); pointer-events: none }
   .places-upper { margin-bottom: var(--lane-height) }
   .places-lower { margin-top: var(--lane-height) }
-  button { pointer-events: auto }
+  li button { pointer-events: auto }
 }

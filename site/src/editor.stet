@@ -1,16 +1,17 @@
 // The maker's screen: the draft's rows, its verdict, and the controls that change it.
+import icons { Icon }
+import ./draft
 import ./duet { Bird }
+import ./focus { mark_id, targets_id }
+import ./gesture { Gesture }
 import ./link { longest_row }
 import ./maker
-import ./picker { Palette }
 import ./share { Share }
 import ./stage
 import ./token { Token }
-import ./toolbar { DraftToolbar }
+import ./toolbar { Listen }
+import ./voyage
 import ./words
-
-// The id of the marked place's button.
-pub const mark_id = "mark"
 
 pub view Editor() {
   <section class="draft" aria-label="Your draft">
@@ -63,4 +64,73 @@ view Spot(bird: Bird, beat: Size) {
       if @gesture is some(it) { <Token gesture={it}/> } else if @is_end { "+" }
     </button>
   </li>
+}
+
+// A button that's disabled by its own press leaves the keyboard at the mark.
+view Palette() {
+  <section class="picker palette" aria-label="Change the draft">
+    <fieldset class="next">
+      <legend>
+        if maker.is_full {
+          "The {maker.marked_bird.name} row is full at {longest_row}"
+        } else if maker.marked_gesture is some(marked) {
+          "Put one before the marked {marked.label}"
+        } else {
+          "Put a gesture in the {maker.marked_bird.name} row"
+        }
+      </legend>
+      for gesture in Gesture.all {
+        <button
+          class="plain choice"
+          aria-label="Put in {gesture.label}"
+          disabled={maker.is_full}
+          on.click={
+            maker.put(gesture)
+            if maker.is_full { Window.focus(mark_id) }
+          }
+        >
+          <Token gesture={gesture}/>
+        </button>
+      }
+      <button
+        class="plain choice"
+        aria-label={if maker.removable is some(it) { "Remove {it.label}" } else { "Remove" }}
+        disabled={maker.removable is none}
+        on.click={
+          maker.remove()
+          if maker.removable is none { Window.focus(mark_id) }
+        }
+      >
+        <span class="drop"><Icon name={icons.x}/>"Remove"</span>
+      </button>
+    </fieldset>
+  </section>
+}
+
+view DraftToolbar() {
+  live is_blank = maker.rows == draft.no_rows
+
+  <div class="toolbar">
+    <Listen is_primary={false} disabled={@is_blank}/>
+    if voyage.origin is some(origin) {
+      <button class="ghost" on.click={maker.start_from(origin.opening())}>
+        <Icon name={icons.download}/>"Copy in {origin.mention()}"
+      </button>
+    }
+    <button class="ghost" disabled={@is_blank} on.click={maker.start_from(draft.no_rows)}>
+      <Icon name={icons.eraser}/>"Clear"
+    </button>
+    if maker.can_teach {
+      <button
+        class="teach"
+        class.primary={maker.verdict == :not_found}
+        on.click={
+          maker.start_teaching()
+          Window.focus(targets_id)
+        }
+      >
+        "Teach it myself"
+      </button>
+    }
+  </div>
 }

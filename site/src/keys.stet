@@ -2,7 +2,7 @@
 import widgets/shortcuts { Command, Keys }
 import ./draft
 import ./duet { Bird }
-import ./editor { mark_id }
+import ./focus { mark_id }
 import ./game
 import ./gesture { Gesture }
 import ./lesson { Change }

@@ -2,13 +2,12 @@
 import icons { Icon }
 import ./encounter { Standing }
 import ./feathers { FeatherRow }
+import ./focus { result_id }
 import ./game
 import ./link { Link }
 import ./progress { feathers_for }
 import ./share { Share }
 import ./voyage
-
-pub const result_id = "result"
 
 pub view Ovation(standing: Standing, par: Size, on.open_map) {
   live lessons = game.rehearsal.lessons.size

@@ -1,12 +1,8 @@
 // The controls with which a lesson is put together: first a gesture, and then what happens to it.
-// The maker's palette is drawn in the same way.
 import icons { Icon }
-import ./editor { mark_id }
+import ./focus { targets_id }
 import ./game
-import ./gesture { Gesture }
 import ./lesson { Change }
-import ./link { longest_row }
-import ./maker
 import ./token { Token }
 import ./words
 
@@ -21,7 +17,7 @@ pub view Picker() {
 }
 
 view Targets() {
-  <fieldset id="targets" tabindex="-1" class.next={game.target is none}>
+  <fieldset id={targets_id} tabindex="-1" class.next={game.target is none}>
     <legend><b>"1"</b>"Choose a gesture"</legend>
     for gesture in @repertoire if not gesture.is_call {
       <button
@@ -61,7 +57,7 @@ view ChangeButton(change: Change, name: Str, children: view()) {
     game.teach(@lesson else return)
 
     // A drop disables this button, which would leave the keyboard nowhere.
-    if change == :drop and not game.duet.is_matched() { Window.focus("targets") }
+    if change == :drop and not game.duet.is_matched() { Window.focus(targets_id) }
   }
 
   <button
@@ -77,45 +73,4 @@ view ChangeButton(change: Change, name: Str, children: view()) {
   >
     children()
   </button>
-}
-
-// A button that's disabled by its own press leaves the keyboard at the mark.
-pub view Palette() {
-  <section class="picker palette" aria-label="Change the draft">
-    <fieldset class="next">
-      <legend>
-        if maker.is_full {
-          "The {maker.marked_bird.name} row is full at {longest_row}"
-        } else if maker.marked_gesture is some(marked) {
-          "Put one before the marked {marked.label}"
-        } else {
-          "Put a gesture in the {maker.marked_bird.name} row"
-        }
-      </legend>
-      for gesture in Gesture.all {
-        <button
-          class="plain choice"
-          aria-label="Put in {gesture.label}"
-          disabled={maker.is_full}
-          on.click={
-            maker.put(gesture)
-            if maker.is_full { Window.focus(mark_id) }
-          }
-        >
-          <Token gesture={gesture}/>
-        </button>
-      }
-      <button
-        class="plain choice"
-        aria-label={if maker.removable is some(it) { "Remove {it.label}" } else { "Remove" }}
-        disabled={maker.removable is none}
-        on.click={
-          maker.remove()
-          if maker.removable is none { Window.focus(mark_id) }
-        }
-      >
-        <span class="drop"><Icon name={icons.x}/>"Remove"</span>
-      </button>
-    </fieldset>
-  </section>
 }

@@ -1,13 +1,5 @@
-.toolbar {
-  display: flex;
-  flex-wrap: wrap;
-  align-items: center;
-  gap: 4px;
-}
-
 .listen { min-width: 6.5rem }
 .tally { margin: 0 4px 0 auto; color: var(--muted-foreground) }
-.teach { margin-left: auto }
 .tally b { color: var(--foreground) }
 
 .log {

@@ -1,13 +1,10 @@
 // The row of buttons under the picker, and the record of the lessons so far.
 import icons { Icon }
-import ./draft
-import ./editor { mark_id }
+import ./focus { mark_id, result_id, targets_id }
 import ./game
 import ./kept_results
 import ./maker
-import ./ovation { result_id }
 import ./stage
-import ./voyage
 import ./words
 
 live taught = game.rehearsal.lessons.size
@@ -55,35 +52,7 @@ pub view Toolbar() {
   </div>
 }
 
-pub view DraftToolbar() {
-  live is_blank = maker.rows == draft.no_rows
-
-  <div class="toolbar">
-    <Listen is_primary={false} disabled={@is_blank}/>
-    if voyage.origin is some(origin) {
-      <button class="ghost" on.click={maker.start_from(origin.opening())}>
-        <Icon name={icons.download}/>"Copy in {origin.mention()}"
-      </button>
-    }
-    <button class="ghost" disabled={@is_blank} on.click={maker.start_from(draft.no_rows)}>
-      <Icon name={icons.eraser}/>"Clear"
-    </button>
-    if maker.can_teach {
-      <button
-        class="teach"
-        class.primary={maker.verdict == :not_found}
-        on.click={
-          maker.start_teaching()
-          Window.focus("targets")
-        }
-      >
-        "Teach it myself"
-      </button>
-    }
-  </div>
-}
-
-view Listen(is_primary: Bool, ...button) {
+pub view Listen(is_primary: Bool, ...button) {
   <button class="listen" class.primary={is_primary} on.click={game.toggle_listening()} ...>
     if stage.is_performing {
       <Icon name={icons.square}/>"Stop"
@@ -112,7 +81,7 @@ pub view LessonLog() {
     if game.is_won {
       Window.focus(result_id)
     } else if @taught == 0 {
-      Window.focus("targets")
+      Window.focus(targets_id)
     } else {
       Window.focus("strike-{min(at, @taught - 1)}")
     }

@@ -194,7 +194,7 @@ test "without a match, the keyboard carries on from the log, and then from the g
   tab.press("enter")
   expect tab.is_focused("Strike out lesson 1, Add Moo before every Bow")
   tab.press("enter")
-  expect log(tab).is_empty() and tab.is_focused(css("#targets"))
+  expect log(tab).is_empty() and tab.is_focused(css("#{targets_id}"))
 }
 
 test "the focus follows a match as strikes make and unmake it, and stays on one that's refused" {
