@@ -8,6 +8,7 @@ import ./kept_draft
 import ./kept_games
 import ./kept_results
 import ./keys
+import ./lesson_log { LessonLog }
 import ./maker
 import ./ovation { Ovation, DraftOvation }
 import ./picker { Picker }
@@ -16,7 +17,7 @@ import ./rows { Rows }
 import ./scene { Scene }
 import ./speaker { Speaker, WebAudio }
 import ./stage
-import ./toolbar { LessonLog, Toolbar }
+import ./toolbar { Toolbar }
 import ./voyage
 import ./voyage_map { VoyageMap }
 import ./your_pairs

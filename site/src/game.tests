@@ -1,6 +1,7 @@
-// Plays the page beside a plain model of the rules, which shares no code with it.
-import test_tabs { BrowserTab, css, open_tab }
-import ./playing { Ear, add, go_by_map, letter, log, row, tally }
+// Plays the page beside a plain model of the rules, which shares no code with it, and then asks it
+// for hints.
+import test_tabs { BrowserTab, css, open_tab, wait }
+import ./playing { Ear, add, commentary, drop, go_by_map, letter, log, row, tally }
 import ./speaker { Speaker }
 
 with test_tabs, Speaker = Ear {}
@@ -223,4 +224,99 @@ test "any lesson of any log is struck as the model says, and Undo brings it back
     if struck != model { tab.press("ctrl+z") }
     expect (row(tab, "upper"), row(tab, "lower"), log(tab)) == before
   }
+}
+
+test "a hint names a lesson and lights its button, but leaves the teaching to the player" {
+  tab = open_tab("/?pair=2")
+  tab.click("Hint")
+  wait(1s)
+  expect commentary(tab) == "Hint: Add Moo before every Bow. That leaves 1 more."
+  expect tally(tab) == "0 lessons · can be done in 2"
+  tab.click(css(".suggested"))
+  expect tab.count(css(".suggested")) == 0
+  tab.click("Hint")
+  wait(1s)
+  expect commentary(tab) == "Hint: Drop every Bow. That will do it."
+  tab.click(css(".suggested"))
+  expect tab.is_visible("Perfect unison") and tab.is_disabled("Hint")
+}
+
+test "a hint counts all the lessons that are left" {
+  tab = open_tab("/?pair=20")
+  tab.click("Hint")
+  wait(1s)
+  expect commentary(tab) == "Hint: Add Moo before every Clack. That leaves 7 more."
+}
+
+test "at a dead end, a hint says how far to go back" {
+  tab = open_tab("/?pair=2")
+  for gesture in ["Clack", "Bow", "Sway"] { drop(tab, gesture) }
+  tab.click("Hint")
+  wait(1s)
+  expect commentary(tab) == "Hint: no way on turned up from here. Undo 2 lessons."
+}
+
+test "a hint that's overtaken by a lesson never shows" {
+  tab = open_tab("/?pair=2")
+  tab.click("Hint")
+  drop(tab, "Clack")
+  wait(1s)
+  expect commentary(tab) == "From the start, Lani bows while Koa moos."
+}
+
+test "a hint that comes late doesn't change the gesture that has been chosen since" {
+  tab = open_tab("/?pair=2")
+  tab.press("h")
+  tab.press("c")
+  wait(1s)
+  tab.press("shift+d")
+  expect tab.texts(css(".log li")) == ["Drop every Clack"]
+}
+
+test "a hint that any move overtakes leaves the page as if it had never been asked for" {
+  move = each("b", "c", "s", "shift+m", "shift+d", "ctrl+z", "ctrl+shift+z")
+  var screens = List<Text>()
+  for asks in [false, true] {
+    tab = open_tab("/?pair=2", browser: if asks { "asker" } else { "other" })
+    for key in ["s", "shift+m", "shift+m", "ctrl+z"] { tab.press(key) }
+    if asks { tab.press("h") }
+    tab.press(move)
+    wait(10s)
+    screens.push(tab.screen())
+    tab.close()
+  }
+
+  expect screens[1] == screens[0]
+}
+
+fn hint_text(tab: BrowserTab) -> Text {
+  tab.click("Hint")
+  wait(1s)
+  commentary(tab)
+}
+
+test "a hint to go back doesn't say to undo where that would bring a struck lesson back" {
+  tab = open_tab("/?pair=2")
+  for gesture in ["Clack", "Bow", "Sway"] { drop(tab, gesture) }
+  playing.strike(tab, 3)
+  expect hint_text(tab) == "Hint: no way on turned up from here. Strike out the last lesson."
+  drop(tab, "Sway")
+  expect hint_text(tab) == "Hint: no way on turned up from here. Strike out the last 2 lessons."
+  playing.strike(tab, 3)
+  playing.strike(tab, 2)
+  expect hint_text(tab) == "Hint: Add Moo before every Bow. That leaves 1 more."
+}
+
+test "a hint still says to undo the lessons since a strike, or those of a game that has come back" {
+  tab = open_tab("/?pair=2")
+  drop(tab, "Clack")
+  drop(tab, "Sway")
+  playing.strike(tab, 2)
+  drop(tab, "Bow")
+  expect hint_text(tab) == "Hint: no way on turned up from here. Undo 1 lesson."
+  playing.strike(tab, 1)
+  tab.reload()
+  expect hint_text(tab) == "Hint: no way on turned up from here. Undo 1 lesson."
+  tab.click("Undo")
+  expect hint_text(tab) == "Hint: Add Moo before every Bow. That leaves 1 more."
 }
