@@ -3,6 +3,7 @@
 // cache, and shows them again without loading them, which a page test's browser doesn't imitate.
 import assert from "node:assert/strict";
 import { after, test } from "node:test";
+import { setTimeout as pause } from "node:timers/promises";
 import { openSite } from "./support/chromium.mjs";
 import {
   add, copyIn, draft, drop, expectSolvedDraft, expectTexts, press, replace,
@@ -13,23 +14,24 @@ after(() => site.close());
 
 // Chromium drops a page from the cache if it was left in the midst of a call to IndexedDB, as it is
 // just after loading or saving. The page holds a lock during those.
-async function settle() {
+async function settle(tab) {
   for (let quiet = 0; quiet < 10; ) {
-    await new Promise((resolve) => setTimeout(resolve, 50));
-    quiet = (await navigator.locks.query()).held.length > 0 ? 0 : quiet + 1;
+    await pause(50);
+    const { held } = await tab.run(() => navigator.locks.query());
+    quiet = held.length > 0 ? 0 : quiet + 1;
   }
 }
 
 async function openAt(address) {
-  const setup = `addEventListener("pageshow", (event) => (window.wasCached = event.persisted))`;
-  const tab = await site.openTab({ setup });
+  const tab = await site.openTab();
+  await tab.runFirst(() => addEventListener("pageshow", (it) => (window.wasCached = it.persisted)));
   await tab.visit(address);
-  const onceSettled = (leave) => (to) => tab.evaluate(`(${settle})()`).then(() => leave(to));
+  const onceSettled = (leave) => (to) => settle(tab).then(() => leave(to));
   return { ...tab, visit: onceSettled(tab.visit), go: onceSettled(tab.go) };
 }
 
 // These tests would show nothing in a browser that loaded the page afresh.
-const expectCached = async (tab) => assert.ok(await tab.evaluate("window.wasCached"));
+const expectCached = async (tab) => assert.ok(await tab.run(() => window.wasCached));
 
 test("Back brings the game that has been kept since, and the next lesson adds to it", async () => {
   const tab = await openAt("?pair=20");

@@ -10,6 +10,7 @@ after(() => site.close());
 
 const warning = "This browser couldn't keep your latest move.";
 
+// This runs in the page.
 function fill() {
   let filler = "";
   for (let size = 2 ** 23; size >= 1; size /= 2) {
@@ -30,11 +31,11 @@ for (const { address, lessons, par, listed } of pairs) {
     test(`at ${address}, ${moves.join(" and ")} save the match, or say that they couldn't`, async () => {
       const tab = await site.openTab();
       await tab.visit(address);
-      await tab.evaluate(`(${fill})()`);
+      await tab.run(fill);
       await press(tab, ...lessons, ...moves);
       await expectTexts(tab, ".ovation h2, .unkept", ["Perfect unison", warning]);
 
-      await tab.evaluate(`localStorage.removeItem("filler")`);
+      await tab.run(() => localStorage.removeItem("filler"));
       await press(tab, ...moves);
       await expectTexts(tab, ".ovation h2, .unkept", ["Perfect unison"]);
       await tab.reload();

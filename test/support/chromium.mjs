@@ -61,6 +61,8 @@ function connect(browser) {
   return { next, send };
 }
 
+const callOf = (code, args) => `(${code})(...${JSON.stringify(args)})`;
+
 // This runs in the page, where `setup` and `expression` can call it.
 async function press(label) {
   for (let tries = 0; tries < 1000; tries++) {
@@ -113,6 +115,15 @@ export async function openSite(folder) {
         await sendToTab("Page.navigateToHistoryEntry", { entryId });
         await arrived;
       },
+
+      // Calls a function in the page. It's sent as text, so it can use nothing but its arguments.
+      run(code, ...args) {
+        return this.evaluate(callOf(code, args));
+      },
+
+      // The same, but in each page that the tab goes on to load, before that page's own code.
+      runFirst: (code, ...args) =>
+        sendToTab("Page.addScriptToEvaluateOnNewDocument", { source: callOf(code, args) }),
 
       async evaluate(expression) {
         const { result, exceptionDetails } =

@@ -3,8 +3,28 @@ import assert from "node:assert/strict";
 import { setTimeout as pause } from "node:timers/promises";
 import { isDeepStrictEqual } from "node:util";
 
+// Asks until the answer is one that's wanted, and returns the last. Each try takes 20 ms or more.
+export async function poll(ask, isWanted, limit = 500) {
+  for (let tries = 1; ; tries++) {
+    await pause(20);
+    const answer = await ask();
+    if (isWanted(answer) || tries === limit) return answer;
+  }
+}
+
+function clickIfThere(label) {
+  const button = [...document.querySelectorAll("button:enabled")]
+    .find((it) => (it.ariaLabel ?? it.textContent.trim()) === label);
+  button?.click();
+  return button !== undefined;
+}
+
+// Waits for each button in turn, and presses it.
 export async function press(tab, ...labels) {
-  for (const label of labels) await tab.evaluate(`press(${JSON.stringify(label)})`);
+  for (const label of labels) {
+    const wasThere = await poll(() => tab.run(clickIfThere, label), Boolean, 1000);
+    assert.ok(wasThere, `there's no button called ${label}`);
+  }
 }
 
 // The buttons for a lesson.
@@ -14,14 +34,13 @@ export const drop = (target) => [`Choose ${target}`, `Drop every ${target}`];
 // The buttons for the lessons that put these calls in the place of `target`.
 export const replace = (target, calls) => [...calls.flatMap((it) => add(it, target)), ...drop(target)];
 
+export const texts = (tab, selector) =>
+  tab.run((selector) => [...document.querySelectorAll(selector)].map((it) => it.textContent), selector);
+
 // Waits for the elements that `selector` finds to have these texts.
 export async function expectTexts(tab, selector, expected) {
-  const read = () =>
-    tab.evaluate(`[...document.querySelectorAll("${selector}")].map((it) => it.textContent)`);
-  for (let tries = 0; tries < 200 && !isDeepStrictEqual(await read(), expected); tries++) {
-    await pause(50);
-  }
-  assert.deepEqual(await read(), expected);
+  const found = await poll(() => texts(tab, selector), (it) => isDeepStrictEqual(it, expected));
+  assert.deepEqual(found, expected);
 }
 
 // A draft that's beyond the search, and the eleven lessons by which its maker matches it.
@@ -40,8 +59,8 @@ export const draft = {
 // The button's label goes on to name the birds.
 export async function copyIn(tab) {
   await expectTexts(tab, ".name-upper", ["Upper"]);
-  const buttons = `[...document.querySelectorAll("button")].map((it) => it.textContent.trim())`;
-  await press(tab, (await tab.evaluate(buttons)).find((it) => it.startsWith("Copy in")));
+  const labels = (await texts(tab, "button")).map((it) => it.trim());
+  await press(tab, labels.find((it) => it.startsWith("Copy in")));
 }
 
 export async function expectDraftRows(tab) {
@@ -52,5 +71,5 @@ export async function expectDraftRows(tab) {
 export async function expectSolvedDraft(tab) {
   await expectDraftRows(tab);
   await expectTexts(tab, ".commentary", ["It can be done in 11."]);
-  await expectTexts(tab, ".address", [`${await tab.evaluate("location.origin")}/${draft.link}`]);
+  await expectTexts(tab, ".address", [`${await tab.run(() => location.origin)}/${draft.link}`]);
 }
