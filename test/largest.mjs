@@ -5,19 +5,38 @@
 // hundreds of made pairs, and changes a draft beside thousands of taught solutions.
 import assert from "node:assert/strict";
 import { after, test } from "node:test";
+import { setTimeout as pause } from "node:timers/promises";
 import { openSite } from "./support/chromium.mjs";
-import * as playing from "./support/playing.mjs";
+import {
+  copyIn, draft, drop, expectSolvedDraft, expectTexts, poll, press, texts,
+} from "./support/playing.mjs";
 
 const site = await openSite(process.env.SITE);
 after(() => site.close());
 
-const inPage = (address, steps, ...args) =>
-  site.run(address, "", `(${steps})(...${JSON.stringify(args)})`, { lasting: true });
+// These tabs share their storage, so each test also has all that the earlier ones stored.
+const openLasting = () => site.openTab({ lasting: true });
 
-async function readRows() {
-  await press("All pairs");
-  const row = (bird) => [...document.querySelectorAll(`.lane-${bird} .beat > button`)];
-  return ["upper", "lower"].map((bird) => row(bird).map((it) => it.textContent.toLowerCase()));
+const store = (tab, entries) =>
+  tab.run((entries) => entries.forEach(([key, text]) => localStorage.setItem(key, text)), entries);
+
+// What's kept in `:unsent` has more in front of its key.
+async function keyEndingIn(tab, ending) {
+  const keys = await tab.run(() => Object.keys(localStorage));
+  return keys.find((it) => it.endsWith(ending));
+}
+
+// The milliseconds from the start of these steps until what they changed has been drawn.
+async function time(tab, steps) {
+  const start = performance.now();
+  await steps();
+  await tab.run(() => new Promise((resolve) => requestAnimationFrame(() => setTimeout(resolve))));
+  return Math.round(performance.now() - start);
+}
+
+async function readRows(tab) {
+  const row = (bird) => poll(() => texts(tab, `.lane-${bird} .beat > button`), (it) => it.length > 0);
+  return [await row("upper"), await row("lower")].map((row) => row.map((it) => it.toLowerCase()));
 }
 
 // Fills the rows as slowly as it can with the commonest gesture, drops that, and fills them again.
@@ -46,59 +65,37 @@ function drawOut(opening) {
 }
 
 // The games at sea only take up room, so `atSea` does for them all.
-function fillStorage(colony, atSea) {
-  const keep = (code, lessons) =>
-    localStorage.setItem(`albatross-duet.game.${code}`, JSON.stringify({ lessons }));
+function gamesAndResults(colony, atSea) {
+  const game = (code, lessons) => [`albatross-duet.game.${code}`, JSON.stringify({ lessons })];
+  const games = colony.map((lessons, index) => game(index + 1, lessons));
   const best = colony.map((_, index) => [index + 1, 99]);
-  colony.forEach((lessons, index) => keep(index + 1, lessons));
   ["gentle", "lively", "wild"].forEach((temper, index) => {
     for (let number = 1; number <= 200; number++) {
       best.push([1000 * (index + 1) + number, 99]);
-      keep(`${temper}-${number}`, atSea);
+      games.push(game(`${temper}-${number}`, atSea));
     }
   });
-  localStorage.setItem("albatross-duet.progress", JSON.stringify({ best }));
-}
-
-async function undoAndReadMap() {
-  await press("Undo");
-  await press("All pairs");
-  await new Promise((resolve) => setTimeout(resolve, 20));
-  const texts = (selector) => [...document.querySelectorAll(selector)].map((it) => it.textContent);
-  return {
-    lessons: texts(".log li").length,
-    marks: texts(".unfinished").length,
-    matched: texts(".matched"),
-    warnings: texts(".unkept"),
-    milliseconds: Math.round(performance.now()),
-  };
+  return [...games, ["albatross-duet.progress", JSON.stringify({ best })]];
 }
 
 // Strikes each lesson in turn, and undoes that unless it's refused.
-async function strikeEach() {
-  await press("All pairs");
-  await press("Close");
-  const drawn = () => new Promise((resolve) => requestAnimationFrame(() => setTimeout(resolve)));
-  const texts = (selector) => [...document.querySelectorAll(selector)].map((it) => it.textContent);
-  const shown = () => `${texts(".beat > button")} ${texts(".log span")}`;
-  const [before, log] = [shown(), texts(".log span")];
+async function strikeEach(tab) {
+  const rowsAndLog = ".beat > button, .log span";
+  const [before, log] = [await texts(tab, rowsAndLog), await texts(tab, ".log span")];
   const refused = [];
   let slowest = 0;
-  for (const index of log.keys()) {
-    const start = performance.now();
-    document.querySelectorAll(".log button")[index].click();
-    await drawn();
-    slowest = Math.max(slowest, performance.now() - start);
-    if (texts(".log p").length > 0) {
+  for (const [index, lesson] of log.entries()) {
+    const took = await time(tab, () => press(tab, `Strike out lesson ${index + 1}, ${lesson}`));
+    slowest = Math.max(slowest, took);
+    if ((await texts(tab, ".log p")).length > 0) {
       refused.push(index);
     } else {
-      if (`${texts(".log span")}` !== `${log.toSpliced(index, 1)}`) throw new Error(`strike ${index}`);
-      await press("Undo");
-      await drawn();
+      await expectTexts(tab, ".log span", log.toSpliced(index, 1));
+      await press(tab, "Undo");
     }
-    if (shown() !== before) throw new Error(`the game isn't as it was before strike ${index}`);
+    await expectTexts(tab, rowsAndLog, before);
   }
-  return { refused, slowest: Math.round(slowest) };
+  return { refused, slowest };
 }
 
 function areAccepted(lessons, rows) {
@@ -111,30 +108,30 @@ function areAccepted(lessons, rows) {
 }
 
 test("the longest games come back, take strikes, and are counted on the map", async (context) => {
+  const tab = await openLasting();
   const games = [];
   for (let number = 1; number <= 20; number++) {
-    games.push(drawOut(await site.run(`?pair=${number}`, "", `(${readRows})()`)));
+    await tab.visit(`?pair=${number}`);
+    games.push(drawOut(await readRows(tab)));
   }
 
   const longest = games.reduce((a, b) => (b.lessons.length > a.lessons.length ? b : a));
-  const address = `?pair=${games.indexOf(longest) + 1}`;
-  await inPage("?pair=1", fillStorage, games.map((it) => it.lessons), longest.lessons);
-  assert.deepEqual(await inPage(address, readRows), longest.rows);
+  const { opening, lessons, rows } = longest;
+  await store(tab, gamesAndResults(games.map((it) => it.lessons), lessons));
+  await tab.visit(`?pair=${games.indexOf(longest) + 1}`);
+  assert.deepEqual(await readRows(tab), rows);
 
-  const { opening, lessons } = longest;
-  const { refused, slowest } = await inPage(address, strikeEach);
+  const { refused, slowest } = await strikeEach(tab);
   const needed = [...lessons.keys()].filter((it) => !areAccepted(lessons.toSpliced(it, 1), opening));
   assert.deepEqual(refused, needed);
   context.diagnostic(`${refused.length} strikes were refused, and the slowest took ${slowest} ms`);
 
-  const { milliseconds, ...shown } = await inPage(address, undoAndReadMap);
-  assert.deepEqual(shown, {
-    lessons: longest.lessons.length - 1,
-    marks: 20,
-    matched: Array(3).fill("200 of 200"),
-    warnings: [],
-  });
-  context.diagnostic(`${longest.lessons.length} lessons, an Undo and the map in ${milliseconds} ms`);
+  const took = await time(tab, () => tab.reload().then(() => press(tab, "Undo", "All pairs")));
+  assert.equal((await texts(tab, ".log li")).length, lessons.length - 1);
+  await expectTexts(tab, ".unfinished", Array(20).fill("unfinished"));
+  await expectTexts(tab, ".matched", Array(3).fill("200 of 200"));
+  await expectTexts(tab, ".unkept", []);
+  context.diagnostic(`${lessons.length} lessons, an Undo and the map in ${took} ms`);
 });
 
 const gestures = ["bow", "clack", "sway", "flap", "moo", "whinny", "whistle"];
@@ -144,57 +141,38 @@ const rowOf = (code) => [...code].map((digit) => gestures[digit - 1]);
 // These were among the slowest to search, of some hundreds of random rows of twelve.
 const hardRows = ["254612271541", "366526574234"].map(rowOf);
 
-// Changes the draft while it's being searched, and counts the turns that the page gets meanwhile.
-async function editDuringSearch([upper, lower]) {
-  const pause = (ms) => new Promise((resolve) => setTimeout(resolve, ms));
-  const verdict = () => document.querySelector(".commentary").textContent;
-  const label = (it) => `Put in ${it[0].toUpperCase()}${it.slice(1)}`;
-  for (const gesture of upper) await press(label(gesture));
-  await press("End of the lower row");
-  for (const gesture of lower.slice(0, -1)) await press(label(gesture));
-  await pause(100);
-  await press(label(lower.at(-1)));
+const putIn = (gesture) => `Put in ${gesture[0].toUpperCase()}${gesture.slice(1)}`;
 
-  const start = performance.now();
-  let turns = 0;
-  do {
-    await pause(10);
-    turns++;
-  } while (verdict().startsWith("Looking"));
-  return { verdict: verdict(), turns, took: performance.now() - start };
-}
-
+// The last gesture goes in during the search of those before it. A page that was held up by a search
+// couldn't answer, so each answer that it gives meanwhile is a turn that it had.
 test("a hard search ends, and doesn't hold up the page", async (context) => {
-  const { verdict, turns, took } = await inPage("?draft=1", editDuringSearch, hardRows);
-  assert.equal(verdict, "No solution found. There may still be one.");
+  const [upper, lower] = hardRows.map((row) => row.map(putIn));
+  const tab = await openLasting();
+  await tab.visit("?draft=1");
+  await press(tab, ...upper, "End of the lower row", ...lower.slice(0, -1));
+  await pause(100);
+  await press(tab, lower.at(-1));
+
+  let turns = 0;
+  const took = await time(tab, async () => {
+    do {
+      await pause(10);
+      turns++;
+    } while ((await texts(tab, ".commentary"))[0].startsWith("Looking"));
+  });
+  assert.deepEqual(await texts(tab, ".commentary"), ["No solution found. There may still be one."]);
   assert.ok(turns > 3, `the page had only ${turns} turns in ${took} ms`);
-  context.diagnostic(`searched for ${Math.round(took)} ms, in which the page had ${turns} turns`);
+  context.diagnostic(`searched for ${took} ms, in which the page had ${turns} turns`);
 });
 
-// Plays one pair, and stores others beside it. Each has its number written in Bows and Clacks.
-async function fillYourPairs(count) {
-  await press("Choose Clack");
-  await press("Drop every Clack");
-  const prefix = Object.keys(localStorage).find((it) => it.endsWith(".made.21-1")).slice(0, -4);
-  for (let number = 1; number < count; number++) {
+// Each has its number written in Bows and Clacks.
+function madePairs(prefix, count) {
+  return Array.from({ length: count }, (_, index) => {
+    const number = index + 1;
     const row = [...number.toString(2).padStart(11, "0")].map((bit) => Number(bit) + 1).join("");
     const rows = `${row}3-121212121214`;
-    const kept = { code: `${rows}-1234-1234`, joined_ms: number, best: 9 };
-    localStorage.setItem(prefix + rows, JSON.stringify(kept));
-  }
-}
-
-async function readMadePair() {
-  await press("Hint");
-  const opened = Math.round(performance.now());
-  await press("All pairs");
-  await new Promise((resolve) => requestAnimationFrame(() => setTimeout(resolve)));
-  return {
-    tally: document.querySelector(".tally").textContent,
-    listed: document.querySelectorAll(".your-pairs .stop").length,
-    opened,
-    map: Math.round(performance.now()) - opened,
-  };
+    return [prefix + rows, JSON.stringify({ code: `${rows}-1234-1234`, joined_ms: number, best: 9 })];
+  });
 }
 
 test("a very long link opens with its true par, and the map lists 500 pairs", async (context) => {
@@ -207,35 +185,41 @@ test("a very long link opens with its true par, and the map lists 500 pairs", as
   const changes = lessons.map((it) => it.change.add ?? it.target);
   const link = `?made=${[...rows, targets, changes].map(digits).join("-")}`;
 
-  await inPage("?made=21-1-2-2", fillYourPairs, 500);
-  const { opened, map, ...shown } = await inPage(link, readMadePair);
-  assert.deepEqual(shown, { tally: "0 lessons · can be done in 4", listed: 500 });
+  // One pair is played, and the others are stored beside it.
+  const tab = await openLasting();
+  await tab.visit("?made=21-1-2-2");
+  await press(tab, ...drop("Clack"));
+  const prefix = (await keyEndingIn(tab, ".made.21-1")).slice(0, -"21-1".length);
+  await store(tab, madePairs(prefix, 499));
+
+  const opened = await time(tab, () => tab.visit(link).then(() => press(tab, "Hint")));
+  const map = await time(tab, () => press(tab, "All pairs"));
+  await expectTexts(tab, ".tally", ["0 lessons · can be done in 4"]);
+  assert.equal((await texts(tab, ".your-pairs .stop")).length, 500);
   context.diagnostic(`a link of ${lessons.length} lessons in ${opened} ms, and the map in ${map} ms`);
 });
 
 // Only the draft's own solution is ever read, so the others just take up room.
-function fillSolutions(count) {
-  const draftKey = Object.keys(localStorage).find((it) => it.endsWith("albatross-duet.draft"));
-  for (let number = 0; number < count; number++) {
+function solutions(draftKey, count) {
+  return Array.from({ length: count }, (_, number) => {
     const row = number.toString(4).padStart(12, "0").replace(/./g, (digit) => Number(digit) + 1);
     const rows = `${row}-555555555555`;
-    localStorage.setItem(`${draftKey}.${rows}`, `${rows}-${"1".repeat(100)}-${"5".repeat(100)}`);
-  }
+    return [`${draftKey}.${rows}`, `${rows}-${"1".repeat(100)}-${"5".repeat(100)}`];
+  });
 }
 
 test("a draft finds its solution among 5,000 others", async (context) => {
   const tab = await site.openTab();
-  await tab.visit(playing.draft.address);
-  await playing.copyIn(tab);
-  await playing.press(tab, "Teach it myself", ...playing.draft.lessons);
-  await tab.evaluate(`(${fillSolutions})(5000)`);
+  await tab.visit(draft.address);
+  await copyIn(tab);
+  await press(tab, "Teach it myself", ...draft.lessons);
+  await store(tab, solutions(await keyEndingIn(tab, "albatross-duet.draft"), 5000));
   await tab.reload();
-  await playing.expectSolvedDraft(tab);
+  await expectSolvedDraft(tab);
 
-  const start = performance.now();
-  await playing.press(tab, "Put in Bow", "Remove Bow");
-  await playing.expectSolvedDraft(tab);
-  await playing.expectTexts(tab, ".unkept", []);
-  context.diagnostic(`a gesture was put in and removed in ${Math.round(performance.now() - start)} ms`);
+  const took = await time(tab, () => press(tab, "Put in Bow", "Remove Bow"));
+  await expectSolvedDraft(tab);
+  await expectTexts(tab, ".unkept", []);
+  context.diagnostic(`a gesture was put in and removed in ${took} ms`);
   await tab.close();
 });
