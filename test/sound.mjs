@@ -4,7 +4,9 @@
 // pressed at exact moments, and the samples that reach the loudspeakers can be measured.
 import assert from "node:assert/strict";
 import { after, test } from "node:test";
+import { setTimeout as pause } from "node:timers/promises";
 import { openSite } from "./support/chromium.mjs";
+import { drop, press } from "./support/playing.mjs";
 
 const rate = 48000;
 const site = await openSite(process.env.SITE);
@@ -30,31 +32,35 @@ function installRecorder(rate, seconds) {
   const nextFrame = window.requestAnimationFrame.bind(window);
   window.requestAnimationFrame = (draw) => nextFrame(() => draw(0));
 
-  async function pressAll(labels) {
-    for (const label of labels) await press(label);
-    await new Promise((resolve) => setTimeout(resolve, 20));
+  // The context's clock stands still, too, except during these calls.
+  let rendering = null;
+  function runClock() {
+    if (!context?.isAwake) throw new Error("the page hasn't woken its AudioContext");
+    if (rendering) render.resume.call(context);
+    rendering ??= context.startRendering();
+    return rendering;
   }
 
-  window.record = async ({ 0: first, ...later }) => {
-    await pressAll(first);
-    if (!context?.isAwake) return [0, 1].map(() => Array(seconds * rate).fill(0));
-    const presses = Object.entries(later).map(async ([at, labels]) => {
-      await context.suspend(Number(at));
-      await pressAll(labels);
-      await render.resume.call(context);
-    });
-    const [sound] = await Promise.all([context.startRendering(), ...presses]);
+  window.renderUntil = (at) => Promise.race([context.suspend(at), runClock()]);
+  window.renderRest = async () => {
+    const sound = await runClock();
     return [0, 1].map((ear) => Array.from(sound.getChannelData(ear)));
   };
 }
 
 // `presses` has the buttons to press at each time, in seconds.
 async function record(pair, seconds, presses) {
-  const [left, right] = await site.run(
-    `?pair=${pair}`,
-    `(${installRecorder})(${rate}, ${seconds})`,
-    `record(${JSON.stringify(presses)})`,
-  );
+  const tab = await site.openTab();
+  await tab.runFirst(installRecorder, rate, seconds);
+  await tab.visit(`?pair=${pair}`);
+  for (const at of Object.keys(presses).map(Number).sort((a, b) => a - b)) {
+    if (at > 0) await tab.run((at) => renderUntil(at), at);
+    await press(tab, ...presses[at]);
+    await pause(20);
+  }
+
+  const [left, right] = await tab.run(() => renderRest());
+  await tab.close();
   return { left, right };
 }
 
@@ -165,7 +171,7 @@ test("Listen cuts off a gesture that's still being sung", async () => {
 });
 
 test("a match is danced to its closing chord, without clipping", async () => {
-  const sound = await record(kaiAndNalu.number, 6, { 0: ["Choose Sway", "Drop every Sway"] });
+  const sound = await record(kaiAndNalu.number, 6, { 0: drop("Sway") });
   assertAudible(sound, 0, 6);
   assertAudible(sound, 3.8, 4.3);
   assertSings(during(sound.left, 4.05, 4.6), kaiAndNalu.key + 24);

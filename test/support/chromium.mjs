@@ -1,4 +1,4 @@
-// Serves a built site on the loopback address, and runs code in it with a headless Chromium.
+// Serves a built site on the loopback address, and opens it in a headless Chromium.
 import { spawn } from "node:child_process";
 import { once } from "node:events";
 import { mkdtemp, readFile, rm } from "node:fs/promises";
@@ -63,17 +63,6 @@ function connect(browser) {
 
 const callOf = (code, args) => `(${code})(...${JSON.stringify(args)})`;
 
-// This runs in the page, where `setup` and `expression` can call it.
-async function press(label) {
-  for (let tries = 0; tries < 1000; tries++) {
-    await new Promise((resolve) => setTimeout(resolve, 20));
-    const button = [...document.querySelectorAll("button:enabled")]
-      .find((it) => (it.ariaLabel ?? it.textContent.trim()) === label);
-    if (button) return button.click();
-  }
-  throw new Error(`there's no button called ${label}`);
-}
-
 export async function openSite(folder) {
   setTimeout(() => {
     console.error("Chromium didn't finish within five minutes");
@@ -85,16 +74,14 @@ export async function openSite(folder) {
   let browser = launch(profile);
   let { next, send } = connect(browser);
 
-  // Opens a blank tab, in which `setup` runs before any page's code. The tab has empty storage,
-  // unless it's `lasting`. Then it uses the profile on disk.
-  async function openTab({ setup = "", lasting = false } = {}) {
+  // Opens a blank tab. It has empty storage unless it's `lasting`, and then uses the profile on disk.
+  async function openTab({ lasting = false } = {}) {
     const { browserContextId } = lasting ? {} : await send("Target.createBrowserContext");
     const tab = await send("Target.createTarget", { url: "about:blank", browserContextId });
     const { sessionId } = await send("Target.attachToTarget", { ...tab, flatten: true });
     const sendToTab = (method, params) => send(method, params, sessionId);
 
     await sendToTab("Page.enable");
-    await sendToTab("Page.addScriptToEvaluateOnNewDocument", { source: `${press}\n${setup}` });
     return {
       // Goes to an address as the address bar does.
       async visit(address) {
@@ -117,20 +104,16 @@ export async function openSite(folder) {
       },
 
       // Calls a function in the page. It's sent as text, so it can use nothing but its arguments.
-      run(code, ...args) {
-        return this.evaluate(callOf(code, args));
+      async run(code, ...args) {
+        const request = { expression: callOf(code, args), awaitPromise: true, returnByValue: true };
+        const { result, exceptionDetails } = await sendToTab("Runtime.evaluate", request);
+        if (exceptionDetails) throw new Error(result.description);
+        return result.value;
       },
 
       // The same, but in each page that the tab goes on to load, before that page's own code.
       runFirst: (code, ...args) =>
         sendToTab("Page.addScriptToEvaluateOnNewDocument", { source: callOf(code, args) }),
-
-      async evaluate(expression) {
-        const { result, exceptionDetails } =
-          await sendToTab("Runtime.evaluate", { expression, awaitPromise: true, returnByValue: true });
-        if (exceptionDetails) throw new Error(result.description);
-        return result.value;
-      },
 
       close: () =>
         lasting
@@ -141,17 +124,6 @@ export async function openSite(folder) {
 
   return {
     openTab,
-
-    // Awaits `expression` in a new tab at `address`. A tab that's `lasting` is left open.
-    async run(address, setup, expression, { lasting = false } = {}) {
-      const tab = await openTab({ setup, lasting });
-      await tab.visit(address);
-      try {
-        return await tab.evaluate(expression);
-      } finally {
-        if (!lasting) await tab.close();
-      }
-    },
 
     // Kills the browser without warning, and starts it again on the same profile.
     async crash() {
