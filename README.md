@@ -1,22 +1,44 @@
 # The Albatross Duet
 
-A musical puzzle in a web page. Two albatrosses remember their dance differently, and you teach them
-until their rows of gestures are the same, in as few lessons as you can.
+This is a musical puzzle in a web page. Two albatrosses remember their dance differently, and each dance is
+shown as a row of gestures. You teach them until the rows are the same, in as few lessons as you can. A lesson
+adds one gesture before every use of another, or drops one kind of gesture, in both rows at once. Moo, Whinny
+and Whistle are signature calls. A lesson can add one of those, but can't drop it or add anything before it.
 
-Press **Listen** to hear them clash. Choose a gesture, and then either add another before every use
-of it, or drop it. Where the rows begin alike, the birds dance that part together and the rows zip
-up. There are twenty pairs on four shores, and six hundred more on the open sea, each with an address
-that you can share. You can also make a pair of your own, and send its link to a friend. Undo and hints
-are free, a wasted lesson can be struck from the log, and **How to play** lists the keys. Every sound is
-synthesized in the page.
+There are twenty pairs in the colony, and six hundred more at sea in three tempers: gentle, lively and wild.
+You can also make a pair, and send its link to a friend. The page synthesizes all of its sound.
 
-    stet run --watch    # serves it at http://127.0.0.1:8080
-    stet test --scripts # in Chromium, they listen to the built page, crash it, go Back and fill storage
-    stet prove
-    stet release        # writes the site to site/dist, which works from any folder
+## Starting it
 
-It's written in Stet, whose pages are experimental, and has only been tried in Chromium. Running it
-needs Node 22.15 or later.
+You need Stet, and Node 22.15 or later. Run this in the project's folder.
+
+    stet run --watch
+
+To put the game on a site, run `stet release` and copy site/dist to any folder there. Stet's pages are
+experimental, and this one has only been tried in Chromium.
+
+## Playing a pair
+
+Open <http://127.0.0.1:8080/?pair=2> to meet Lani and Koa. Press **Listen** to hear them clash.
+
+    Lani   Bow Clack Bow Sway Moo
+    Koa    Moo Clack Moo Sway Bow
+
+They'd match if every Bow were a Moo. Under "Choose a gesture", press **Bow**. Then, under "Add one before
+every Bow", press **Moo**. Both rows now begin with a Moo, so the birds dance that together and set it aside.
+
+    Lani   Moo Bow Clack Moo Bow Sway Moo
+    Koa    Moo Clack Moo Sway Moo Bow
+
+Bow is still chosen, so press **Drop**.
+
+    Lani   Moo Clack Moo Sway Moo
+    Koa    Moo Clack Moo Sway Moo
+
+The page says "Perfect unison". Two lessons is this pair's par, so you earn all three feathers. Press **Next
+pair** to go on, or **All pairs** to open the map, which also has **Make a pair**.
+
+Undo and hints are free, and the × beside a lesson in the log strikes it out. **How to play** lists the keys.
 
 ## The rules
 
@@ -29,8 +51,8 @@ needs Node 22.15 or later.
   accept.
 - A made pair's link always opens exactly its rows.
 - The page says that a count can't be beaten only when it can't.
-- A strike never adds a lesson, or changes the order of those that stay. Undo then gives back exactly the
-  rows and the log from before it.
+- A strike never adds a lesson, or changes the order of those that stay. Undo then gives back exactly the rows
+  and the log from before it.
 - A result comes only from matching that very pair, and never gets worse.
 - A match on screen has its result saved, or the page has said that it isn't.
 - Making or playing a pair never changes another pair's result or kept game.
@@ -49,9 +71,9 @@ The rest settle what the brief leaves open.
 - Par is the fewest lessons possible, except in some made pairs. Par or better earns three feathers, up to two
   more lessons earn two, and any other match earns one.
 - A number always means the same puzzle, in the colony and at sea, so a new pair goes at the end.
-- A pair that has been matched shows its best count. The map totals the colony's 60 feathers, counts each
-  temper's matches at sea, and marks unfinished games in the colony and Your pairs. A temper's button leads to
-  an unmatched pair while any remains.
+- A pair that has been matched shows its best count beside the count of lessons. The map totals the colony's
+  60 feathers, counts each temper's matches at sea, and marks unfinished games in the colony and Your pairs. A
+  temper's button leads to an unmatched pair while any remains.
 - The first pair's tip says that one drop will do only while no lesson has been taught.
 - Any move, even choosing a gesture, gives up a hint that's still being worked out.
 - A key that's held acts once, except for Undo and Redo.
@@ -61,7 +83,7 @@ The rest settle what the brief leaves open.
 ### Striking a lesson
 
 - A strike takes one lesson out of any game's log, and the rows become what the others make of the opening
-  rows. It's one move for Undo and Redo. It's silent unless it leaves a match, which counts like any other.
+  rows. It's one move for Undo and Redo. It's silent unless it ends in a match, which counts like any other.
 - It's refused if a dance would then pass 40 gestures, or the birds would match before a later lesson. Nothing
   changes, and a line under the lesson says why until the next move. The last lesson can always be struck.
 - The focus then goes to the result, if there's a match. Otherwise it goes to the lesson that moved up, or the
@@ -73,13 +95,13 @@ The rest settle what the brief leaves open.
 
 - A draft has two rows of up to 12 gestures, one marked place, and no Undo. A gesture goes in before the mark.
   Remove takes out the one that's there, or the row's last if the mark is past the end.
-- The page says that it's looking until it has one verdict: a row is empty, the rows already match, it's a dead
-  end, it can be done in N, or no solution was found.
+- The page says that it's looking until it has one verdict: a row is empty, the rows already match, it's a
+  dead end, it can be done in N, or no solution was found.
 - The search goes up to 8 lessons, and gives up after a fixed amount of work, so every device finds the same
   par. A browser that has no workers searches once editing has paused for a second, and is held up meanwhile.
 - Where it finds nothing, you may teach the draft yourself, in a game that isn't kept and has no par, hints or
-  feathers. Your latest match, even a longer one, is the solution whenever the draft has those two rows in that
-  order, in any tab.
+  feathers. Your latest match, even a longer one, is the solution whenever the draft has those two rows in
+  that order, in any tab.
 - Only a draft with a solution has **Play it** and a link, which holds the rows and the solution in digits.
 - A link is damaged if it can't be read, its solution doesn't work, or the maker wouldn't offer its rows. It
   leads to the colony's first waiting pair, or else to pair 1, and says so there.
@@ -96,15 +118,16 @@ The rest settle what the brief leaves open.
   the sound is on. Taught solutions are never removed.
 - What's kept follows each lesson, strike, Undo, Redo and Start over. Opening a pair changes nothing, and nor
   does a press in the maker that changes no row.
-- A matched game isn't kept, so its pair next opens fresh. A move that undoes a match makes the game unfinished
-  again, and leaves its result. Any move that leaves a match saves its result if that's missing.
+- A matched game isn't kept, so its pair next opens fresh. An Undo or a strike that parts the rows makes the
+  game unfinished again, and leaves its result. Any move that ends in a match saves its result if that's
+  missing.
 - However you come back to a pair, it has the same rows, count and log, in silence, and Undo takes the lessons
   back one at a time. Struck lessons, and what could have been redone, aren't kept.
 - Back and Forward bring the kept game or draft, even to a page that was left by the address bar. That page
   stays as you left it only if its game or draft hasn't been changed since.
 - Neither a move in another tab nor switching tabs changes the rows on screen. Of two tabs' games on one pair,
-  or two drafts, the one that was changed or matched later is kept. If two tabs save within a tenth of a second,
-  one save may be lost.
+  or two drafts, the one that was changed or matched later is kept. If two tabs save within a tenth of a
+  second, one save may be lost.
 - If the browser won't keep a move, a result, the draft or a solution, the page says so and goes on. It holds
   the draft and its solutions while it's open, and tries again at the next change.
 - A kept game that can't be read, has a refused lesson or ends in a match opens fresh, and earns nothing. A
@@ -119,151 +142,75 @@ The rest settle what the brief leaves open.
 
 ## What's proved
 
-The proofs cover the rules, and not the page around them. That a button or a key does the right thing, that
-an answer is shown and worded rightly, and that anything is saved and comes back are only tested. Nor do
-the proofs say that a search finds an answer, or that making a wanderer ends.
+`stet prove` checks these for every input. That the buttons use them rightly, and that the page shows their
+answers rightly, are only tested.
 
-**Lessons**
+- **Lessons.** A lesson rewrites each original gesture once, in both rows, and leaves signature calls alone.
+  The birds match exactly when their rows are equal, and no lesson parts what has been set aside. A game's
+  rows are always its opening rows after the lessons in its log, and never pass 40 gestures.
+- **Strikes and refusals.** A strike takes out just one lesson, and keeps the others in order. A lesson or a
+  strike is refused exactly when the rules call for that, with a true reason, and then the game doesn't
+  change.
+- **Solutions and pars.** Every pair has a solution that the rules accept, whatever link it came from. No
+  solution is shorter than one that a search finds, so outside the colony a match is called the fewest only if
+  it is.
+- **Dead ends and hints.** A dead end that's found can never be matched, though not every one is found. A
+  hint's lesson, or going back as far as it says, leaves a way to match. That way may not be the shortest.
+- **Made pairs.** A link's digits read back as exactly its rows and solution. Par is what the search finds, or
+  else the link's count. Putting in or removing a gesture changes just that place in the draft, and a verdict
+  or a taught solution is always that of the draft's present rows.
+- **Results.** Only a match of that very pair is credited, and the result becomes the fewer of the old count
+  and the new. A count earns the feathers that are given above. Finding the old count in storage, and adding
+  up the feathers, are only tested.
+- **Saving.** An unfinished game's text reads back as the same lessons, and one that can't be read or breaks
+  the rules gives none. No two pairs share a place in storage for their games. Only keeping a game, a result,
+  a made pair, the draft or the sound switch writes to storage.
+- **Getting around.** The page opens only a pair that it has read from its address. In the colony, the pair
+  that's picked as the next is one that's waiting. At sea, a temper's choices are those that are waiting,
+  while any remains.
 
-- A lesson rewrites each original gesture once, in both rows, and leaves the rest in order. Adding puts in
-  exactly one gesture for each target, and no lesson changes the number of any other kind.
-- A signature call comes through every lesson in its place. A lesson that works on one can't be made.
-- The birds match exactly when their two full rows are equal.
-- The part that's set aside is the longest start that the rows share, and no lesson pulls it apart.
-- A lesson is refused exactly when the birds already match, when it names a gesture that neither
-  dances, or when it would make a dance longer than 40. The reason is true, and nothing changes.
-- A game's rows are always its opening rows after exactly the lessons in its log, each of which the rules
-  accept. That holds for a game that comes back too.
-- Neither row ever has more than 40 gestures, and no new kind turns up. A dropped gesture stays gone for as
-  long as its drop is in the log.
-- A strike takes out exactly one lesson, leaves the others in order, and stays with the same pair.
-- A strike is refused exactly when the rules would refuse one of the lessons that stay, so the last lesson
-  can always be struck. The reason is true, and nothing changes.
-
-**Pars, dead ends and hints**
-
-- Every pair has a solution that the rules accept. It's checked when the pair is made, which for the twenty
-  is at build time.
-- When a search finds a solution, there's none shorter. So a wanderer's par can't be beaten. It's also in
-  its temper's range.
-- A match is called the fewest only if it is. In the colony that rests on the twenty pars, which are only
-  tested.
-- When a dead end is found, no further lessons can match the birds, and the reason is true. Not every dead
-  end is found.
-- A pair that isn't matched always has a hint. If it suggests a lesson, the birds accept it, and can be
-  matched in as many lessons as the hint counts. That may not be the shortest way.
-- If a hint says to go back, the log has that many lessons, and the birds can be matched once they're gone.
-  Going back may not have been needed.
-
-**Made pairs**
-
-- The digits in a link read back as exactly its rows and its solution, and the game has those rows.
-- No link opens a pair unless the rules accept its solution, and its rows differ and have 1 to 12 gestures
-  each.
-- Par is what the search finds, which is at most 8, and otherwise the link's count. You beat the maker exactly
-  when the search found nothing and you match in fewer lessons than the link has.
-- A draft's rows never have more than 12 gestures. Putting one in or removing one changes just that place.
-- A draft's own solution always solves its very rows. Of the solutions that it's handed from storage, it takes
-  one if any is for those rows. Finding them, and that it's the latest, are only tested.
-- A verdict is true of the draft's present rows, whichever rows were last searched.
-
-**Results and kept games**
-
-- Only a match changes a result, and only that of its own pair, whether in the colony, at sea or made. The
-  result becomes the fewer of the old count and the new. Finding the old count in storage is only tested.
-- Results in the colony and at sea are saved twice, and each pair gets the better of its two.
-- Sifting those results takes out exactly the counts below 1, or in the colony below par. That they're sifted
-  as they're read is only tested. A made pair's best is never below 1.
-- A result earns the feathers that are listed above. Adding them up is only tested.
-- An unfinished game is written down so that it reads back as the same lessons. A game that's matched or
-  hasn't begun isn't written down. One that can't be read, has a refused lesson or ends in a match gives no
-  lessons at all.
-- Saving a game can't overwrite another pair's game, and saving a made pair's result can't overwrite another
-  made pair's. Saving the draft writes only to its own places in storage, where the rows and each two rows'
-  solution have one each. That a solution goes to the right one of them is only tested.
-- The page writes to storage only to keep a game, a result, a made pair, the draft or the sound switch.
-  Bringing a game or the draft back writes nothing. When the page saves is only tested, and that includes
-  its not saving when you merely open a pair.
-
-**Getting around**
-
-- Each pair has an address that leads back to it, and the page only opens a pair that it has read from its
-  address.
-- A game is always played with its own pair's dances. That the heading and the address go on naming that
-  pair, through Undo and Back too, is only tested.
-- A temper's button chooses among exactly the wanderers that haven't been matched, or all 200 once none
-  remains.
-- **Next pair** leads to the next pair of the colony that's still waiting, or from a made pair to the first
-  that is. At sea it leads to the following number, and from 200 to 1.
-
-The proofs about writing to storage and reading the address rely on Stet's experimental model of a page.
-
-## What's checked as it runs
-
-That the solver's answer really matches the birds is checked on every call, and it panics sooner than
-give a wrong one.
+The proofs about writing to storage and reading the address rely on Stet's experimental model of a page. No
+proof says that a search finds an answer, or that making a pair at sea ends. That the solver's answer really
+matches the birds is checked on every call, and it panics sooner than give a wrong one.
 
 ## What's only tested
 
-- That the par of each of the twenty pairs is the fewest. A test runs the proved solver on all of them.
-- That all six hundred wanderers can be made, and that they and the twenty are the puzzles that they've
-  always been. A change to the solver's order or shortcuts can alter the wanderers, and fails that test.
-  Two of them, gentle-62 and gentle-166, have the same rows.
-- That the solver finds an answer where a plain search does, and that the maker's search finds the par
-  of all 620 pairs.
-- That the maker's keys and buttons change the right place, which is compared with a plain model, and
-  that Your pairs are kept and come back. test/largest.mjs checks that a search leaves the
-  page free, and opens a link of over 100 lessons and a map of 500 made pairs. Searching without a worker
-  isn't tested.
-- That the draft and its solutions are kept and come back, which is compared with a plain model through
-  reloads, crashes, Back and two tabs. test/crash.mjs kills Chromium three seconds after the rows are made or
-  taught, and test/largest.mjs finds one solution among 5,000.
-- That Back and Forward bring the kept game or draft. Random moves are tried on either side of them, and
-  test/back.mjs goes through Chromium's own back/forward cache.
-- That a match has its result saved or a warning shown, by each kind of move that can lead to one.
-  test/full.mjs tries that with Chromium's storage really full.
-- That both rows are shown whole and lined up, in Chromium, at several widths from 320 pixels up.
-- That following the hints ends in a match, after any first lesson with any of the twenty pairs. A hint
-  searches only so far, so it may tell you to go back from a duet that could still be matched.
-- That the page keeps up with its address, through Back and Undo too. That's checked after every step of
-  every page test.
-- That the keys, Undo, Redo and Start over do what the rules say. Random runs of them are compared with
-  a plain model, and every shortcut is tried held down.
-- That Undo after a strike gives back the rows and the log, and Redo strikes again, which is compared with
-  the same model. test/largest.mjs tries it on each lesson of its longest game. Where the focus goes, and
-  that the log fits and takes a touch from 320 pixels up, are tested by example. No screen reader was tried.
-- That each match is credited and saved, leaves the other results alone, and is read back on a later
-  visit. test/crash.mjs kills Chromium three seconds after a match, in the colony, at sea and in a made
-  pair, and finds the result again.
-- That every move is kept, and that the game and its Undo steps come back, with several tabs too. The
-  plain model follows games through reloads and changes of pair. test/largest.mjs opens the built page
-  with 620 results and 620 long games.
-- The music: which notes are played and when, that only a matched duet is in tune throughout, and each
-  voice's pitch and level.
-- The sound that comes out. test/sound.mjs presses the built page's buttons in Chromium, and measures
-  what Web Audio renders: that each beat is heard, that unison is in tune and a clash isn't, that Stop and
-  Sound quiet it, and that Sound brings it back. It renders offline, so no loudspeaker is tried, and
-  nobody has judged it by ear.
-- Which gestures are the signature calls, and all that the page shows and says, such as the tips and the
-  map's marks and counts. One test plays the whole voyage by its buttons.
+`stet test --scripts` runs these tests, and needs Chromium.
+
+- The colony's twenty pars are the fewest, all 600 pairs at sea can be made and haven't changed, and the
+  maker's search finds the par of all 620. A change to the solver's order can alter the pairs at sea, and
+  fails a test.
+- The buttons and keys do what the rules say, and the page shows the right rows, words and counts. Random runs
+  of a game and of the maker are compared with plain models. That includes Undo after a strike.
+- Games, results, drafts and solutions are saved at the right moments, and are found again. The scripts in
+  test/ also kill Chromium, fill its storage, go Back through its cache, and try the largest saves.
+- The page keeps up with its address, and fits windows from 320 pixels wide.
+- The right notes are played, and in what Web Audio renders, a unison is in tune and a clash isn't.
+
+Nobody has judged the sound by ear, or tried a screen reader. Searching without a worker has no test.
 
 ## The code
 
-It's all in site/src. A view's styles and a module's tests are in the files of the same name, and the
-solver's lemmas are in site/src/proofs.
+It's all in site/src. A module's tests and a view's own styles are in the files of the same name. Three test
+files have no module: layout.tests measures every screen, and playing.tests and samples.tests hold what the
+others share. The solver's lemmas are in site/src/proofs.
 
 | Part | Files |
 |-|-|
 | The rules | gesture, lesson, duet, pair, rehearsal, dead_end |
-| The puzzles | colony, wanderers, reunion, place, encounter, solver, hint, progress, unfinished |
-| Made pairs | link, made, draft, entry |
+| The puzzles | colony, wanderers, reunion, place, encounter, play, solver, hint |
+| Made pairs | link, made, draft |
+| The state | game, stage, voyage, maker, keys |
+| What's written down | progress, unfinished, entry |
+| Keeping it | saving, kept_games, kept_results, your_pairs, kept_draft, earlier_draft |
 | The sound | music, synth, mixer, speaker |
-| The state | game, play, stage, voyage, maker, kept_draft, your_pairs, keys |
 | The picture | scene, backdrop, albatross, pose |
-| The controls | app, rows, tiles, token, picker, toolbar, ovation, feathers, voyage_map, editor, share, help, words |
+| A game's controls | rows, tiles, picker, toolbar, lesson_log, ovation |
+| The maker's controls | editor, share |
+| The rest of the page | app, voyage_map, help, token, feathers, focus, words |
 
-The page uses Stet's look, icons, dialog, shortcuts and extra/undo. It leaves toasts, since each
-message belongs beside the rows or the log until the next move, and tooltips, since the rows preview a lesson
-themselves. The map has no tabs or data table, since it's one grid of buttons with nothing to sort. The
-maker leaves extra/sortable, since it puts gestures in and takes them out but never reorders them, and
-widgets/list_keys, since its arrows move in two rows and are listed with the other shortcuts.
+The page uses Stet's look, icons, dialog, shortcuts and extra/undo. It leaves toasts, since each message
+belongs beside the rows or the log until the next move, and tooltips, since the rows preview a lesson
+themselves. The map is one grid with nothing to sort, so it has no tabs or data table. The maker leaves
+extra/sortable, since it never reorders gestures, and widgets/list_keys, since its arrows move in two rows and
+are listed with the other keys.

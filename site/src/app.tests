@@ -1,8 +1,28 @@
-import test_tabs { BrowserTab, css, open_tab }
+import test_tabs { BrowserTab, css, open_tab, wait }
 import ./gesture { Gesture }
-import ./playing { Ear, add, commentary, drop, letter, row }
+import ./playing { Ear, add, commentary, drop, feathers, letter, row }
 
 with test_tabs, Speaker = Ear {}
+
+test "the example in README.md plays as it's shown" {
+  tab = open_tab("/?pair=2")
+  expect tab.texts(css(".names span")) == ["Lani", "Koa"]
+  tab.click("Listen")
+  expect row(tab, "upper") == "Bow Clack Bow Sway Moo"
+  expect row(tab, "lower") == "Moo Clack Moo Sway Bow"
+
+  tab.click(css("fieldset:first-child button", text: "Bow"))
+  expect tab.texts(css("legend")) == ["1Choose a gesture", "2Add one before every Bow, or drop it"]
+  tab.click(css("fieldset:last-child button", text: "Moo"))
+  wait(2s)
+  expect row(tab, "upper") == "Moo Bow Clack Moo Bow Sway Moo"
+  expect row(tab, "lower") == "Moo Clack Moo Sway Moo Bow"
+  expect tab.texts(css("li.together")) == ["Moo", "Moo"]
+
+  tab.click(css("fieldset:last-child button", text: "Drop"))
+  expect row(tab, "upper") == "Moo Clack Moo Sway Moo" and row(tab, "lower") == row(tab, "upper")
+  expect tab.is_visible("Perfect unison") and feathers(tab) == 3 and tab.is_visible("Next pair")
+}
 
 test "a dead end is pointed out, and Undo leads out of it" {
   tab = open_tab("/")
